@@ -1,30 +1,71 @@
 // Who is calling, and which rows they may reach. A statement takes each table from one of these
 // functions, and the library adds the store's condition, so a handler can't forget it.
 
+import error
+import json { Json }
 import keys
-import sql
+import sql { Row }
 import server/auth
-import server/http { Staff }
+import server/db { Tx }
+import server/http { SignedIn, Staff }
+import server/owned
 import server/tables
+import server/verbs
 
 // ## Callers
 
-// The admin runs the service, and is the library's only Staff.
+// The admin runs the service, and is the library's only Staff. Everyone else has an account in one
+// store, and the rank 0.
 pub const admin_rank = 1
 
-// The admin's token is a setting.
+// A feed is the system that uploads the tills' sales.
+pub type Role = manager | clerk | feed
+pub Role is Json
+pub Role is Row
+
+data Account is Row { id: Int, role: Role }
+
+// The admin's token is a setting. Every other is stored, as its hash.
 pub fn sign_in(request: http.SignInRequest, admin_token: keys.Key) -> auth.SignIn<Text> {
   proof = auth.verify_key("ADMIN_TOKEN", request.bearer(), admin_token) catch e {
     return auth.key_unavailable(e)
   }
 
-  auth.by_proof_lookup(proof, _ => :found("admin", admin_rank))
-}
+  if proof is not none {
+    return auth.by_proof_lookup(proof, _ => :found("admin", admin_rank))
+  }
 
-// ## Tables
+  auth.by_hash(request.bearer(), hash => {
+    account = Accounts.whole().find_by_token<Account>("token_hash", hash) else return :unknown
+    :found("{account.id}", 0)
+  })
+}
 
 pub type StoreKind {}
 pub StoreKind is auth.TenantKind { name = "store" }
+
+// Gives access to one store's rows. It only ever comes from the caller's own account.
+pub type Store = owned.TenantOf<StoreKind>
+
+// Reads the account again in the request's transaction, since it may have just been closed.
+fn admit_as(roles: [Role], caller: SignedIn<Text>, edit tx: Tx) -> (Store, Int) {
+  id = caller.id.to_int() else fail error.forbidden("this needs an account in a store")
+  store = owned.owner_by_row_in(edit tx, Accounts.whole(), "id", id) else fail error.new(401)
+  account = tx.find<Account>(Accounts.readable(store), id) else fail error.new(401)
+  if not roles.has(account.role) { fail error.forbidden("your role may not do that") }
+  (store, id)
+}
+
+pub check Manager { pub readonly store: Store }
+
+pub Manager is verbs.Caller<Text> {
+  checks = ["not a clerk", "not a feed"]
+  fn admit(take by: SignedIn<Text>, _given: (), edit tx: Tx) -> Manager {
+    Manager { store: admit_as([:manager], by, edit tx).0 }
+  }
+}
+
+// ## Tables
 
 pub type Stores {}
 
@@ -37,3 +78,18 @@ Stores is tables.OfTenant {
 pub fn all_stores(admin: Staff<Text>) -> sql.Writable<Stores, sql.Everyone> {
   Stores.whole().for_staff(admin)
 }
+
+pub type Accounts {}
+
+Accounts is tables.OfTenant {
+  Tenant = StoreKind
+  name = "account"
+  tenant_column = "store_id"
+  shown_if = "account.token_hash is not null"
+}
+
+pub fn all_accounts(admin: Staff<Text>) -> sql.Writable<Accounts, sql.Everyone> {
+  Accounts.whole().for_staff(admin)
+}
+
+pub fn accounts(manager: Manager) -> sql.Writable<Accounts> { Accounts.writable(manager.store) }

@@ -15,5 +15,17 @@ pub Migrations is db.Schema {
       "create_store",
       "create table store (id bigserial primary key, name text not null, time_zone text not null)",
     ),
+    db.step(
+      "create_account",
+      """
+        create table account (
+          id bigserial primary key,
+          store_id bigint not null references store,
+          name text not null,
+          role text not null,
+          token_hash bytea unique,
+          unique (store_id, id))
+        """,
+    ),
   ]
 }

@@ -9,11 +9,13 @@ import server/config
 import server/db { Db, Tx }
 import server/http
 import ./access
+import ./accounts
 import ./database
 import ./stores
 
 fn add_routes(edit router: http.Router<Text>) {
   stores.add_routes(edit router)
+  accounts.add_routes(edit router)
   router.health("/healthz", () => true)
 }
 

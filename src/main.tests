@@ -34,3 +34,38 @@ test "only the admin adds a store, and its time zone has to exist" {
     expect add_store(anonymous(), "High Street").status() == 401
   })
 }
+
+// ## Accounts
+
+data Shop { manager: TestClient, clerk: TestClient, feed: TestClient }
+
+fn add_account(manager: TestClient, name: Str, role: Str) -> Reply {
+  manager.post("/accounts", json.object().put("name", name).put("role", role).finish())
+}
+
+fn open_shop(name: Str = "High Street", time_zone: Str = "UTC") -> Shop {
+  id = add_store(admin(), name, time_zone).int_at("id")
+  added = admin().post("/stores/{id}/managers", json.object().put("name", "{name} boss").finish())
+  manager = with_token("{name} boss", added.text_at("token"))
+  clerk = with_token("{name} clerk", add_account(manager, "{name} clerk", "clerk").text_at("token"))
+  feed = with_token("{name} feed", add_account(manager, "{name} feed", "feed").text_at("token"))
+  Shop { manager, clerk, feed }
+}
+
+test "only a store's manager opens and closes its accounts" {
+  with_server(() => {
+    (shop, other) = (open_shop(), open_shop("Low Road"))
+    for client in [shop.clerk, shop.feed, admin()] {
+      expect add_account(client, "Eve", "manager").status() == 403
+    }
+
+    expect shop.manager.post("/stores/2/managers", `{"name":"Eve"}`).status() == 403
+    expect admin().post("/stores/3/managers", `{"name":"Eve"}`).status() == 404
+
+    clerk_id = shop.manager.get("/accounts").int_at("items.1.id")
+    expect other.manager.delete("/accounts/{clerk_id}").status() == 404
+    expect shop.manager.delete("/accounts/{clerk_id}").status() == 204
+    expect shop.clerk.get("/accounts").status() == 401
+    expect shop.manager.get("/accounts").int_at("items.size") == 2
+  })
+}
