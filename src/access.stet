@@ -65,6 +65,17 @@ pub Manager is verbs.Caller<Text> {
   }
 }
 
+// A clerk, or a manager who is doing a clerk's work.
+pub check Clerk { pub readonly store: Store, pub readonly account_id: Int }
+
+pub Clerk is verbs.Caller<Text> {
+  checks = ["not a feed"]
+  fn admit(take by: SignedIn<Text>, _given: (), edit tx: Tx) -> Clerk {
+    (store, account_id) = admit_as([:clerk, :manager], by, edit tx)
+    Clerk { store, account_id }
+  }
+}
+
 // ## Tables
 
 pub type Stores {}
@@ -93,3 +104,14 @@ pub fn all_accounts(admin: Staff<Text>) -> sql.Writable<Accounts, sql.Everyone> 
 }
 
 pub fn accounts(manager: Manager) -> sql.Writable<Accounts> { Accounts.writable(manager.store) }
+
+pub type Products {}
+
+Products is tables.OfTenant {
+  Tenant = StoreKind
+  name = "product"
+  tenant_column = "store_id"
+}
+
+pub fn products(store: Store) -> sql.Rows<Products> { Products.readable(store) }
+pub fn catalog(manager: Manager) -> sql.Writable<Products> { Products.writable(manager.store) }

@@ -27,5 +27,20 @@ pub Migrations is db.Schema {
           unique (store_id, id))
         """,
     ),
+    db.step(
+      "create_product",
+      """
+        create table product (
+          id bigserial primary key,
+          store_id bigint not null references store,
+          sku text not null,
+          name text not null,
+          family text,
+          price numeric(12, 2) not null,
+          case_size integer not null,
+          unique (store_id, sku),
+          unique (store_id, id))
+        """,
+    ),
   ]
 }

@@ -10,12 +10,14 @@ import server/db { Db, Tx }
 import server/http
 import ./access
 import ./accounts
+import ./catalog
 import ./database
 import ./stores
 
 fn add_routes(edit router: http.Router<Text>) {
   stores.add_routes(edit router)
   accounts.add_routes(edit router)
+  catalog.add_routes(edit router)
   router.health("/healthz", () => true)
 }
 

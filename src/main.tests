@@ -69,3 +69,43 @@ test "only a store's manager opens and closes its accounts" {
     expect shop.manager.get("/accounts").int_at("items.size") == 2
   })
 }
+
+// ## The catalog
+
+const jams: Str = """
+  \{"products": [
+    \{"sku": "apricot", "name": "Apricot jam", "family": "jam", "price": 3.50, "case_size": 6},
+    \{"sku": "peach", "name": "Peach jam", "family": "jam", "price": 3.25, "case_size": 6},
+    \{"sku": "tea", "name": "Green tea", "price": 2}]}
+  """
+
+fn shop_with_products(name: Str = "High Street", time_zone: Str = "UTC") -> Shop {
+  shop = open_shop(name, time_zone)
+  expect shop.manager.post("/products", jams).status() == 204
+  shop
+}
+
+test "a manager adds products and changes them, in their own store alone" {
+  with_server(() => {
+    (shop, other) = (shop_with_products(), shop_with_products("Low Road"))
+    dearer = `{"products": [{"sku": "tea", "name": "Sencha", "price": 4.10}]}`
+    expect shop.clerk.post("/products", dearer).status() == 403
+    expect shop.manager.post("/products", dearer).status() == 204
+    expect shop.clerk.get("/products/tea").json_at("price") == "4.10"
+    expect other.clerk.get("/products/tea").text_at("name") == "Green tea"
+    expect shop.clerk.get("/products").int_at("items.size") == 3
+    expect shop.clerk.get("/products/coffee").status() == 404
+  })
+}
+
+test "a list that has a product twice, or a bad SKU, is refused whole" {
+  with_server(() => {
+    shop = open_shop()
+    for sku in ["apricot", "a/b", ""] {
+      refused = shop.manager.post("/products", jams.replace(`"peach"`, json.quote(sku)))
+      expect refused.status() == 400 and refused.text_at("field") == "products[1].sku"
+    }
+
+    expect shop.clerk.get("/products").int_at("items.size") == 0
+  })
+}

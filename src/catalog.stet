@@ -1,0 +1,80 @@
+// A store's products. Nothing here changes their stock.
+import error
+import json { Json }
+import sql { Row }
+import server/db { Page, Tx }
+import server/http
+import server/owned
+import server/verbs { Verbs }
+import ./access { Clerk, Manager, Store }
+import ./stores { Name }
+
+pub fn add_routes(edit router: http.Router<Text>) {
+  router.with(long_lists, group => group.change("POST /products", save_products))
+  router.query("GET /products", list_products)
+  router.query("GET /products/:sku", show_product)
+}
+
+// The most products that one request may name, and the limits for a route that takes so many.
+pub const max_lines = 50_000
+pub const long_lists = http.Options { max_body: 8 << 20, cpu: 5s, time_limit: 60s }
+
+const sku_characters = ascii_set_where(c => c is 'a'..='z' | 'A'..='Z' | '0'..='9' | '-' | '_')
+
+pub type Sku = Text
+  where 1 <= it.size <= 64 and it.bytes.all(c => sku_characters.has(c)),
+    "must be 1 to 64 letters, digits, hyphens or underscores"
+
+type Money = Decimal(2)
+pub type Price = Money where 0 <= it <= 1_000_000_000
+type CaseSize = Int where 1 <= it <= 10_000
+
+// Products in one family, such as the flavors of a jam, are easily taken for each other.
+data Listing is Json, Row {
+  sku: Sku,
+  name: Name,
+  family: Name? = none,
+  price: Price,
+  case_size: CaseSize = 1,
+}
+
+pub data Product is Json, Row {
+  id: Int,
+  sku: Text,
+  name: Text,
+  family: Text?,
+  price: Price,
+  case_size: CaseSize,
+}
+
+pub fn find(edit tx: Tx, store: Store, sku: Str) -> Product {
+  error.found(tx.one<Product>("select * from {access.products(store)} where sku = {sku}"))
+}
+
+// Refuses a request whose list, in the field `list`, has a product twice.
+pub fn refuse_repeats(list: Str, skus: [Sku]) {
+  var seen = Set<Text>()
+  for at, sku in skus {
+    if seen.has(sku) {
+      fail error.with_field(error.bad_request("that product is listed twice"), "{list}[{at}].sku")
+    }
+
+    seen.add(sku)
+  }
+}
+
+data Listings is Json { products: List<Listing> where it.size <= max_lines }
+
+fn save_products(manager: Manager, edit tx: Tx, new: Listings) {
+  refuse_repeats("products", new.products.map(listing => listing.sku))
+  _ = tx.insert_all(access.catalog(manager), new.products, on_conflict: """
+    (sku) do update set name = excluded.name, family = excluded.family, price = excluded.price,
+      case_size = excluded.case_size
+    """)
+}
+
+fn list_products(clerk: Clerk, edit tx: Tx, paging: owned.Wanted<500>) -> Page<Product> {
+  tx.page<Product>(access.products(clerk.store), "sku", paging.page())
+}
+
+fn show_product(clerk: Clerk, edit tx: Tx, sku: Str) -> Product { find(edit tx, clerk.store, sku) }
