@@ -1,0 +1,107 @@
+// The rules for a product's stock figures. Only an Event can change them, and suspicion isn't one.
+import json { Json }
+import sql { Row }
+
+pub type Units = Int where 0 <= it <= 1_000_000
+
+pub type Place = shelf | back
+pub Place is Json
+
+// The shelf's figure goes below zero if the tills sell more than the record had there.
+pub data Levels is Json, Row { shelf: Int, back: Int }
+
+pub fn Levels.total(self) -> Int { @shelf + @back }
+
+// What a clerk found.
+pub data Count is Json { shelf: Units, back: Units }
+
+pub type Event =
+  | delivery(to: Place, units: Units)
+  | move(to: Place, units: Units)
+  | sale(units: Int)  // It's negative if a corrected upload takes some back.
+  | count(Count)
+
+pub type Stock { pub readonly levels: Levels, pub readonly counted_at: Moment? }
+pub Stock is Row
+
+pub fn Stock.empty() -> Stock {
+  Stock { levels: Levels { shelf: 0, back: 0 }, counted_at: none }
+}
+
+// A move would take more from a place than the record has there.
+pub data NotEnough {}
+
+// When an event happened. One that's reported late may have been seen by a count since.
+pub type When = now(Moment) | earlier(Moment)
+
+pub fn When.moment(self) -> Moment {
+  match self {
+    :now(at) | :earlier(at) => at
+  }
+}
+
+pub fn Stock.has_counted(self, when: When) -> Bool {
+  when is :earlier(at) and @counted_at is some(counted_at) and at <= counted_at
+}
+
+// Returns how much each figure changed.
+pub fn Stock.apply(edit self, event: Event, when: When) -> Levels {
+  spec was = (old @levels)
+  spec is_seen = when is :earlier(at) and (old @counted_at) is some(counted_at) and at <= counted_at
+
+  // The change that's returned, and so written in the ledger, is the whole change.
+  claim if succeeds {
+    @levels.shelf == was.shelf + result.shelf and @levels.back == was.back + result.back
+  }
+
+  // A count changes the record by exactly the difference found.
+  claim if event is :count(found) and not is_seen {
+    succeeds
+      and @counted_at == some(when.moment())
+      and result.shelf == found.shelf - was.shelf
+      and result.back == found.back - was.back
+  }
+
+  // What a count has already seen isn't applied again.
+  claim if is_seen { succeeds and @levels == was }
+
+  claim if event is :delivery(to, units) and not is_seen {
+    succeeds
+      and result.shelf + result.back == units
+      and (if to is :shelf { result.shelf } else { result.back }) == units
+  }
+
+  claim if event is :sale(units) and not is_seen {
+    succeeds and result.shelf == -units and result.back == 0
+  }
+
+  // A move makes and loses nothing.
+  claim if event is :move(to, units) and not is_seen {
+    if units > (if to is :shelf { was.back } else { was.shelf }) {
+      fails
+    } else {
+      succeeds
+        and result.shelf + result.back == 0
+        and (if to is :shelf { result.shelf } else { result.back }) == units
+    }
+  }
+
+  claim if event is not :count(_) { @counted_at == old @counted_at }
+  claim if fails { self == old self }
+
+  if @has_counted(when) { return Levels { shelf: 0, back: 0 } }
+
+  change = match event {
+    :delivery(:shelf, units) => Levels { shelf: units, back: 0 }
+    :delivery(:back, units) => Levels { shelf: 0, back: units }
+    :move(:shelf, units) if units <= @levels.back => Levels { shelf: units, back: -units }
+    :move(:back, units) if units <= @levels.shelf => Levels { shelf: -units, back: units }
+    :move(_, _) => fail NotEnough {}
+    :sale(units) => Levels { shelf: -units, back: 0 }
+    :count(found) => Levels { shelf: found.shelf - @levels.shelf, back: found.back - @levels.back }
+  }
+
+  @levels = Levels { shelf: @levels.shelf + change.shelf, back: @levels.back + change.back }
+  if event is :count(_) { @counted_at = when.moment() }
+  change
+}

@@ -1,0 +1,30 @@
+fn hour(n: Int) -> Moment { Moment.epoch() + 1h * n }
+
+fn stock_of(shelf: Int, back: Int) -> Stock {
+  Stock { levels: Levels { shelf, back }, counted_at: none }
+}
+
+test "a count replaces the record, and reports the difference" {
+  var stock = stock_of(6, 12)
+  change = stock.apply(:count(Count { shelf: 0, back: 13 }), :now(hour(10)))
+  expect change == Levels { shelf: -6, back: 1 } and stock.levels == Levels { shelf: 0, back: 13 }
+}
+
+test "a late report changes the stock only if it's from after the last count" {
+  var stock = stock_of(6, 0)
+  _ = stock.apply(:count(Count { shelf: 4, back: 0 }), :now(hour(10)))
+  _ = stock.apply(:sale(2), :earlier(hour(10)))
+  _ = stock.apply(:delivery(:back, 6), :earlier(hour(9)))
+  expect stock.levels == Levels { shelf: 4, back: 0 }
+
+  _ = stock.apply(:sale(5), :earlier(hour(11)))
+  expect stock.levels == Levels { shelf: -1, back: 0 }
+}
+
+test "what happens now is applied, even if this server's clock is behind the count's" {
+  var stock = stock_of(0, 0)
+  _ = stock.apply(:count(Count { shelf: 0, back: 6 }), :now(hour(10)))
+  _ = stock.apply(:move(:shelf, 6), :now(hour(10) - 1s))
+  expect stock.levels == Levels { shelf: 6, back: 0 }
+  expect stock.apply(:move(:shelf, 1), :now(hour(11))) fails NotEnough {}
+}
