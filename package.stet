@@ -8,3 +8,8 @@ limits src/main.stet
   // One file says which rows a statement can reach. Plain SQL can reach any.
   only src/access may use server/tables
   nobody may use db.unchecked
+
+  // Stock figures change only through the ledger, and only for something that a person or a till
+  // has reported.
+  only src/ledger may use src/access.writable_stocks, src/access.writable_movements
+  only src/back_room may use src/ledger.post

@@ -115,3 +115,38 @@ Products is tables.OfTenant {
 
 pub fn products(store: Store) -> sql.Rows<Products> { Products.readable(store) }
 pub fn catalog(manager: Manager) -> sql.Writable<Products> { Products.writable(manager.store) }
+
+pub type Stocks {}
+
+Stocks is tables.OfTenant {
+  Tenant = StoreKind
+  name = "stock"
+  tenant_column = "store_id"
+}
+
+pub fn stocks(store: Store) -> sql.Rows<Stocks> { Stocks.readable(store) }
+
+// package.stet lets only ledger.stet call this, and `writable_movements`.
+pub fn writable_stocks(store: Store) -> sql.Writable<Stocks> { Stocks.writable(store) }
+
+pub type Movements {}
+
+Movements is tables.OfTenant {
+  Tenant = StoreKind
+  name = "movement"
+  tenant_column = "store_id"
+}
+
+pub fn movements(store: Store) -> sql.Rows<Movements> { Movements.readable(store) }
+pub fn writable_movements(store: Store) -> sql.Writable<Movements> { Movements.writable(store) }
+
+pub type Deliveries {}
+
+Deliveries is tables.OfTenant {
+  Tenant = StoreKind
+  name = "delivery"
+  tenant_column = "store_id"
+  outlives = ["account_id"]
+}
+
+pub fn deliveries(clerk: Clerk) -> sql.Writable<Deliveries> { Deliveries.writable(clerk.store) }

@@ -7,6 +7,7 @@ import server/http
 import server/owned
 import server/verbs { Verbs }
 import ./access { Clerk, Manager, Store }
+import ./stock { Levels }
 import ./stores { Name }
 
 pub fn add_routes(edit router: http.Router<Text>) {
@@ -45,10 +46,34 @@ pub data Product is Json, Row {
   family: Text?,
   price: Price,
   case_size: CaseSize,
+  stock: Levels,
+}
+
+pub fn products(store: Store) -> sql.Rows<Product> {
+  """
+    select product.id, sku, name, family, price, case_size,
+      coalesce(shelf, 0) as shelf, coalesce(back, 0) as back
+    from {access.products(store)} left join {access.stocks(store)} on product_id = product.id
+    """
 }
 
 pub fn find(edit tx: Tx, store: Store, sku: Str) -> Product {
-  error.found(tx.one<Product>("select * from {access.products(store)} where sku = {sku}"))
+  error.found(tx.one<Product>("select * from {products(store)} where sku = {sku}"))
+}
+
+data Identity is Row { id: Int, sku: Text }
+
+// Returns the id of the product in each of a request's `lines`.
+pub fn ids_of_lines(edit tx: Tx, store: Store, skus: [Sku]) -> List<Int> {
+  rows = tx.all<Identity>("select id, sku from {access.products(store)} where sku = any({skus})")
+  known = Map.of(rows, row => (row.sku, row.id))
+  var ids = List<Int>()
+  for at, sku in skus {
+    unknown = error.bad_request("the store has no such product", code: "unknown_product")
+    ids.push(known.get(sku) else fail error.with_field(unknown, "lines[{at}].sku"))
+  }
+
+  ids
 }
 
 // Refuses a request whose list, in the field `list`, has a product twice.
@@ -74,7 +99,7 @@ fn save_products(manager: Manager, edit tx: Tx, new: Listings) {
 }
 
 fn list_products(clerk: Clerk, edit tx: Tx, paging: owned.Wanted<500>) -> Page<Product> {
-  tx.page<Product>(access.products(clerk.store), "sku", paging.page())
+  tx.page<Product>(products(clerk.store), "sku", paging.page())
 }
 
 fn show_product(clerk: Clerk, edit tx: Tx, sku: Str) -> Product { find(edit tx, clerk.store, sku) }

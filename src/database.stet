@@ -42,5 +42,36 @@ pub Migrations is db.Schema {
           unique (store_id, id))
         """,
     ),
+    db.step(
+      "create_ledger",
+      """
+        create table stock (
+          store_id bigint not null,
+          product_id bigint not null,
+          shelf bigint not null,
+          back bigint not null check (back >= 0),
+          counted_at timestamptz,
+          primary key (store_id, product_id),
+          foreign key (store_id, product_id) references product (store_id, id));
+        create table movement (
+          id bigserial,
+          store_id bigint not null,
+          product_id bigint not null,
+          kind text not null,
+          at timestamptz not null,
+          shelf bigint not null,
+          back bigint not null,
+          primary key (store_id, product_id, id),
+          foreign key (store_id, product_id) references product (store_id, id));
+        create table delivery (
+          id bigserial primary key,
+          store_id bigint not null,
+          reference text not null,
+          at timestamptz not null,
+          account_id bigint not null,
+          unique (store_id, reference),
+          foreign key (store_id, account_id) references account (store_id, id))
+        """,
+    ),
   ]
 }

@@ -10,6 +10,7 @@ import server/db { Db, Tx }
 import server/http
 import ./access
 import ./accounts
+import ./back_room
 import ./catalog
 import ./database
 import ./stores
@@ -18,6 +19,7 @@ fn add_routes(edit router: http.Router<Text>) {
   stores.add_routes(edit router)
   accounts.add_routes(edit router)
   catalog.add_routes(edit router)
+  back_room.add_routes(edit router)
   router.health("/healthz", () => true)
 }
 

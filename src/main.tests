@@ -1,6 +1,7 @@
 // These tests run the real server beside an empty database, on a simulated network and clock.
 import json
 import keys { FakeKeys }
+import tasks
 import server/db { Schema }
 import server/scenarios { Reply, TestClient, anonymous, as_user }
 import server/test_db
@@ -107,5 +108,83 @@ test "a list that has a product twice, or a bad SKU, is refused whole" {
     }
 
     expect shop.clerk.get("/products").int_at("items.size") == 0
+  })
+}
+
+// ## Deliveries and moves
+
+fn deliver(shop: Shop, reference: Str, sku: Str, units: Int, to: Str, at: Moment? = none) -> Reply {
+  line = json.object().put("sku", sku).put("units", units).put("to", to).finish()
+  time = if at is some(moment) { json.encode(moment) } else { "null" }
+  shop.clerk.post(
+    "/deliveries",
+    "\{\"reference\":\"{reference}\",\"at\":{time},\"lines\":[{line}]}",
+  )
+}
+
+fn move(clerk: TestClient, sku: Str, units: Int, to: Str) -> Reply {
+  clerk.post("/moves", json.object().put("sku", sku).put("units", units).put("to", to).finish())
+}
+
+// Returns the shelf's figure and the back room's, and checks that the movements add up to them.
+fn stock_of(shop: Shop, sku: Str) -> (Int, Int) {
+  (product, movements) =
+    (shop.clerk.get("/products/{sku}"), shop.clerk.get("/products/{sku}/movements"))
+  var shelf = 0, back = 0
+  for i in 0..movements.int_at("items.size") {
+    shelf += movements.int_at("items.{i}.change.shelf")
+    back += movements.int_at("items.{i}.change.back")
+  }
+
+  expect product.int_at("stock.shelf") == shelf and product.int_at("stock.back") == back
+  (shelf, back)
+}
+
+test "a delivery adds stock once, and a move only shifts it" {
+  with_server(() => {
+    shop = shop_with_products()
+    expect deliver(shop, "D1", "apricot", 12, "back").status() == 201
+    expect deliver(shop, "D1", "apricot", 12, "back").text_at("code") == "already_delivered"
+    expect move(shop.clerk, "apricot", 5, "shelf").body == `{"shelf":5,"back":7}`
+    expect move(shop.clerk, "apricot", 8, "shelf").text_at("code") == "not_enough"
+    expect move(shop.clerk, "apricot", 1, "back").status() == 200
+    expect move(shop.feed, "apricot", 1, "back").status() == 403
+    expect shop.manager.post("/products", jams).status() == 204
+    expect stock_of(shop, "apricot") == (4, 8)
+  })
+}
+
+test "a delivery is refused whole if it has an unknown product, or hasn't happened yet" {
+  with_server(() => {
+    shop = shop_with_products()
+    body = `{"reference":"D1","lines":[{"sku":"tea","units":1},{"sku":"coffee","units":1}]}`
+    expect shop.clerk.post("/deliveries", body).text_at("field") == "lines[1].sku"
+    expect deliver(shop, "D1", "tea", 1, "back", Clock.now() + 1h).text_at("field") == "at"
+    expect stock_of(shop, "tea") == (0, 0)
+
+    // A product may be on several lines.
+    expect shop.clerk.post("/deliveries", body.replace("coffee", "tea")).status() == 201
+    expect stock_of(shop, "tea") == (0, 2)
+  })
+}
+
+test "when three clerks go for two cases at once, two get one" {
+  with_server(() => {
+    shop = shop_with_products()
+    _ = deliver(shop, "D1", "apricot", 12, "back")
+    statuses = tasks.map_index(3, _ => move(shop.clerk, "apricot", 6, "shelf").status())
+    expect statuses.sorted() == [200, 200, 409]
+    expect stock_of(shop, "apricot") == (12, 0)
+  })
+}
+
+test "a move that's retried under its key happens once, even if a reply is lost" {
+  with_server(() => {
+    shop = shop_with_products()
+    _ = deliver(shop, "D1", "apricot", 12, "back")
+    clerk = shop.clerk.with_header("idempotency-key", "k")
+    _ = simulate(only: [:lost_reply], () => move(clerk, "apricot", 6, "shelf"))
+    expect move(clerk, "apricot", 6, "shelf").status() == 200
+    expect stock_of(shop, "apricot") == (6, 6)
   })
 }
