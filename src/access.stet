@@ -86,6 +86,8 @@ Stores is tables.OfTenant {
   tenant_column = "id"
 }
 
+pub fn own_store(store: Store) -> sql.Rows<Stores> { Stores.readable(store) }
+
 pub fn all_stores(admin: Staff<Text>) -> sql.Writable<Stores, sql.Everyone> {
   Stores.whole().for_staff(admin)
 }
@@ -150,3 +152,35 @@ Deliveries is tables.OfTenant {
 }
 
 pub fn deliveries(clerk: Clerk) -> sql.Writable<Deliveries> { Deliveries.writable(clerk.store) }
+
+pub type Timetables {}
+
+Timetables is tables.OfTenant {
+  Tenant = StoreKind
+  name = "timetable"
+  tenant_column = "store_id"
+}
+
+pub fn timetables(store: Store) -> sql.Rows<Timetables> { Timetables.readable(store) }
+
+pub fn writable_timetables(manager: Manager) -> sql.Writable<Timetables> {
+  Timetables.writable(manager.store)
+}
+
+pub fn all_timetables(admin: Staff<Text>) -> sql.Writable<Timetables, sql.Everyone> {
+  Timetables.whole().for_staff(admin)
+}
+
+pub type Closures {}
+
+Closures is tables.OfTenant {
+  Tenant = StoreKind
+  name = "closure"
+  tenant_column = "store_id"
+}
+
+pub fn closures(store: Store) -> sql.Rows<Closures> { Closures.readable(store) }
+
+pub fn writable_closures(manager: Manager) -> sql.Writable<Closures> {
+  Closures.writable(manager.store)
+}

@@ -73,5 +73,21 @@ pub Migrations is db.Schema {
           foreign key (store_id, account_id) references account (store_id, id))
         """,
     ),
+    db.step(
+      "create_calendar",
+      """
+        create table timetable (
+          store_id bigint not null references store,
+          since timestamptz not null,
+          week jsonb not null,
+          primary key (store_id, since));
+        create table closure (
+          id bigserial,
+          store_id bigint not null references store,
+          starts_at timestamptz not null,
+          ends_at timestamptz not null,
+          primary key (store_id, id))
+        """,
+    ),
   ]
 }

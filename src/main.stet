@@ -13,6 +13,7 @@ import ./accounts
 import ./back_room
 import ./catalog
 import ./database
+import ./opening_hours
 import ./stores
 
 fn add_routes(edit router: http.Router<Text>) {
@@ -20,6 +21,7 @@ fn add_routes(edit router: http.Router<Text>) {
   accounts.add_routes(edit router)
   catalog.add_routes(edit router)
   back_room.add_routes(edit router)
+  opening_hours.add_routes(edit router)
   router.health("/healthz", () => true)
 }
 

@@ -5,6 +5,7 @@ import tasks
 import server/db { Schema }
 import server/scenarios { Reply, TestClient, anonymous, as_user }
 import server/test_db
+import ./calendar { Opening, Weekday }
 
 with scenarios
 
@@ -24,8 +25,13 @@ fn admin() -> TestClient { with_token("admin", admin_token) }
 
 // ## Stores
 
+fn daily(opens: Int, closes: Int) -> List<Opening> {
+  [Opening { days: Weekday.all.map(each => each), opens, closes }]
+}
+
 fn add_store(client: TestClient, name: Str, time_zone: Str = "UTC") -> Reply {
-  client.post("/stores", json.object().put("name", name).put("time_zone", time_zone).finish())
+  body = json.object().put("name", name).put("time_zone", time_zone).put("week", daily(8, 20))
+  client.post("/stores", body.finish())
 }
 
 test "only the admin adds a store, and its time zone has to exist" {
@@ -186,5 +192,46 @@ test "a move that's retried under its key happens once, even if a reply is lost"
     _ = simulate(only: [:lost_reply], () => move(clerk, "apricot", 6, "shelf"))
     expect move(clerk, "apricot", 6, "shelf").status() == 200
     expect stock_of(shop, "apricot") == (6, 6)
+  })
+}
+
+// ## Opening hours
+
+fn set_hours(client: TestClient, since: Moment, week: List<Opening>) -> Reply {
+  client.put("/opening-hours", json.object().put("since", since).put("week", week).finish())
+}
+
+fn add_closure(client: TestClient, starts_at: Moment, ends_at: Moment) -> Reply {
+  client.post(
+    "/closures",
+    json.object().put("starts_at", starts_at).put("ends_at", ends_at).finish(),
+  )
+}
+
+test "new hours keep the earlier ones, and replace the later ones" {
+  with_server(() => {
+    (shop, now) = (open_shop(), Clock.now())
+    expect set_hours(shop.clerk, now, daily(7, 22)).status() == 403
+    expect set_hours(shop.manager, now + 48h, daily(7, 22)).status() == 204
+    expect set_hours(shop.manager, now, daily(9, 17)).status() == 204
+    backward = `{"week":[{"days":["monday"],"opens":20,"closes":8}]}`
+    expect shop.manager.put("/opening-hours", backward).status() == 400
+
+    hours = shop.clerk.get("/opening-hours")
+    expect hours.int_at("timetables.size") == 2
+    expect hours.int_at("timetables.0.week.0.opens") == 8
+    expect hours.int_at("timetables.1.week.0.opens") == 9
+  })
+}
+
+test "a manager adds a closure, and takes it back" {
+  with_server(() => {
+    (shop, now) = (open_shop(), Clock.now())
+    expect add_closure(shop.manager, now, now).status() == 400
+    id = add_closure(shop.manager, now, now + 24h).int_at("id")
+    expect shop.clerk.get("/opening-hours").int_at("closures.0.id") == id
+    expect shop.clerk.delete("/closures/{id}").status() == 403
+    expect shop.manager.delete("/closures/{id}").status() == 204
+    expect shop.clerk.get("/opening-hours").int_at("closures.size") == 0
   })
 }

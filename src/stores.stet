@@ -2,11 +2,13 @@
 import json { Json }
 import sql { Row }
 import tzdata
+import zone { Zone }
 import server/db { Tx }
 import server/http { Created, Staff }
 import server/row
 import server/verbs { Verbs }
-import ./access
+import ./access { Store }
+import ./calendar { Week }
 
 pub fn add_routes(edit router: http.Router<Text>) { router.change("POST /stores", add_store) }
 
@@ -19,11 +21,23 @@ pub type Time = Moment where it >= year_2000, "must be in 2000 or later"
 pub data Added is Json, Row { id: Int }
 
 type ZoneName = Text where tzdata.load(it) is not none, "must be a time zone, such as Europe/Paris"
-data NewStore is Json { name: Name, time_zone: ZoneName }
+data NewStore is Json { name: Name, time_zone: ZoneName, week: Week }
 
 fn add_store(admin: Staff<Text>, edit tx: Tx, new: NewStore) -> Created<Added> {
-  Created(row.required(tx.execute_one<Added>("""
+  added = row.required(tx.execute_one<Added>("""
     insert into {access.all_stores(admin)} (name, time_zone) values ({new.name}, {new.time_zone})
     returning *
-    """)))
+    """))
+
+  // A store's first hours reach back over any history that it uploads.
+  tx.execute("""
+    insert into {access.all_timetables(admin)} (store_id, since, week)
+    values ({added.id}, {year_2000}, {json.AsText(new.week)})
+    """)
+  Created(added)
+}
+
+pub fn zone_of(edit tx: Tx, store: Store) -> Zone {
+  name = row.required(tx.one<Text>("select time_zone from {access.own_store(store)}"))
+  tzdata.load(name) else panic("a store's time zone was checked when it was added")
 }
