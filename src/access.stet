@@ -76,6 +76,16 @@ pub Clerk is verbs.Caller<Text> {
   }
 }
 
+// The sales feed, or a manager who is filling in for it.
+pub check Feed { pub readonly store: Store }
+
+pub Feed is verbs.Caller<Text> {
+  checks = ["not a clerk"]
+  fn admit(take by: SignedIn<Text>, _given: (), edit tx: Tx) -> Feed {
+    Feed { store: admit_as([:feed, :manager], by, edit tx).0 }
+  }
+}
+
 // ## Tables
 
 pub type Stores {}
@@ -184,3 +194,23 @@ pub fn closures(store: Store) -> sql.Rows<Closures> { Closures.readable(store) }
 pub fn writable_closures(manager: Manager) -> sql.Writable<Closures> {
   Closures.writable(manager.store)
 }
+
+pub type Uploads {}
+
+Uploads is tables.OfTenant {
+  Tenant = StoreKind
+  name = "upload"
+  tenant_column = "store_id"
+}
+
+pub fn writable_uploads(feed: Feed) -> sql.Writable<Uploads> { Uploads.writable(feed.store) }
+
+pub type Sales {}
+
+Sales is tables.OfTenant {
+  Tenant = StoreKind
+  name = "sale"
+  tenant_column = "store_id"
+}
+
+pub fn writable_sales(feed: Feed) -> sql.Writable<Sales> { Sales.writable(feed.store) }

@@ -89,5 +89,24 @@ pub Migrations is db.Schema {
           primary key (store_id, id))
         """,
     ),
+    db.step(
+      "create_sales",
+      """
+        create table upload (
+          store_id bigint not null references store,
+          hour timestamptz not null,
+          customers integer not null,
+          primary key (store_id, hour));
+        create table sale (
+          store_id bigint not null,
+          product_id bigint not null,
+          hour timestamptz not null,
+          units integer not null check (units > 0),
+          primary key (store_id, product_id, hour) include (units),
+          foreign key (store_id, product_id) references product (store_id, id),
+          foreign key (store_id, hour) references upload);
+        create index sale_by_hour on sale (store_id, hour)
+        """,
+    ),
   ]
 }

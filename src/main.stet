@@ -14,6 +14,7 @@ import ./back_room
 import ./catalog
 import ./database
 import ./opening_hours
+import ./sales
 import ./stores
 
 fn add_routes(edit router: http.Router<Text>) {
@@ -22,6 +23,7 @@ fn add_routes(edit router: http.Router<Text>) {
   catalog.add_routes(edit router)
   back_room.add_routes(edit router)
   opening_hours.add_routes(edit router)
+  sales.add_routes(edit router)
   router.health("/healthz", () => true)
 }
 

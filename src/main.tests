@@ -2,6 +2,7 @@
 import json
 import keys { FakeKeys }
 import tasks
+import time
 import server/db { Schema }
 import server/scenarios { Reply, TestClient, anonymous, as_user }
 import server/test_db
@@ -233,5 +234,62 @@ test "a manager adds a closure, and takes it back" {
     expect shop.clerk.delete("/closures/{id}").status() == 403
     expect shop.manager.delete("/closures/{id}").status() == 204
     expect shop.clerk.get("/opening-hours").int_at("closures.size") == 0
+  })
+}
+
+// ## Sales
+
+// The clock starts on Monday, March 1, just after 09:00 UTC. Day 0 is the day before.
+fn march(day: Int, hour: Int) -> Moment {
+  (time.parse("2027-03-01T00:00:00Z") else panic("that's a time")) + 24h * (day - 1) + 1h * hour
+}
+
+data Sold is json.Json { sku: Text, units: Int }
+
+fn upload(client: TestClient, hour: Moment, sold: [(Str, Int)], customers: Int = 100) -> Reply {
+  lines = sold.map(((sku, units)) => Sold { sku, units })
+  body = json.object().put("hour", hour).put("customers", customers).put("lines", lines)
+  client.post("/sales", body.finish())
+}
+
+test "sales come off the shelf once, and a new upload for the hour corrects them" {
+  with_server(() => {
+    shop = shop_with_products()
+    _ = deliver(shop, "D1", "tea", 10, "shelf")
+    for _ in 0..2 {
+      expect upload(shop.feed, march(1, 8), [("tea", 3)]).status() == 204
+    }
+
+    expect stock_of(shop, "tea") == (7, 0)
+
+    expect upload(shop.feed, march(1, 8), [("peach", 2), ("apricot", 0)]).status() == 204
+    expect stock_of(shop, "tea") == (10, 0) and stock_of(shop, "peach") == (-2, 0)
+    expect upload(shop.clerk, march(1, 8), []).status() == 403
+  })
+}
+
+test "uploads that arrive together each count once" {
+  with_server(() => {
+    shop = shop_with_products()
+    hours = [march(1, 8), march(1, 8), march(1, 7)]
+    statuses = tasks.map_index(3, i => upload(shop.feed, hours[i], [("tea", 3)]).status())
+    expect statuses == [204, 204, 204] and stock_of(shop, "tea") == (-6, 0)
+  })
+}
+
+test "an upload has to be a whole hour that has ended, with figures that agree" {
+  with_server(() => {
+    shop = shop_with_products(time_zone: "Asia/Kolkata")
+    hour = march(1, 7) + 30m
+    for bad in [march(1, 7), hour + 1s, hour + 1us, hour + 1h, Moment.epoch() + 30m] {
+      expect upload(shop.feed, bad, []).text_at("field") == "hour"
+    }
+
+    expect upload(shop.feed, hour, [("tea", 1)], customers: 0).text_at("field") == "customers"
+    expect upload(shop.feed, hour, [("tea", 1), ("tea", 1)]).text_at("field") == "lines[1].sku"
+    expect upload(shop.feed, hour, [("coffee", 1)]).text_at("code") == "unknown_product"
+    expect upload(shop.feed, hour, [("tea", -1)]).text_at("field") == "lines[0].units"
+    expect upload(shop.feed, hour, [("tea", 1)]).status() == 204
+    expect stock_of(shop, "tea") == (-1, 0)
   })
 }

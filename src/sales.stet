@@ -1,0 +1,75 @@
+// Hourly uploads from the tills.
+import error
+import json { Json }
+import sql { Row }
+import server/db { Tx }
+import server/http
+import server/verbs { Verbs }
+import ./access { Feed }
+import ./catalog { Sku }
+import ./ledger { Entry }
+import ./stock { Units }
+import ./stores { Time }
+
+pub fn add_routes(edit router: http.Router<Text>) {
+  router.with(catalog.long_lists, group => group.change("POST /sales", upload))
+}
+
+type Customers = Int where 0 <= it <= 1_000_000
+
+data Line is Json { sku: Sku, units: Units }
+type Lines = List<Line> where it.size <= catalog.max_lines
+
+// An upload is the whole of its hour, so a product that it leaves out didn't sell.
+data Upload is Json { hour: Time, customers: Customers, lines: Lines }
+
+fn bad_field(field: Str, take reason: error.Sentence) -> error.Error {
+  error.with_field(error.bad_request(reason), field)
+}
+
+fn check_upload(edit tx: Tx, feed: Feed, new: Upload) {
+  clock = stores.zone_of(edit tx, feed.store).to_local(new.hour).time
+  if clock.minute != 0 or new.hour != Moment.from_seconds(new.hour.seconds() - clock.second) {
+    fail bad_field("hour", "must be on the hour, by the store's clock")
+  }
+
+  if new.hour + 1h > Clock.now() { fail bad_field("hour", "hasn't ended yet") }
+  if new.customers == 0 and new.lines.any(line => line.units > 0) {
+    fail bad_field("customers", "can't be 0 in an hour that had sales")
+  }
+
+  catalog.refuse_repeats("lines", new.lines.map(line => line.sku))
+}
+
+data Sale is Row { product_id: Int, hour: Moment, units: Int }
+
+// A second upload for an hour replaces the first, and the stock changes only by what differs.
+fn upload(feed: Feed, edit tx: Tx, new: Upload) {
+  check_upload(edit tx, feed, new)
+  hour: Moment = new.hour
+  ids = catalog.ids_of_lines(edit tx, feed.store, new.lines.map(line => line.sku))
+  var sold = List<Sale>()
+  for at, line in new.lines {
+    if line.units > 0 {
+      sold.push(Sale { product_id: ids[at], hour, units: line.units })
+    }
+  }
+
+  tx.execute("""
+    insert into {access.writable_uploads(feed)} (hour, customers)
+    values ({hour}, {new.customers})
+    on conflict (hour) do update set customers = excluded.customers
+    """)
+
+  sales = access.writable_sales(feed)
+  replaced = tx.execute_all<Sale>("delete from {sales} where hour = {hour} returning *")
+  _ = tx.insert_all(sales, sold)
+  ledger.post(edit tx, feed.store, :earlier(hour + 1h), differences(replaced, sold))
+}
+
+fn differences(before: [Sale], after: [Sale]) -> List<Entry> {
+  var extra = Map.of(after, sale => (sale.product_id, sale.units))
+  for sale in before { extra.get_or_insert(sale.product_id, 0) -= sale.units }
+  extra.retain((_, units) => units != 0)
+  extra.map((product_id, units) => Entry { product_id, event: :sale(units) })
+}
