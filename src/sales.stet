@@ -10,12 +10,11 @@ import ./catalog { Sku }
 import ./ledger { Entry }
 import ./stock { Units }
 import ./stores { Time }
+import ./traffic { Customers }
 
 pub fn add_routes(edit router: http.Router<Text>) {
   router.with(catalog.long_lists, group => group.change("POST /sales", upload))
 }
-
-type Customers = Int where 0 <= it <= 1_000_000
 
 data Line is Json { sku: Sku, units: Units }
 type Lines = List<Line> where it.size <= catalog.max_lines
