@@ -1,0 +1,73 @@
+// What a product's past says: since when it has been silent, and how fast it sold before that.
+import sql { Row }
+import ./traffic { Traffic }
+
+pub data Sale { hour: Moment, units: Int }
+
+// What's known of the shelf until `at`, from a clerk's count or from goods arriving where the
+// record had none.
+pub type Shelf = empty | stocked
+pub Shelf is Row
+pub data Sighting { at: Moment, shelf: Shelf }
+
+// Both lists are in order of time. The sales include any in closed hours.
+pub data History { sales: List<Sale>, sightings: List<Sighting> }
+
+fn later_of(a: Moment?, b: Moment?) -> Moment? {
+  first = a else return b
+  max(first, b else first)
+}
+
+fn History.end_of_last_sale(self) -> Moment? { @sales.last().map(sale => sale.hour + 1h) }
+
+// A sighting explains the silence before it, so the silence to be explained starts again.
+pub fn History.silent_since(self) -> Moment? {
+  later_of(@end_of_last_sale(), @sightings.last()?.at)
+}
+
+pub fn History.last_on_shelf(self) -> Moment? {
+  later_of(@end_of_last_sale(), @sightings.last_where(each => each.shelf is :stocked)?.at)
+}
+
+// Four whole weeks, so that each day of the week weighs the same.
+pub const pace_period = 24h * 28
+
+// Sales in fewer hours than this could be one customer's whim.
+const min_selling_hours = 3
+
+// This is more than the largest uploads add up to in a period.
+pub type PeriodTotal = Int where 1 <= it <= 1_000_000_000
+
+// A product sold this many units while this many customers came.
+pub data Pace { units: PeriodTotal, customers: PeriodTotal }
+
+// Returns the pace in the period that ends at `end`, or none if there's too little to go by.
+pub fn History.pace_until(self, end: Moment, traffic: Traffic) -> Pace? {
+  var units = 0, customers = 0, selling_hours = 0
+  var next_sale = 0, next_sighting = 0
+  for upload in traffic.between(end - pace_period, end) {
+    while next_sale < @sales.size and @sales[next_sale].hour < upload.hour { next_sale += 1 }
+    while next_sighting < @sightings.size and @sightings[next_sighting].at <= upload.hour {
+      next_sighting += 1
+    }
+
+    sale = @sales.get(next_sale)
+    if sale is some(sold) and sold.hour == upload.hour {
+      units += sold.units
+      selling_hours += 1
+    } else if was_empty(@sightings.get(next_sighting), sale) {
+      continue
+    }
+
+    customers += upload.customers
+  }
+
+  // An hour with sales always has customers, since no other upload is accepted.
+  if selling_hours < min_selling_hours { none } else { Pace { units, customers } }
+}
+
+// An hour with no sale says nothing of the pace if the next news of the shelf is that it was empty.
+fn was_empty(next_sighting: Sighting?, next_sale: Sale?) -> Bool {
+  sighting = next_sighting else return false
+  sighting.shelf is :empty and not (next_sale is some(sale) and sale.hour + 1h <= sighting.at)
+}
