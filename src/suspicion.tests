@@ -1,0 +1,30 @@
+import ./history { PeriodTotal }
+import ./traffic { Crowd }
+
+fn candidate(
+  product_id: Int,
+  units: PeriodTotal,
+  among: PeriodTotal,
+  silent_for: Crowd,
+) -> Candidate {
+  silence = Silence { since: Moment.epoch(), open_hours: 1, customers: silent_for }
+  Candidate { product_id, evidence: Evidence { pace: Pace { units, customers: among }, silence } }
+}
+
+fn ids(candidates: [Candidate]) -> List<Int> { suspects(candidates).map(each => each.product_id) }
+
+test "a silence is suspicious once five units were expected in it" {
+  expect ids([candidate(1, 1, 100, 499), candidate(2, 1, 100, 500)]) == [2]
+  expect 0.0067 < candidate(2, 1, 100, 500).evidence.chance_of_silence() < 0.0068
+}
+
+test "a slow seller's long silence can outrank a fast seller's short one, and ties keep their order" {
+  (fast, slow) = (candidate(1, 10, 100, 100), candidate(2, 1, 100, 2000))
+  expect ids([fast, slow, candidate(3, 20, 200, 100)]) == [2, 1, 3]
+}
+
+test "the smallest difference in pace counts, at the largest figures" {
+  (most, crowd) = (1_000_000_000, 1_000_000_000_000_000)
+  expect ids([candidate(1, most - 2, most - 1, crowd), candidate(2, most - 1, most, crowd)])
+    == [2, 1]
+}
