@@ -203,6 +203,7 @@ Uploads is tables.OfTenant {
   tenant_column = "store_id"
 }
 
+pub fn uploads(store: Store) -> sql.Rows<Uploads> { Uploads.readable(store) }
 pub fn writable_uploads(feed: Feed) -> sql.Writable<Uploads> { Uploads.writable(feed.store) }
 
 pub type Sales {}
@@ -213,4 +214,5 @@ Sales is tables.OfTenant {
   tenant_column = "store_id"
 }
 
+pub fn sales(store: Store) -> sql.Rows<Sales> { Sales.readable(store) }
 pub fn writable_sales(feed: Feed) -> sql.Writable<Sales> { Sales.writable(feed.store) }

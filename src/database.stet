@@ -108,5 +108,13 @@ pub Migrations is db.Schema {
         create index sale_by_hour on sale (store_id, hour)
         """,
     ),
+    db.step(
+      "add_sighting",
+      """
+        alter table movement add column sighting text;
+        create index movement_sightings on movement (store_id, product_id, at)
+          where sighting is not null
+        """,
+    ),
   ]
 }

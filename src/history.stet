@@ -1,5 +1,6 @@
 // What a product's past says: since when it has been silent, and how fast it sold before that.
 import sql { Row }
+import ./stock { Event, Levels }
 import ./traffic { Traffic }
 
 pub data Sale { hour: Moment, units: Int }
@@ -9,6 +10,16 @@ pub data Sale { hour: Moment, units: Int }
 pub type Shelf = empty | stocked
 pub Shelf is Row
 pub data Sighting { at: Moment, shelf: Shelf }
+
+// Returns what an event shows about the shelf, given the record before it.
+pub fn shelf_shown_by(event: Event, recorded: Levels) -> Shelf? {
+  match event {
+    :count(found) => if found.shelf > 0 { :stocked } else { :empty }
+    :delivery(to, _) if recorded.total() <= 0 or (to is :shelf and recorded.shelf <= 0) => :empty
+    :move(:shelf, _) if recorded.shelf <= 0 => :empty
+    :delivery(_, _) | :move(_, _) | :sale(_) => none
+  }
+}
 
 // Both lists are in order of time. The sales include any in closed hours.
 pub data History { sales: List<Sale>, sightings: List<Sighting> }

@@ -5,6 +5,7 @@ import json { Json }
 import sql { Row }
 import server/db { Tx }
 import ./access { Store }
+import ./history { Shelf }
 import ./stock { Event, Levels, Stock, When }
 
 pub data Entry { product_id: Int, event: Event }
@@ -23,7 +24,7 @@ fn kind_of(event: Event) -> Kind {
 }
 
 data ProductStock is Row { product_id: Int, stock: Stock }
-data Movement is Row { product_id: Int, kind: Kind, at: Moment, change: Levels }
+data Movement is Row { product_id: Int, kind: Kind, at: Moment, change: Levels, sighting: Shelf? }
 
 fn load(edit tx: Tx, store: Store, ids: [Int]) -> Map<Int, Stock> {
   rows = tx.all<ProductStock>("select * from {access.stocks(store)} where product_id = any({ids})")
@@ -40,12 +41,24 @@ pub fn post(edit tx: Tx, store: Store, when: When, entries: [Entry]) {
   var movements = List<Movement>()
   for entry in entries {
     edit stock = stocks.get_or_insert(entry.product_id, Stock.empty())
+    sighting = if stock.has_counted(when) {
+      none
+    } else {
+      history.shelf_shown_by(entry.event, stock.levels)
+    }
+
     change = stock.apply(entry.event, when) catch _ {
       fail error.conflict("the record has too few there, so count it first", code: "not_enough")
     }
 
     kind = kind_of(entry.event)
-    movements.push(Movement { product_id: entry.product_id, kind, at: when.moment(), change })
+    movements.push(Movement {
+      product_id: entry.product_id,
+      kind,
+      at: when.moment(),
+      change,
+      sighting,
+    })
   }
 
   rows = stocks.map((product_id, stock) => ProductStock { product_id, stock })

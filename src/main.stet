@@ -12,6 +12,7 @@ import ./access
 import ./accounts
 import ./back_room
 import ./catalog
+import ./checklist
 import ./database
 import ./opening_hours
 import ./sales
@@ -24,6 +25,7 @@ fn add_routes(edit router: http.Router<Text>) {
   back_room.add_routes(edit router)
   opening_hours.add_routes(edit router)
   sales.add_routes(edit router)
+  checklist.add_routes(edit router)
   router.health("/healthz", () => true)
 }
 

@@ -293,3 +293,114 @@ test "an upload has to be a whole hour that has ended, with figures that agree" 
     expect stock_of(shop, "tea") == (-1, 0)
   })
 }
+
+// ## The checklist
+
+// Each product sells at its pace in the first three hours of February 27, to 100 customers an hour.
+// That leaves 6 apricot jams on the shelf, 20 peach and 20 teas.
+fn trading_shop(name: Str = "High Street") -> Shop {
+  shop = shop_with_products(name)
+  for (sku, units) in [("apricot", 12), ("peach", 23), ("tea", 29)] {
+    expect deliver(shop, "{name} {sku}", sku, units, "shelf", march(-1, 8)).status() == 201
+  }
+
+  sell(shop, -1, 8, 11, [("apricot", 2), ("peach", 1), ("tea", 3)])
+  shop
+}
+
+fn sell(shop: Shop, day: Int, from: Int, until: Int, sold: [(Str, Int)], customers: Int = 100) {
+  for hour in from..until {
+    expect upload(shop.feed, march(day, hour), sold, customers).status() == 204
+  }
+}
+
+fn suspects(shop: Shop) -> List<Text> {
+  list = shop.clerk.get("/checklist")
+  List.filled_by(list.int_at("items.size"), i => list.text_at("items.{i}.sku"))
+}
+
+test "silent products are listed with the fastest first, and their stock is left alone" {
+  with_server(() => {
+    shop = trading_shop()
+    sell(shop, -1, 11, 14, [])
+    expect suspects(shop) == ["tea", "apricot"]
+
+    sell(shop, -1, 14, 16, [])
+    expect suspects(shop) == ["tea", "apricot", "peach"]
+    list = shop.clerk.get("/checklist?limit=1")
+    expect list.int_at("suspects") == 3 and list.int_at("items.size") == 1
+    expect list.json_at("items.0.expected_units") == "15"
+    expect time.parse(list.text_at("items.0.silence.since")) == march(-1, 11)
+    expect time.parse(list.text_at("judged_until")) == march(-1, 16)
+    expect ["apricot", "peach", "tea"].map(sku => stock_of(shop, sku))[..]
+      == [(6, 0), (20, 0), (20, 0)]
+    expect shop.feed.get("/checklist").status() == 403
+  })
+}
+
+test "silence is weighed by traffic, and one sale ends it" {
+  with_server(() => {
+    shop = trading_shop()
+    sell(shop, -1, 11, 19, [], customers: 10)
+    expect suspects(shop).is_empty()
+
+    sell(shop, -1, 19, 20, [], customers: 500)
+    expect suspects(shop) == ["tea", "apricot", "peach"]
+
+    sell(shop, -1, 20, 21, [("tea", 1)])  // It's after closing, but the tea was there.
+    expect suspects(shop) == ["apricot", "peach"]
+  })
+}
+
+test "missing uploads aren't silence, until they arrive and show it" {
+  with_server(() => {
+    shop = trading_shop()
+    sell(shop, 1, 8, 9, [])
+    expect suspects(shop).is_empty()
+
+    sell(shop, 0, 12, 13, [])
+    expect suspects(shop) == ["tea"]
+    expect shop.clerk.get("/checklist").int_at("items.0.silence.open_hours") == 2
+  })
+}
+
+test "closed hours aren't silence, however busy the upload says they were" {
+  with_server(() => {
+    shop = trading_shop()
+    sell(shop, -1, 20, 22, [], customers: 9000)
+    sell(shop, 0, 7, 8, [], customers: 9000)
+    expect set_hours(shop.manager, march(1, 0), daily(0, 24)).status() == 204
+    expect suspects(shop).is_empty()
+
+    sell(shop, 0, 8, 10, [])
+    expect suspects(shop) == ["tea"]
+    expect add_closure(shop.manager, march(0, 0), march(1, 0)).status() == 201
+    expect suspects(shop).is_empty()
+  })
+}
+
+test "a product that's known to be sold out isn't suspected, nor blamed for that time later" {
+  with_server(() => {
+    shop = trading_shop()
+    sell(shop, -1, 11, 12, [("apricot", 6)])
+    sell(shop, -1, 12, 18, [])
+    expect not suspects(shop).has("apricot")
+
+    _ = deliver(shop, "D2", "apricot", 6, "back", march(0, 8))
+    sell(shop, 0, 8, 9, [])
+    expect not suspects(shop).has("apricot")
+
+    sell(shop, 0, 9, 10, [])
+    expect suspects(shop).has("apricot")
+  })
+}
+
+test "a silence of over four weeks isn't forgotten" {
+  with_server(() => {
+    shop = shop_with_products()
+    _ = deliver(shop, "D1", "tea", 20, "shelf", march(-100, 8))
+    sell(shop, -100, 8, 11, [("tea", 3)])
+    sell(shop, 0, 8, 10, [])
+    expect suspects(shop) == ["tea"]
+  })
+}

@@ -23,6 +23,8 @@ pub fn Evidence.expected_units(self) -> F64 {
 
 pub fn Evidence.chance_of_silence(self) -> F64 { (-@expected_units()).exp() }
 
+pub fn to_hundredths(estimate: F64) -> F64 { (estimate * 100.0).round() / 100.0 }
+
 // When five units were expected, luck gives no sale less than once in a hundred times.
 const suspicious_units = 5
 
