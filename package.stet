@@ -12,4 +12,4 @@ limits src/main.stet
   // Stock figures change only through the ledger, and only for something that a person or a till
   // has reported.
   only src/ledger may use src/access.writable_stocks, src/access.writable_movements
-  only src/back_room, src/sales may use src/ledger.post
+  only src/back_room, src/checks, src/sales may use src/ledger.post

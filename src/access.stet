@@ -216,3 +216,15 @@ Sales is tables.OfTenant {
 
 pub fn sales(store: Store) -> sql.Rows<Sales> { Sales.readable(store) }
 pub fn writable_sales(feed: Feed) -> sql.Writable<Sales> { Sales.writable(feed.store) }
+
+pub type Checks {}
+
+Checks is tables.OfTenant {
+  Tenant = StoreKind
+  name = "shelf_check"
+  tenant_column = "store_id"
+  outlives = ["account_id"]
+}
+
+pub fn checks(manager: Manager) -> sql.Rows<Checks> { Checks.readable(manager.store) }
+pub fn writable_checks(clerk: Clerk) -> sql.Writable<Checks> { Checks.writable(clerk.store) }

@@ -51,7 +51,7 @@ fn add_delivery(clerk: Clerk, edit tx: Tx, new: Delivery) -> Created<Added> {
     entries.push(Entry { product_id: ids[at], event: :delivery(line.to, line.units) })
   }
 
-  ledger.post(edit tx, clerk.store, when, entries)
+  _ = ledger.post(edit tx, clerk.store, when, entries)
   Created(added)
 }
 
@@ -61,7 +61,7 @@ fn add_move(clerk: Clerk, edit tx: Tx, new: Move) -> Levels {
   when = when_reported(new.at)
   product_id = catalog.find(edit tx, clerk.store, new.sku).id
   entry = Entry { product_id, event: :move(new.to, new.units) }
-  ledger.post(edit tx, clerk.store, when, [entry])
+  _ = ledger.post(edit tx, clerk.store, when, [entry])
   ledger.stock_of(edit tx, clerk.store, product_id).levels
 }
 

@@ -116,5 +116,23 @@ pub Migrations is db.Schema {
           where sighting is not null
         """,
     ),
+    db.step(
+      "create_check",
+      """
+        create table shelf_check (
+          id bigserial,
+          store_id bigint not null,
+          product_id bigint not null,
+          account_id bigint not null,
+          at timestamptz not null,
+          outcome text not null,
+          shelf bigint not null,  -- This and `back` are the difference that was found.
+          back bigint not null,
+          note text,
+          primary key (store_id, id),
+          foreign key (store_id, product_id) references product (store_id, id),
+          foreign key (store_id, account_id) references account (store_id, id))
+        """,
+    ),
   ]
 }

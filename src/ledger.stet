@@ -36,7 +36,8 @@ pub fn stock_of(edit tx: Tx, store: Store, product_id: Int) -> Stock {
   load(edit tx, store, [product_id]).get(product_id) else Stock.empty()
 }
 
-pub fn post(edit tx: Tx, store: Store, when: When, entries: [Entry]) {
+// Returns the change that each entry made.
+pub fn post(edit tx: Tx, store: Store, when: When, entries: [Entry]) -> List<Levels> {
   var stocks = load(edit tx, store, entries.map(entry => entry.product_id))
   var movements = List<Movement>()
   for entry in entries {
@@ -67,4 +68,5 @@ pub fn post(edit tx: Tx, store: Store, when: When, entries: [Entry]) {
     set shelf = excluded.shelf, back = excluded.back, counted_at = excluded.counted_at
     """)
   _ = tx.insert_all(access.writable_movements(store), movements)
+  movements.map(movement => movement.change)
 }

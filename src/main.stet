@@ -13,6 +13,7 @@ import ./accounts
 import ./back_room
 import ./catalog
 import ./checklist
+import ./checks
 import ./database
 import ./opening_hours
 import ./sales
@@ -26,6 +27,7 @@ fn add_routes(edit router: http.Router<Text>) {
   opening_hours.add_routes(edit router)
   sales.add_routes(edit router)
   checklist.add_routes(edit router)
+  checks.add_routes(edit router)
   router.health("/healthz", () => true)
 }
 

@@ -4,9 +4,10 @@ import keys { FakeKeys }
 import tasks
 import time
 import server/db { Schema }
-import server/scenarios { Reply, TestClient, anonymous, as_user }
+import server/scenarios { Reply, TestClient, anonymous, as_user, wait }
 import server/test_db
 import ./calendar { Opening, Weekday }
+import ./stock { Levels }
 
 with scenarios
 
@@ -402,5 +403,94 @@ test "a silence of over four weeks isn't forgotten" {
     sell(shop, -100, 8, 11, [("tea", 3)])
     sell(shop, 0, 8, 10, [])
     expect suspects(shop) == ["tea"]
+  })
+}
+
+// ## Checks
+
+fn levels(pair: (Int, Int)) -> Levels { Levels { shelf: pair.0, back: pair.1 } }
+
+fn report(client: TestClient, sku: Str, recorded: (Int, Int), found: (Int, Int)) -> Reply {
+  body = json.object().put("sku", sku).put("recorded", levels(recorded)).put("found", levels(found))
+  client.post("/checks", body.finish())
+}
+
+test "a check corrects the stock by the difference found, and takes the product off the list" {
+  with_server(() => {
+    shop = trading_shop()
+    sell(shop, -1, 11, 16, [])
+    for (sku, recorded, found, outcome, difference) in [
+      ("apricot", (6, 0), (0, 0), "gone", (-6, 0)),
+      ("peach", (20, 0), (0, 24), "in_back", (-20, 24)),
+      ("tea", (20, 0), (20, 0), "on_shelf", (0, 0)),
+    ] {
+      expect suspects(shop).has(sku)
+      reply = report(shop.clerk, sku, recorded, found)
+      expect reply.text_at("outcome") == outcome
+      expect reply.json_at("difference") == json.encode(levels(difference))
+      expect stock_of(shop, sku) == found and not suspects(shop).has(sku)
+    }
+
+    expect shop.manager.get("/checks").int_at("items.1.difference.back") == 24
+    expect shop.clerk.get("/checks").status() == 403
+    expect report(shop.feed, "tea", (20, 0), (0, 0)).status() == 403
+    expect report(shop.clerk, "tea", (20, 0), (-1, 0)).status() == 400
+  })
+}
+
+test "a count that's older than a delivery doesn't undo it" {
+  with_server(() => {
+    shop = trading_shop()
+    _ = deliver(shop, "D2", "apricot", 6, "back")
+    expect report(shop.clerk, "apricot", (6, 0), (0, 0)).text_at("code") == "record_changed"
+    expect stock_of(shop, "apricot") == (6, 6)
+  })
+}
+
+test "when two clerks report the same loss at once, it's taken off once" {
+  with_server(() => {
+    shop = trading_shop()
+    statuses = tasks.map_index(2, _ => report(shop.clerk, "tea", (20, 0), (15, 0)).status())
+    expect statuses.sorted() == [201, 409] and stock_of(shop, "tea") == (15, 0)
+  })
+}
+
+test "a delivery that races a check is never lost" {
+  with_server(() => {
+    shop = trading_shop()
+    statuses = tasks.map_index(2, i => {
+      if i == 0 { return report(shop.clerk, "tea", (20, 0), (15, 0)).status() }
+      deliver(shop, "D2", "tea", 6, "back").status()
+    })
+
+    expect (statuses == [201, 201] and stock_of(shop, "tea") == (15, 6))
+      or (statuses == [409, 201] and stock_of(shop, "tea") == (20, 6))
+  })
+}
+
+test "late news of what a count already saw doesn't change the stock again" {
+  with_server(() => {
+    shop = trading_shop()
+    expect report(shop.clerk, "tea", (20, 0), (16, 12)).status() == 201
+    sell(shop, 1, 8, 9, [("tea", 4), ("peach", 1)])
+    expect deliver(shop, "D2", "tea", 12, "back", march(1, 7)).status() == 201
+    expect stock_of(shop, "tea") == (16, 12) and stock_of(shop, "peach") == (19, 0)
+
+    wait(1h)
+    sell(shop, 1, 9, 10, [("tea", 1)])  // The count was in this hour.
+    expect stock_of(shop, "tea") == (15, 12)
+  })
+}
+
+test "a product that stays silent after a check comes back on the list" {
+  with_server(() => {
+    shop = trading_shop()
+    expect report(shop.clerk, "tea", (20, 0), (0, 20)).status() == 201
+    wait(3h)
+    sell(shop, 1, 9, 11, [])
+    expect not suspects(shop).has("tea")
+
+    sell(shop, 1, 11, 12, [])
+    expect suspects(shop).has("tea")
   })
 }

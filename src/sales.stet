@@ -63,7 +63,7 @@ fn upload(feed: Feed, edit tx: Tx, new: Upload) {
   sales = access.writable_sales(feed)
   replaced = tx.execute_all<Sale>("delete from {sales} where hour = {hour} returning *")
   _ = tx.insert_all(sales, sold)
-  ledger.post(edit tx, feed.store, :earlier(hour + 1h), differences(replaced, sold))
+  _ = ledger.post(edit tx, feed.store, :earlier(hour + 1h), differences(replaced, sold))
 }
 
 fn differences(before: [Sale], after: [Sale]) -> List<Entry> {

@@ -1,0 +1,75 @@
+// What a clerk found on the shelf and in the back room.
+import error
+import json { Json }
+import sql { Row }
+import server/db { Page, Tx }
+import server/http { Created }
+import server/owned
+import server/row
+import server/verbs { Verbs }
+import ./access { Clerk, Manager }
+import ./catalog { Sku }
+import ./ledger { Entry }
+import ./stock { Count, Levels }
+import ./stores { Added }
+
+pub fn add_routes(edit router: http.Router<Text>) {
+  router.change("POST /checks", add_check)
+  router.query("GET /checks", list_checks)
+}
+
+// Where the product turned out to be.
+type Outcome = on_shelf | in_back | gone
+Outcome is Json
+Outcome is Row
+
+fn outcome_of(found: Count) -> Outcome {
+  if found.shelf > 0 { :on_shelf } else if found.back > 0 { :in_back } else { :gone }
+}
+
+type Note = Text where 1 <= it.char_count() <= 1000
+
+// `recorded` is what the clerk was shown. If the record has changed since, the count may be older
+// than that change, and saving it would undo a delivery or a move.
+data Finding is Json { sku: Sku, recorded: Levels, found: Count, note: Note? = none }
+
+data Correction is Json { id: Int, outcome: Outcome, difference: Levels, stock: Levels }
+
+fn add_check(clerk: Clerk, edit tx: Tx, new: Finding) -> Created<Correction> {
+  product = catalog.find(edit tx, clerk.store, new.sku)
+  if product.stock != new.recorded {
+    fail error.conflict("the record has changed, so look again", code: "record_changed")
+  }
+
+  (now, outcome) = (Clock.now(), outcome_of(new.found))
+  entry = Entry { product_id: product.id, event: :count(new.found) }
+  difference = ledger.post(edit tx, clerk.store, :now(now), [entry])[0]
+  added = row.required(tx.execute_one<Added>("""
+    insert into {access.writable_checks(clerk)}
+      (product_id, account_id, at, outcome, shelf, back, note)
+    values ({product.id}, {clerk.account_id}, {now}, {outcome}, {difference.shelf},
+      {difference.back}, {new.note})
+    returning *
+    """))
+
+  stock = ledger.stock_of(edit tx, clerk.store, product.id).levels
+  Created(Correction { id: added.id, outcome, difference, stock })
+}
+
+data Check is Json, Row {
+  id: Int,
+  sku: Text,
+  at: Moment,
+  account_id: Int,
+  outcome: Outcome,
+  difference: Levels,
+  note: Text?,
+}
+
+fn list_checks(manager: Manager, edit tx: Tx, paging: owned.Wanted<100>) -> Page<Check> {
+  rows: sql.Rows<Check> = """
+    select shelf_check.id, sku, at, account_id, outcome, shelf, back, note
+    from {access.checks(manager)} join {access.products(manager.store)} on product.id = product_id
+    """
+  tx.page<Check>(rows, "id desc", paging.page())
+}
