@@ -26,7 +26,7 @@ pub type Sku = Text
   where 1 <= it.size <= 64 and it.bytes.all(c => sku_characters.has(c)),
     "must be 1 to 64 letters, digits, hyphens or underscores"
 
-type Money = Decimal(2)
+pub type Money = Decimal(2)
 pub type Price = Money where 0 <= it <= 1_000_000_000
 type CaseSize = Int where 1 <= it <= 10_000
 

@@ -2,12 +2,16 @@
 import json { Json }
 import server/db { Tx }
 import server/http
+import server/row
 import server/verbs { Verbs }
-import ./access { Clerk }
-import ./assess
+import ./access { Clerk, Store }
+import ./assess { Suspect }
+import ./catalog { Product }
+import ./hints { Hint, Overseller }
+import ./ledger
 import ./stock { Levels }
 import ./suspicion
-import ./traffic { Silence }
+import ./traffic { Silence, Traffic }
 
 // It's a `query`, so it can't save anything.
 pub fn add_routes(edit router: http.Router<Text>) {
@@ -24,6 +28,7 @@ data Item is Json {
   silence: Silence,
   expected_units: F64,
   chance_of_silence: F64,
+  hints: List<Hint>,
 }
 
 // `judged_until` tells a list that's empty because all is well from one whose uploads have stopped.
@@ -33,15 +38,59 @@ Checklist is Json { writes_null = true }
 fn show_checklist(clerk: Clerk, edit tx: Tx, wanted: Wanted) -> Checklist {
   traffic = assess.traffic_of(edit tx, clerk.store)
   suspects = assess.suspects(edit tx, clerk.store, traffic)
-  items = suspects.first_items(wanted.limit).map(suspect => Item {
+  listed = suspects.first_items(wanted.limit)
+  oversellers = find_oversellers(edit tx, clerk.store, listed, traffic)
+  items = listed.map(suspect => Item {
     sku: suspect.product.sku,
     name: suspect.product.name,
     recorded: suspect.product.stock,
     silence: suspect.evidence.silence,
     expected_units: suspicion.to_hundredths(suspect.evidence.expected_units()),
     chance_of_silence: suspect.evidence.chance_of_silence(),
+    hints: hints.for_product(
+      suspect.product,
+      oversellers.get(suspect.product.id) else [],
+      delivered_in_silence(edit tx, clerk.store, suspect),
+    ),
   })
 
   judged_until = traffic.hours.last().map(upload => upload.hour + 1h)
   Checklist { judged_until, suspects: suspects.size, items }
+}
+
+// Returns them by the suspect's id. Each family's history is read once, however many suspects it
+// has.
+fn find_oversellers(
+  edit tx: Tx,
+  store: Store,
+  listed: [Suspect],
+  traffic: Traffic,
+) -> Map<Int, List<Overseller>> {
+  var found = Map<Int, List<Overseller>>()
+  for family in Set.of(listed.filter_map(suspect => suspect.product.family)) {
+    silent = listed.filter(suspect => suspect.product.family == family)
+    earliest = silent.map(suspect => suspect.evidence.silence.since).min()
+      else panic("the family is a suspect's")
+    members = tx.all<Product>(
+      "select * from {catalog.products(store)} where family = {family} order by sku"
+    )
+    assess.each_history(edit tx, store, members, earliest, (similar, past) => {
+      for suspect in silent {
+        if suspect.product.id == similar.id { continue }
+        if hints.overseller(similar, past, suspect.evidence.silence, traffic) is some(overseller) {
+          found.get_or_insert(suspect.product.id, []).push(overseller)
+        }
+      }
+    })
+  }
+
+  found
+}
+
+fn delivered_in_silence(edit tx: Tx, store: Store, suspect: Suspect) -> Int {
+  row.required(tx.one<Int>("""
+    select coalesce(sum(shelf + back), 0)::bigint from {access.movements(store)}
+    where product_id = {suspect.product.id} and kind = {ledger.Kind.delivery}
+      and at >= {suspect.evidence.silence.since}
+    """))
 }

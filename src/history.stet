@@ -1,7 +1,7 @@
 // What a product's past says: since when it has been silent, and how fast it sold before that.
 import sql { Row }
 import ./stock { Event, Levels }
-import ./traffic { Traffic }
+import ./traffic { Traffic, Upload }
 
 pub data Sale { hour: Moment, units: Int }
 
@@ -38,6 +38,17 @@ pub fn History.silent_since(self) -> Moment? {
 
 pub fn History.last_on_shelf(self) -> Moment? {
   later_of(@end_of_last_sale(), @sightings.last_where(each => each.shelf is :stocked)?.at)
+}
+
+// Returns the units sold in these hours, which are in order.
+pub fn History.units_in(self, hours: [Upload]) -> Int {
+  var units = 0, next = 0
+  for upload in hours {
+    while next < @sales.size and @sales[next].hour < upload.hour { next += 1 }
+    if @sales.get(next) is some(sale) and sale.hour == upload.hour { units += sale.units }
+  }
+
+  units
 }
 
 // Four whole weeks, so that each day of the week weighs the same.

@@ -494,3 +494,53 @@ test "a product that stays silent after a check comes back on the list" {
     expect suspects(shop).has("tea")
   })
 }
+
+// ## Hints
+
+fn hints_for(shop: Shop, sku: Str) -> List<Text> {
+  at = suspects(shop).find(sku) else panic("it should be on the list")
+  list = shop.clerk.get("/checklist")
+  List.filled_by(
+    list.int_at("items.{at}.hints.size"),
+    i => list.text_at("items.{at}.hints.{i}.cause"),
+  )
+}
+
+test "a clerk is pointed to a case in the back, and to a delivery that hasn't sold" {
+  with_server(() => {
+    shop = trading_shop()
+    sell(shop, -1, 11, 14, [("peach", 1), ("tea", 3)])
+    expect hints_for(shop, "apricot") == ["missing"]
+
+    _ = deliver(shop, "D2", "apricot", 6, "back", march(-1, 9))
+    expect hints_for(shop, "apricot") == ["in_back"]
+
+    _ = deliver(shop, "D3", "apricot", 6, "back", march(-1, 12))
+    expect hints_for(shop, "apricot") == ["in_back", "delivery_unsold"]
+  })
+}
+
+test "a similar flavor is named if it sells well above its pace, and an unrelated product isn't" {
+  with_server(() => {
+    shop = trading_shop()
+    sell(shop, -1, 11, 14, [("peach", 2), ("tea", 20)])
+    expect hints_for(shop, "apricot") == ["missing"]
+
+    sell(shop, -1, 11, 14, [("peach", 5), ("tea", 20)])
+    sell(shop, -1, 20, 21, [("peach", 2)])  // It's closed, so the pace doesn't apply.
+    list = shop.clerk.get("/checklist")
+    expect list.text_at("items.0.hints.0.similar_sku") == "peach"
+    expect list.text_at("items.0.hints.0.advice")
+      .starts_with("Peach jam has sold 12 more than usual.")
+  })
+}
+
+test "a similar flavor is named if it has sold more than the record had" {
+  with_server(() => {
+    shop = trading_shop()
+    sell(shop, -1, 11, 14, [("peach", 1), ("tea", 3)])
+    sell(shop, -2, 8, 9, [("peach", 19)])
+    advice = shop.clerk.get("/checklist").text_at("items.0.hints.0.advice")
+    expect advice.starts_with("Peach jam has sold 2 more than the record had.")
+  })
+}
