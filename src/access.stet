@@ -228,3 +228,14 @@ Checks is tables.OfTenant {
 
 pub fn checks(manager: Manager) -> sql.Rows<Checks> { Checks.readable(manager.store) }
 pub fn writable_checks(clerk: Clerk) -> sql.Writable<Checks> { Checks.writable(clerk.store) }
+
+pub type Outages {}
+
+Outages is tables.OfTenant {
+  Tenant = StoreKind
+  name = "outage"
+  tenant_column = "store_id"
+}
+
+pub fn outages(manager: Manager) -> sql.Rows<Outages> { Outages.readable(manager.store) }
+pub fn writable_outages(clerk: Clerk) -> sql.Writable<Outages> { Outages.writable(clerk.store) }

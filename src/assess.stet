@@ -66,6 +66,16 @@ pub fn each_history(
   }
 }
 
+pub fn evidence_of(edit tx: Tx, store: Store, product: Product) -> Evidence? {
+  traffic = traffic_of(edit tx, store)
+  var evidence: Evidence? = none
+  each_history(edit tx, store, [product], Clock.now(), (_, past) => {
+    evidence = suspicion.evidence_of(product.stock, past, traffic)
+  })
+
+  evidence
+}
+
 pub data Suspect { product: Product, evidence: Evidence }
 
 // Returns all of the store's suspects, with the most suspicious first.

@@ -10,6 +10,7 @@ import server/verbs { Verbs }
 import ./access { Clerk, Manager }
 import ./catalog { Sku }
 import ./ledger { Entry }
+import ./lost_sales
 import ./stock { Count, Levels }
 import ./stores { Added }
 
@@ -42,6 +43,8 @@ fn add_check(clerk: Clerk, edit tx: Tx, new: Finding) -> Created<Correction> {
   }
 
   (now, outcome) = (Clock.now(), outcome_of(new.found))
+  if outcome is not :on_shelf { lost_sales.record_outage(edit tx, clerk, product, now) }
+
   entry = Entry { product_id: product.id, event: :count(new.found) }
   difference = ledger.post(edit tx, clerk.store, :now(now), [entry])[0]
   added = row.required(tx.execute_one<Added>("""

@@ -134,5 +134,20 @@ pub Migrations is db.Schema {
           foreign key (store_id, account_id) references account (store_id, id))
         """,
     ),
+    db.step(
+      "create_outage",
+      """
+        create table outage (
+          store_id bigint not null,
+          product_id bigint not null,
+          starts_at timestamptz not null,
+          ends_at timestamptz not null,
+          units integer not null,  -- This and `customers` are the product's pace.
+          customers integer not null,
+          price numeric(12, 2) not null,
+          foreign key (store_id, product_id) references product (store_id, id));
+        create index outage_by_end on outage (store_id, ends_at)
+        """,
+    ),
   ]
 }

@@ -61,7 +61,7 @@ const min_selling_hours = 3
 pub type PeriodTotal = Int where 1 <= it <= 1_000_000_000
 
 // A product sold this many units while this many customers came.
-pub data Pace { units: PeriodTotal, customers: PeriodTotal }
+pub data Pace is Row { units: PeriodTotal, customers: PeriodTotal }
 
 // Returns the pace in the period that ends at `end`, or none if there's too little to go by.
 pub fn History.pace_until(self, end: Moment, traffic: Traffic) -> Pace? {

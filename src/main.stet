@@ -15,6 +15,7 @@ import ./catalog
 import ./checklist
 import ./checks
 import ./database
+import ./lost_sales
 import ./opening_hours
 import ./sales
 import ./stores
@@ -28,6 +29,7 @@ fn add_routes(edit router: http.Router<Text>) {
   sales.add_routes(edit router)
   checklist.add_routes(edit router)
   checks.add_routes(edit router)
+  lost_sales.add_routes(edit router)
   router.health("/healthz", () => true)
 }
 

@@ -544,3 +544,62 @@ test "a similar flavor is named if it has sold more than the record had" {
     expect advice.starts_with("Peach jam has sold 2 more than the record had.")
   })
 }
+
+// ## Lost sales
+
+fn lost(shop: Shop, kind: Str, query: Str = "") -> Text {
+  reply = shop.manager.get("/lost-sales{query}")
+  "{reply.json_at("{kind}.units")} for {reply.json_at("{kind}.revenue")}"
+}
+
+test "a suspected loss is confirmed by an empty shelf, and dropped by a stocked one" {
+  with_server(() => {
+    shop = trading_shop()
+    sell(shop, -1, 11, 14, [("peach", 1)])
+    expect lost(shop, "suspected") == "15 for 39" and lost(shop, "confirmed") == "0 for 0"
+    expect shop.manager.get("/lost-sales").text_at("suspected.products.0.sku") == "apricot"
+
+    _ = report(shop.clerk, "apricot", (6, 0), (0, 6))
+    _ = report(shop.clerk, "tea", (20, 0), (20, 0))
+    expect lost(shop, "suspected") == "0 for 0" and lost(shop, "confirmed") == "6 for 21"
+    expect shop.clerk.get("/lost-sales").status() == 403
+
+    // A second check adds only the time since the first, and at the price as it then is.
+    wait(2h)
+    sell(shop, 1, 10, 11, [("peach", 1), ("tea", 3)])
+    expect shop.manager.post("/products", jams.replace("3.50", "5")).status() == 204
+    _ = report(shop.clerk, "apricot", (0, 6), (0, 6))
+    expect lost(shop, "confirmed") == "8 for 31"
+    expect shop.manager.get("/lost-sales").int_at("confirmed.products.size") == 1
+  })
+}
+
+test "a confirmed loss follows the uploads and closures that are entered after the check" {
+  with_server(() => {
+    shop = trading_shop()
+    sell(shop, -1, 11, 14, [])
+    _ = report(shop.clerk, "apricot", (6, 0), (0, 0))
+    sell(shop, 0, 10, 12, [])
+    expect lost(shop, "confirmed") == "10 for 35"
+
+    _ = add_closure(shop.manager, march(0, 11), march(0, 12))
+    expect lost(shop, "confirmed") == "8 for 28"
+
+    sell(shop, -1, 14, 15, [("apricot", 1)])
+    expect lost(shop, "confirmed") == "2 for 7"
+  })
+}
+
+test "a report has the checks of its own days" {
+  with_server(() => {
+    shop = trading_shop()
+    sell(shop, -1, 11, 14, [])
+    _ = report(shop.clerk, "apricot", (6, 0), (0, 0))
+    expect lost(shop, "confirmed", "?from=2027-03-01&to=2027-03-01") == "6 for 21"
+    expect lost(shop, "confirmed", "?to=2027-02-28") == "0 for 0"
+    expect lost(shop, "confirmed", "?from=2027-03-02&to=9998-12-31") == "0 for 0"
+    for query in ["from=2027-03-02", "to=9999-12-31", "from=0000-01-01"] {
+      expect shop.manager.get("/lost-sales?{query}").status() == 400
+    }
+  })
+}

@@ -1,0 +1,130 @@
+// What a store would have sold if its shelves had matched its records.
+import error
+import json { Json }
+import sql { Row }
+import time { Date }
+import server/db { Tx }
+import server/http
+import server/verbs { Verbs }
+import ./access { Clerk, Manager }
+import ./assess
+import ./catalog { Price, Product }
+import ./history { Pace }
+import ./stores
+import ./suspicion { Evidence, to_hundredths }
+import ./traffic { Traffic }
+
+pub fn add_routes(edit router: http.Router<Text>) {
+  router.with(assess.whole_store, group => group.query("GET /lost-sales", show_report))
+}
+
+// A silence that ended with a clerk finding the shelf empty. Its customers aren't saved, since
+// uploads and closures for that time may still be entered.
+data Outage is Row { product_id: Int, starts_at: Moment, ends_at: Moment, pace: Pace, price: Price }
+
+// Call this before the count is in the ledger, since that ends the silence.
+pub fn record_outage(edit tx: Tx, clerk: Clerk, product: Product, now: Moment) {
+  evidence = assess.evidence_of(edit tx, clerk.store, product) else return
+  tx.insert(access.writable_outages(clerk), Outage {
+    product_id: product.id,
+    starts_at: evidence.silence.since,
+    ends_at: now,
+    pace: evidence.pace,
+    price: product.price,
+  })
+}
+
+// These are estimates and not accounts, so they're floats.
+data Loss is Json { sku: Text, name: Text, units: F64, revenue: F64 }
+
+fn loss_of(sku: Str, name: Str, price: Price, evidence: Evidence) -> Loss {
+  units = evidence.expected_units()
+  Loss { sku, name, units, revenue: units * F64(price.units) / 100.0 }
+}
+
+data Confirmed is Row { sku: Text, name: Text, outage: Outage, last_sale: Moment? }
+
+fn confirmed_losses(
+  edit tx: Tx,
+  manager: Manager,
+  traffic: Traffic,
+  start: Moment,
+  end: Moment,
+) -> List<Loss> {
+  // An upload that came after the check may show that the product was still selling for a while.
+  rows = tx.all<Confirmed>("""
+    select sku, name, product_id, starts_at, ends_at, units, customers, outage.price,
+      (select max(sale.hour) from {access.sales(manager.store)}
+        where sale.product_id = outage.product_id
+          and sale.hour <= outage.ends_at - interval '1 hour') as last_sale
+    from {access.outages(manager)} join {access.products(manager.store)} on product.id = product_id
+    where ends_at >= {start} and ends_at < {end} order by sku, ends_at
+    """)
+
+  rows.map(row => {
+    outage = row.outage
+    since = if row.last_sale is some(hour) {
+      max(outage.starts_at, hour + 1h)
+    } else {
+      outage.starts_at
+    }
+
+    silence = traffic.silence_between(since, outage.ends_at)
+    loss_of(row.sku, row.name, outage.price, Evidence { pace: outage.pace, silence })
+  })
+}
+
+const max_products = 100
+
+// The totals cover every product, and the list has the costliest.
+data Summary is Json { units: F64, revenue: F64, products: List<Loss> }
+
+fn summarize(losses: [Loss]) -> Summary {
+  var by_sku = Map<Text, Loss>(), units = 0.0, revenue = 0.0
+  for loss in losses {
+    if loss.units == 0.0 { continue }
+    edit total = by_sku.get_or_insert(loss.sku, Loss { ..copy loss, units: 0.0, revenue: 0.0 })
+    total.units += loss.units
+    total.revenue += loss.revenue
+    units += loss.units
+    revenue += loss.revenue
+  }
+
+  costliest = by_sku.values().sorted_by(loss => -loss.revenue)
+  products = costliest.first_items(max_products).map(loss => Loss {
+    ..copy loss,
+    units: to_hundredths(loss.units),
+    revenue: to_hundredths(loss.revenue),
+  })
+
+  Summary { units: to_hundredths(units), revenue: to_hundredths(revenue), products }
+}
+
+type Day = Date where 2000 <= it.year <= 9998, "must be in the years 2000 to 9998"
+data Period is http.Query { from: Day? = none, to: Day? = none }
+
+fn shifted(day: Date, days: Int) -> Date {
+  day.plus_days(days) else panic("a Day has room around it")
+}
+
+// `confirmed` is for the checks in the period, and `suspected` is for the silences going on now.
+data Report is Json { from: Date, to: Date, confirmed: Summary, suspected: Summary }
+
+fn show_report(manager: Manager, edit tx: Tx, period: Period) -> Report {
+  zone = stores.zone_of(edit tx, manager.store)
+  to: Date = period.to else zone.to_local(Clock.now()).date
+  from: Date = period.from else shifted(to, -27)
+  if from > to {
+    fail error.with_field(error.bad_request("that's after the last day"), "from")
+  }
+
+  (start, end) = (zone.start_of_day(from), zone.start_of_day(shifted(to, 1)))
+  traffic = assess.traffic_of(edit tx, manager.store)
+  confirmed = confirmed_losses(edit tx, manager, traffic, start, end)
+  suspected = assess.suspects(edit tx, manager.store, traffic).map(suspect => {
+    product = suspect.product
+    loss_of(product.sku, product.name, product.price, suspect.evidence)
+  })
+
+  Report { from, to, confirmed: summarize(confirmed), suspected: summarize(suspected) }
+}
