@@ -3,6 +3,7 @@ import json
 import keys { FakeKeys }
 import tasks
 import time
+import server/access_test { Customer }
 import server/db { Schema }
 import server/scenarios { Reply, TestClient, anonymous, as_user, wait }
 import server/test_db
@@ -602,4 +603,61 @@ test "a report has the checks of its own days" {
       expect shop.manager.get("/lost-sales?{query}").status() == 400
     }
   })
+}
+
+// ## Failures, and keeping stores apart
+
+test "an upload and a check that are retried through any failure each count once" {
+  set_time_limit(5m)
+  with_server(() => {
+    shop = shop_with_products()
+    _ = deliver(shop, "D1", "tea", 10, "shelf")
+    _ = deliver(shop, "D2", "peach", 10, "shelf")
+    clerk = shop.clerk.with_header("idempotency-key", "k")
+    simulate(() => {
+      _ = upload(shop.feed, march(1, 8), [("tea", 3)])
+      _ = report(clerk, "peach", (10, 0), (4, 0))
+    })
+
+    expect upload(shop.feed, march(1, 8), [("tea", 3)]).status() == 204
+    expect report(clerk, "peach", (10, 0), (4, 0)).int_at("difference.shelf") == -6
+    expect stock_of(shop, "tea") == (7, 0) and stock_of(shop, "peach") == (4, 0)
+    expect shop.manager.get("/checks").int_at("items.size") == 1
+  })
+}
+
+fn set_up_store(name: Str) -> Customer {
+  shop = trading_shop(name)
+  _ = shop.manager.post("/products", jams.replace(" jam", " jam of {name}"))
+  sell(shop, -1, 11, 14, [])
+  _ = move(shop.clerk, "peach", 1, "back")
+  _ = report(shop.clerk, "apricot", (6, 0), (0, 0))
+  _ = report(shop.clerk, "peach", (19, 1), (19, 1))
+  _ = set_hours(shop.manager, march(2, 0), daily(9, 17))
+  _ = add_closure(shop.manager, march(3, 0), march(4, 0))
+  for list in ["/accounts", "/products", "/products/tea/movements", "/checks"] {
+    _ = shop.manager.get("{list}?after={shop.manager.get("{list}?limit=1").text_at("next")}")
+  }
+
+  Customer {
+    people: [shop.manager, shop.clerk, shop.feed],
+    staff: [admin()],
+    staff_only: ["/stores/*"],
+    refused: [
+      (shop.feed, "/* except /sales /healthz"),
+      (shop.clerk, "/accounts/*"),
+      (shop.clerk, "/closures/*"),
+      (shop.clerk, "/lost-sales"),
+      (shop.clerk, "/sales"),
+      (shop.clerk, "PUT /opening-hours"),
+      (shop.clerk, "POST /products"),
+      (shop.clerk, "GET /checks"),
+    ],
+  }
+}
+
+// This finds each route by itself, and fails if one store can see or change another's data.
+test "each route keeps stores apart, and each role to its work" {
+  set_time_limit(10m)
+  access_test.run(with_server, set_up_store)
 }
