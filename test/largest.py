@@ -1,0 +1,30 @@
+#!/usr/bin/env python3
+"""Sends the longest lists and the largest figures, and makes every product a suspect at once."""
+from harness import hours_ago, store
+
+MOST = 1_000_000
+skus = [f"{n:064}" for n in range(50_000)]
+
+
+def lines(units):
+    return [{"sku": sku, "units": units} for sku in skus]
+
+
+with store(opens=0, closes=24) as manager:
+    products = [{"sku": sku, "name": "Jam", "family": "jam", "price": 10**9} for sku in skus]
+    manager.timed("POST", "/products", {"products": products})
+    manager.timed("POST", "/deliveries", {"reference": "1", "at": hours_ago(9), "lines": lines(MOST)})
+    for ago in (4, 3, 2):
+        manager.timed("POST", "/sales", {"hour": hours_ago(ago), "customers": 1, "lines": lines(MOST // 4)})
+    manager.call("POST", "/sales", {"hour": hours_ago(1), "customers": MOST, "lines": []})
+
+    checklist = manager.timed("GET", "/checklist?limit=50")
+    assert checklist["suspects"] == len(skus)
+    assert [item["sku"] for item in checklist["items"]] == skus[:50]
+
+    finding = {"sku": skus[0], "recorded": checklist["items"][0]["recorded"], "found": {"shelf": 0, "back": MOST}}
+    assert manager.timed("POST", "/checks", finding)["stock"] == finding["found"]
+
+    report = manager.timed("GET", "/lost-sales")
+    assert report["confirmed"]["units"] == MOST // 4 * MOST
+    assert len(report["suspected"]["products"]) == 100
