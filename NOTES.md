@@ -7,6 +7,8 @@
   are taken to come after it, so a mistake leaves the record too low, and never invents stock.
 - **Do people buy one unit at a time?** The odds assume so, since uploads give only units. A product
   that's bought by the dozen is suspected sooner than it should be.
+- **Does the time of day matter?** Every customer is taken to be as likely to buy. A product that only
+  sells at breakfast may be suspected by the evening.
 
 ## Rules that must always hold
 1. Closed hours and missing sales uploads never count as silence.
@@ -15,4 +17,41 @@
 4. With equal silence and traffic, a faster seller ranks as more suspicious.
 5. Nothing is counted twice: not a repeated upload, not a repeated delivery, and not a late report of
    something that a clerk's count already included.
-6. Nobody sees or changes another store's data, and only managers see lost sales.
+6. Nobody sees or changes another store's data, and only managers see the report of lost sales.
+
+## Other rules
+Stock
+- Sales come off the shelf's figure, which may go below zero. Returns aren't taken: count them.
+- A move of more than the record has there gets 409 `not_enough`.
+- A delivery's reference can be used once in a store, and then gets 409 `already_delivered`.
+- A delivery, a move or an hour's sales that was over by the product's last count changes nothing.
+  It's listed among the movements with a change of zero.
+- A check gets 409 `record_changed` if the stock is no longer what the clerk was shown.
+- Any product may be checked, listed or not. That's also how to enter opening stock, or to write off
+  a product that's no longer sold.
+
+Sales and hours
+- An upload is the whole of its hour, and a second one replaces it. One with an unknown or a repeated
+  SKU, or with sales and no customers, is refused whole, and its hour stays missing.
+- Hours begin on the hour by the store's own clock, and opening hours are whole hours. A store's time
+  zone can't be changed.
+- A store's first hours also cover its past. An hour that a closure touches is closed.
+- A sale in a closed hour still changes the stock and ends a silence, but isn't part of the pace.
+
+Suspicion
+- A silence starts again at each sale, at each check, and when goods arrive where the record had none.
+  That last is judged by the record as it is when they're entered, so send old history in order.
+- The pace comes from the four weeks before the product was last known to be on the shelf, by a sale
+  or a check. It leaves out time when the shelf turned out to be empty.
+- A product that sold in fewer than three of those hours has no pace, and is never suspected. Nor is
+  one whose shelf and back room add up to zero or less.
+- Products that tie are listed by SKU.
+- A product of the same family is named in a hint if its record is below zero, or if it sold three
+  standard deviations, and at least three units, above its pace in the silence. At most three are.
+
+Lost sales
+- A check that finds the shelf empty, when the record had stock, confirms the silence's expected units
+  as lost. They're valued at the price and pace of that moment, and reported on the check's day.
+- Uploads and closures that are entered after a check still change its estimate.
+- Nothing is taken off for customers who bought something else, and nothing is counted while the
+  record has no stock. A report's totals cover every product, and its lists have the 100 costliest.

@@ -1,4 +1,94 @@
 # Shelfwatch
 
-An HTTP service on Postgres that spots products a store believes it has, but has stopped selling.
-SPEC.md describes it, and NOTES.md lists its rules.
+An HTTP service on Postgres that spots products a store believes it has, but has stopped selling. It
+takes deliveries, back-room moves and hourly sales, and gives clerks a short list of shelves to
+check, with the likely cause. Their counts correct the stock, and managers see the lost sales.
+
+A product's *pace* is its units per customer over four weeks. Its pace times the customers who have
+come since it last sold is the *expected units*. That ranks the list, and at five or more, luck
+explains the silence less than once in a hundred times. NOTES.md has the finer rules.
+
+## Running it
+
+Postgres 14 or later has to be installed.
+
+    export ADMIN_TOKEN=$(openssl rand -hex 16)
+    stet run        # serves http://127.0.0.1:8080, on a development database
+    stet release    # or builds a release in out/, which uses DATABASE_URL, HOST, PORT and HOSTS
+
+In a shell with the same ADMIN_TOKEN, this opens a store whose jam sells for three hours and stops:
+
+```sh
+api() { curl -s "127.0.0.1:8080$1" -H "Authorization: Bearer $token" ${2:+--json} ${2:+"$2"}; }
+ago() { date -u -d "$1 hours ago" +%FT%H:00:00Z; }
+
+token=$ADMIN_TOKEN
+store=$(api /stores '{"name": "High Street", "time_zone": "Europe/London", "week": [{"opens": 0,
+  "closes": 24, "days": ["monday", "tuesday", "wednesday", "thursday", "friday", "saturday",
+  "sunday"]}]}' | tr -dc 0-9)
+token=$(api /stores/$store/managers '{"name": "Mo"}' | sed 's/.*"token":"\([^"]*\)".*/\1/')
+
+api /products '{"products": [{"sku": "jam", "name": "Apricot jam", "price": 3.50, "case_size": 6}]}'
+api /deliveries '{"reference": "D1", "at": "'$(ago 6)'",
+  "lines": [{"sku": "jam", "units": 12, "to": "shelf"}, {"sku": "jam", "units": 6}]}'
+for n in 6 5 4; do
+  api /sales '{"hour": "'$(ago $n)'", "customers": 100, "lines": [{"sku": "jam", "units": 2}]}'
+done
+for n in 3 2 1; do api /sales '{"hour": "'$(ago $n)'", "customers": 100, "lines": []}'; done
+
+api /checklist   # The jam should have sold 6, and there's a case in the back.
+api /checks '{"sku": "jam", "recorded": {"shelf": 6, "back": 6}, "found": {"shelf": 0, "back": 6}}'
+api /moves '{"sku": "jam", "units": 6, "to": "shelf"}'
+api /lost-sales  # 6 units and 21 in revenue are confirmed.
+```
+
+## Routes
+
+Each takes a bearer token. An account belongs to one store, and a manager may also do what a clerk
+or a feed may. Fields with a `?` are optional, and times are RFC 3339.
+
+| Route | Who | Body, or what it gives |
+|-|-|-|
+| `POST /stores` | admin | `name`, `time_zone`, `week: [{days, opens, closes}]` |
+| `POST /stores/:id/managers` | admin | `name`. The reply has the token, which is shown once |
+| `POST /accounts` | manager | `name`, `role`: `manager`, `clerk` or `feed`. The same goes for its token |
+| `GET /accounts`, `DELETE /accounts/:id` | manager | Lists the accounts, or closes one |
+| `PUT /opening-hours` | manager | `week`, `since?`. It replaces the hours from then on, or from now |
+| `POST /closures`, `DELETE /closures/:id` | manager | `starts_at`, `ends_at`, which may be in the past |
+| `GET /opening-hours` | clerk | The timetables and closures |
+| `POST /products` | manager | `products: [{sku, name, price, family?, case_size?}]`, added or replaced by SKU. Similar flavors share a family |
+| `GET /products`, `GET /products/:sku` | clerk | Products with their stock |
+| `GET /products/:sku/movements` | clerk | Every change to its stock, with the latest entered first |
+| `POST /deliveries` | clerk | `reference`, `at?`, `lines: [{sku, units, to?}]`, to the `back` unless it says `shelf` |
+| `POST /moves` | clerk | `sku`, `units`, `to`, `at?` |
+| `POST /sales` | feed | `hour` (its start), `customers`, `lines: [{sku, units}]`, once the hour is over |
+| `GET /checklist?limit=` | clerk | The 10 most suspicious products (up to 50), with their odds and hints |
+| `POST /checks` | clerk | `sku`, `recorded` (as shown) and `found` (before restocking), each `{shelf, back}`, and `note?` |
+| `GET /checks` | manager | Past checks, with the differences that they found |
+| `GET /lost-sales?from=&to=` | manager | Losses that checks confirmed on those days (the last 28), and those suspected now |
+| `GET /healthz` | anyone | Whether it's up |
+
+Lists take `limit` and `after`, and give the `next` value of `after`. To retry a move or a check
+safely, send an `Idempotency-Key` header. A request may have 50,000 lines, in 8 MiB. A store of
+30,000 products and half a million lines of sales gets its checklist in about a second.
+
+## What's proved, and what's only tested
+
+Proved, for every input:
+- **A silence is made of just the uploaded hours that the calendar calls open,** both for the list
+  and for lost sales, and no hour that a closure touches is open. Reading the weekly hours in the
+  store's time zone, and finding when a silence began, are only tested.
+- **With equal silence and traffic, a faster seller is listed before a slower one,** and is suspected
+  whenever the slower one is, given that both have stock and a pace. Working out the pace is only
+  tested, against a plain model.
+- **The rule for a count changes the stock by exactly the difference found.** A delivery adds its
+  units, a sale takes its own, a move keeps the total, and none is applied if it's dated before the
+  last count. Loading and saving those figures is only tested.
+- **A product isn't suspected if its record has no stock,** or if no customer came in its silence.
+
+The compiler checks that the checklist and the report can't save anything, and that only deliveries,
+moves, sales and checks reach the ledger. So **suspicion alone never changes a stock figure.**
+
+Only tested: hints, the figures for odds and lost sales, repeated uploads and deliveries, calls that
+race, retries through crashes, and keeping stores and roles apart. The scripts in test/ run the built
+server on a simulated store with three emptied shelves, and on the longest requests.
