@@ -43,7 +43,6 @@ fn ended_by(hours: [Upload], end: Moment) -> [Upload] {
   count = hours.partition_point(upload => upload.hour + 1h <= end)
   proof filter_all(hours[..count], upload => upload.hour + 1h <= end)
   proof filter_none(hours[count..], upload => upload.hour + 1h <= end)
-  proof filter_join(hours[..count], hours[count..], upload => upload.hour + 1h <= end)
   hours[..count]
 }
 
