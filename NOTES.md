@@ -35,7 +35,8 @@ Sales and hours
   SKU, or with sales and no customers, is refused whole, and its hour stays missing.
 - Hours begin on the hour by the store's own clock, and opening hours are whole hours. A store's time
   zone can't be changed.
-- A store's first hours also cover its past. An hour that a closure touches is closed.
+- A store's first hours also cover its past. An hour that a closure touches is closed. If new hours
+  begin partway through an hour, it's open only if both the old and the new have it open.
 - A sale in a closed hour still changes the stock and ends a silence, but isn't part of the pace.
 
 Suspicion

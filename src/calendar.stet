@@ -21,7 +21,9 @@ pub data Timetable is Json { since: Moment, week: Week }
 // A holiday, a refit or a power cut.
 pub data Closure is Json, Row { id: Int, starts_at: Moment, ends_at: Moment }
 
-pub data Calendar { zone: Zone, timetables: List<Timetable>, closures: List<Closure> }
+pub type Timetables = List<Timetable> where every i in 1..it.size { it[i - 1].since < it[i].since }
+
+pub data Calendar { zone: Zone, timetables: Timetables, closures: List<Closure> }
 
 fn is_usually_open(week: [Opening], day: Weekday, hour: Int) -> Bool {
   week.any(opening => opening.days.has(day) and opening.opens <= hour < opening.closes)
@@ -37,8 +39,11 @@ pub fn Calendar.is_open(self, hour: Moment) -> Bool {
     return false
   }
 
-  // The timetables are in order of `since`.
-  timetable = @timetables.last_where(each => each.since <= hour) else return false
+  // New hours may begin partway through this one, and then they have to have it open too.
+  first = @timetables.find_last_where(each => each.since <= hour) else return false
   local = @zone.to_local(hour)
-  is_usually_open(timetable.week, Weekday.all[local.date.weekday() - 1], local.time.hour)
+  day = Weekday.all[local.date.weekday() - 1]
+  @timetables[first..].all(each => {
+    each.since >= hour + 1h or is_usually_open(each.week, day, local.time.hour)
+  })
 }

@@ -41,3 +41,31 @@ test "a closure closes each hour that it touches" {
   open = ["09", "10", "11", "12"].map(hour => calendar.is_open(at("2027-03-01T{hour}:00:00Z")))
   expect open == [true, false, false, true]
 }
+
+test "when new hours begin partway through an hour, both have to have it open" {
+  for (since, opens, closes, expected) in [
+    ("10:30:00", 8, 10, [true, false, false]),  // The store closes early.
+    ("10:59:59", 8, 10, [true, false, false]),
+    ("11:00:00", 8, 10, [true, true, false]),
+    ("10:30:00", 11, 20, [true, false, true]),
+    ("10:30:00", 8, 22, [true, true, true]),  // The change leaves this hour as it was.
+  ] {
+    var calendar = office_in("UTC")
+    calendar.timetables.push(weekdays(at("2027-03-01T{since}Z"), opens, closes))
+    expect ["09", "10", "11"].map(hour => calendar.is_open(at("2027-03-01T{hour}:00:00Z")))
+      == expected
+  }
+
+  var longer = office_in("UTC")
+  longer.timetables.push(weekdays(at("2027-03-01T20:30:00Z"), 8, 22))
+  expect not longer.is_open(at("2027-03-01T20:00:00Z"))
+  expect longer.is_open(at("2027-03-01T21:00:00Z"))
+}
+
+test "hours that hold for only a few minutes still close the hour" {
+  var calendar = office_in("UTC")
+  calendar.timetables.push(weekdays(at("2027-03-01T10:10:00Z"), 12, 20))
+  calendar.timetables.push(weekdays(at("2027-03-01T10:20:00Z"), 8, 20))
+  expect not calendar.is_open(at("2027-03-01T10:00:00Z"))
+  expect calendar.is_open(at("2027-03-01T11:00:00Z"))
+}

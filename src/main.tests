@@ -381,6 +381,17 @@ test "closed hours aren't silence, however busy the upload says they were" {
   })
 }
 
+test "an hour isn't silence if new hours closed the store partway through it" {
+  with_server(() => {
+    shop = trading_shop()
+    sell(shop, -1, 11, 13, [])
+    expect suspects(shop) == ["tea"]
+
+    expect set_hours(shop.manager, march(-1, 12) + 5m, daily(8, 12)).status() == 204
+    expect suspects(shop).is_empty()
+  })
+}
+
 test "a product that's known to be sold out isn't suspected, nor blamed for that time later" {
   with_server(() => {
     shop = trading_shop()
