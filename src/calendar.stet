@@ -1,7 +1,7 @@
 // When a store is open. An hour is known by the moment at which it begins.
 import json { Json }
 import sql { Row }
-import zone { Zone }
+import zone { LocalTime, Zone }
 
 pub type Weekday = monday | tuesday | wednesday | thursday | friday | saturday | sunday
 
@@ -29,8 +29,58 @@ fn is_usually_open(week: [Opening], day: Weekday, hour: Int) -> Bool {
   week.any(opening => opening.days.has(day) and opening.opens <= hour < opening.closes)
 }
 
+spec fn number_of(day: Weekday) -> Int {
+  match day {
+    :monday => 1
+    :tuesday => 2
+    :wednesday => 3
+    :thursday => 4
+    :friday => 5
+    :saturday => 6
+    :sunday => 7
+  }
+}
+
+spec fn includes(week: [Opening], clock: LocalTime) -> Bool {
+  any opening in week {
+    opening.opens <= clock.time.hour < opening.closes
+      and any day in opening.days { number_of(day) == clock.date.weekday() }
+  }
+}
+
+// A timetable is in force once it has begun, until a later one does.
+spec fn Calendar.is_in_force(self, timetable: Timetable, at: Moment) -> Bool {
+  timetable.since <= at and every other in @timetables { not (timetable.since < other.since <= at) }
+}
+
 // An hour that's closed for even a part counts as closed.
 pub fn Calendar.is_open(self, hour: Moment) -> Bool {
+  spec clock = @zone.to_local(hour)
+  spec has_closure = any closure in @closures {
+    closure.starts_at < hour + 1h and hour < closure.ends_at
+  }
+
+  // It's closed if the weekly hours that are in force at any moment of it leave it out.
+  claim every at: Moment {
+    every timetable in @timetables {
+      if hour <= at < hour + 1h and @is_in_force(timetable, at) and result {
+        includes(timetable.week, clock)
+      }
+    }
+  }
+
+  claim if every timetable in @timetables { hour < timetable.since } { not result }
+
+  // Nothing else closes it.
+  claim result
+    or has_closure
+    or (every timetable in @timetables { hour < timetable.since })
+    or any timetable in @timetables {
+      timetable.since < hour + 1h
+        and @is_in_force(timetable, max(hour, timetable.since))
+        and not includes(timetable.week, clock)
+    }
+
   claim every closure in @closures {
     if closure.starts_at < hour + 1h and hour < closure.ends_at { not result }
   }
