@@ -21,8 +21,11 @@ pub fn shelf_shown_by(event: Event, recorded: Levels) -> Shelf? {
   }
 }
 
-// Both lists are in order of time. The sales include any in closed hours.
-pub data History { sales: List<Sale>, sightings: List<Sighting> }
+pub type Sales = List<Sale> where every i in 1..it.size { it[i - 1].hour < it[i].hour }
+pub type Sightings = List<Sighting> where every i in 1..it.size { it[i - 1].at <= it[i].at }
+
+// The sales include any in closed hours.
+pub data History { sales: Sales, sightings: Sightings }
 
 fn later_of(a: Moment?, b: Moment?) -> Moment? {
   first = a else return b
@@ -31,12 +34,26 @@ fn later_of(a: Moment?, b: Moment?) -> Moment? {
 
 fn History.end_of_last_sale(self) -> Moment? { @sales.last().map(sale => sale.hour + 1h) }
 
+// Whether `at` is the end of the last hour with a sale, or the last of `seen`, whichever is later.
+spec fn is_latest_news(at: Moment, sales: [Sale], seen: [Sighting]) -> Bool {
+  (every sale in sales { sale.hour + 1h <= at })
+    and (every sighting in seen { sighting.at <= at })
+    and ((any sale in sales { sale.hour + 1h == at }) or any sighting in seen { sighting.at == at })
+}
+
 // A sighting explains the silence before it, so the silence to be explained starts again.
 pub fn History.silent_since(self) -> Moment? {
+  claim (result is none) == (@sales.is_empty() and @sightings.is_empty())
+  claim if result is some(at) { is_latest_news(at, @sales, @sightings) }
+
   later_of(@end_of_last_sale(), @sightings.last()?.at)
 }
 
 pub fn History.last_on_shelf(self) -> Moment? {
+  spec stocked = @sightings.filter(each => each.shelf is :stocked)
+  claim (result is none) == (@sales.is_empty() and stocked.is_empty())
+  claim if result is some(at) { is_latest_news(at, @sales, stocked) }
+
   later_of(@end_of_last_sale(), @sightings.last_where(each => each.shelf is :stocked)?.at)
 }
 
