@@ -80,16 +80,56 @@ pub type PeriodTotal = Int where 1 <= it <= 1_000_000_000
 // A product sold this many units while this many customers came.
 pub data Pace is Row { units: PeriodTotal, customers: PeriodTotal }
 
+spec fn History.has_sale(self, hour: Moment) -> Bool {
+  opaque
+  @sales.any(sale => sale.hour == hour)
+}
+
+spec fn History.sold_in_hour(self, hour: Moment) -> Int {
+  opaque
+  if @sales.find_where(sale => sale.hour == hour) is some(i) { @sales[i].units } else { 0 }
+}
+
+// The next sighting was of an empty shelf, and nothing sold before it.
+spec fn History.turned_out_empty(self, hour: Moment) -> Bool {
+  opaque
+  @sightings.find_where(sighting => sighting.at > hour) is some(i)
+    and @sightings[i].shelf is :empty
+    and every sale in @sales {
+      not (hour <= sale.hour and sale.hour + 1h <= @sightings[i].at)
+    }
+}
+
+spec fn History.could_buy(self, upload: Upload) -> Int {
+  if @has_sale(upload.hour) or not @turned_out_empty(upload.hour) { upload.customers } else { 0 }
+}
+
 // Returns the pace in the period that ends at `end`, or none if there's too little to go by.
 pub fn History.pace_until(self, end: Moment, traffic: Traffic) -> Pace? {
+  spec four_weeks = traffic.between(end - 672h, end)
+  claim (result is none) == (four_weeks.count(upload => @has_sale(upload.hour)) < 3)
+  claim if result is some(pace) {
+    pace.units == four_weeks.sum(upload => @sold_in_hour(upload.hour))
+      and pace.customers == four_weeks.sum(upload => @could_buy(upload))
+  }
+
   var units = 0, customers = 0, selling_hours = 0
   var next_sale = 0, next_sighting = 0
-  for upload in traffic.between(end - pace_period, end) {
+  hours = traffic.between(end - pace_period, end)
+  for at, upload in hours {
+    invariant selling_hours == hours[..at].count(each => @has_sale(each.hour))
+    invariant units == hours[..at].sum(each => @sold_in_hour(each.hour))
+    invariant customers == hours[..at].sum(each => @could_buy(each))
+    invariant next_sale == 0 or (at > 0 and @sales[next_sale - 1].hour < hours[at - 1].hour)
+    invariant next_sighting == 0
+      or (at > 0 and @sightings[next_sighting - 1].at <= hours[at - 1].hour)
+
     while next_sale < @sales.size and @sales[next_sale].hour < upload.hour { next_sale += 1 }
     while next_sighting < @sightings.size and @sightings[next_sighting].at <= upload.hour {
       next_sighting += 1
     }
 
+    proof next_news(self, upload.hour, next_sale, next_sighting)
     sale = @sales.get(next_sale)
     if sale is some(sold) and sold.hour == upload.hour {
       units += sold.units
@@ -109,4 +149,22 @@ pub fn History.pace_until(self, end: Moment, traffic: Traffic) -> Pace? {
 fn was_empty(next_sighting: Sighting?, next_sale: Sale?) -> Bool {
   sighting = next_sighting else return false
   sighting.shelf is :empty and not (next_sale is some(sale) and sale.hour + 1h <= sighting.at)
+}
+
+// The next sale and the next sighting say all that the pace needs to know of an hour.
+proof fn next_news(history: History, hour: Moment, next_sale: Size, next_sighting: Size) {
+  spec sales = history.sales
+  spec sightings = history.sightings
+
+  require next_sale <= sales.size and next_sighting <= sightings.size
+  require next_sale == 0 or sales[next_sale - 1].hour < hour
+  require next_sale == sales.size or sales[next_sale].hour >= hour
+  require next_sighting == 0 or sightings[next_sighting - 1].at <= hour
+  require next_sighting == sightings.size or sightings[next_sighting].at > hour
+
+  claim history.has_sale(hour) == (next_sale < sales.size and sales[next_sale].hour == hour)
+  claim history.sold_in_hour(hour)
+    == if history.has_sale(hour) { sales[next_sale].units } else { 0 }
+  claim history.turned_out_empty(hour)
+    == was_empty(sightings.get(next_sighting), sales.get(next_sale))
 }

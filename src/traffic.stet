@@ -32,6 +32,7 @@ pub fn Traffic.since(self, start: Moment) -> [Upload] {
 // Returns the hours that lie wholly between `start` and `end`.
 pub fn Traffic.between(self, start: Moment, end: Moment) -> [Upload] {
   claim result == @since(start).filter(upload => upload.hour + 1h <= end)
+  claim is_in_order(result)
 
   ended_by(@since(start), end)
 }
