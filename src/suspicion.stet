@@ -1,9 +1,10 @@
 // How unlikely a silence is. If a product had kept its pace, its sales in the silence would have
 // followed a Poisson distribution, whose mean is pace × customers. So that mean, the expected
 // units, ranks the products, and the chance of no sale at all is e to the minus that.
+import ./calendar { Calendar }
 import ./history { History, Pace }
 import ./stock { Levels }
-import ./traffic { Silence, Traffic }
+import ./traffic { Silence, Traffic, Upload, is_in_order }
 
 pub data Evidence { pace: Pace, silence: Silence }
 
@@ -11,9 +12,38 @@ pub data Evidence { pace: Pace, silence: Silence }
 pub fn evidence_of(recorded: Levels, history: History, traffic: Traffic) -> Evidence? {
   claim if recorded.shelf + recorded.back <= 0 { result is none }
 
+  // Any other product that has a pace is judged, by that pace and by the whole of its silence.
+  claim if history.last_on_shelf() is none { result is none }
+  claim if recorded.shelf + recorded.back > 0 and history.last_on_shelf() is some(end) {
+    result?.pace == history.pace_until(end, traffic)
+  }
+
+  claim if result is some(evidence) {
+    history.silent_since() is some(since) and evidence.silence == traffic.silence_since(since)
+  }
+
   if recorded.total() <= 0 { return none }
   pace = try history.pace_until(try history.last_on_shelf(), traffic)
   Evidence { pace, silence: traffic.silence_since(try history.silent_since()) }
+}
+
+// Closed hours and missing uploads are never evidence against a product, and every other hour is.
+pub proof fn evidence_is_open_and_uploaded(
+  recorded: Levels,
+  history: History,
+  calendar: Calendar,
+  uploads: [Upload],
+) {
+  require is_in_order(uploads)
+
+  spec open = uploads.filter(upload => calendar.is_open(upload.hour))
+
+  claim if evidence_of(recorded, history, Traffic(calendar, uploads)) returns some(evidence) {
+    spec silent = open.filter(upload => upload.hour >= evidence.silence.since)
+    history.silent_since() == some(evidence.silence.since)
+      and evidence.silence.open_hours == silent.size
+      and evidence.silence.customers == silent.sum(upload => upload.customers)
+  }
 }
 
 // This is for showing. Decisions compare whole numbers, so that rounding can't tie two products.
@@ -33,6 +63,7 @@ fn Evidence.weight(self) -> i128 { i128(@pace.units) * @silence.customers }
 
 pub fn Evidence.is_suspicious(self) -> Bool {
   claim if @silence.customers == 0 { not result }
+  claim result == (@pace.units * @silence.customers / @pace.customers >= 5)
 
   @weight() >= suspicious_units * @pace.customers
 }

@@ -7,7 +7,7 @@ import ./calendar { Calendar }
 pub type Customers = Int where 0 <= it <= 1_000_000
 pub data Upload is Row { hour: Moment, customers: Customers }
 
-fn is_in_order(uploads: [Upload]) -> Bool {
+pub fn is_in_order(uploads: [Upload]) -> Bool {
   every i in 1..uploads.size { uploads[i - 1].hour < uploads[i].hour }
 }
 
