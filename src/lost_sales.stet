@@ -22,6 +22,23 @@ pub fn add_routes(edit router: http.Router<Text>) {
 // uploads and closures for that time may still be entered.
 data Outage is Row { product_id: Int, starts_at: Moment, ends_at: Moment, pace: Pace, price: Price }
 
+// `last_sale` is the last hour with a sale that was over by the check.
+fn Outage.evidence(self, last_sale: Moment?, traffic: Traffic) -> Evidence {
+  spec since = result.silence.since
+  spec silent = traffic.hours
+    .filter(upload => upload.hour >= since)
+    .filter(upload => upload.hour + 1h <= @ends_at)
+
+  // No time is lost from before the outage or its last sale, and none after those is left out.
+  claim since >= @starts_at
+  claim if last_sale is some(hour) { since >= hour + 1h }
+  claim since == @starts_at or (last_sale is some(hour) and since == hour + 1h)
+  claim result.pace == @pace and result.silence.customers == silent.sum(upload => upload.customers)
+
+  start = if last_sale is some(hour) { max(@starts_at, hour + 1h) } else { @starts_at }
+  Evidence { pace: @pace, silence: traffic.silence_between(start, @ends_at) }
+}
+
 // Call this before the count is in the ledger, since that ends the silence.
 pub fn record_outage(edit tx: Tx, clerk: Clerk, product: Product, now: Moment) {
   evidence = assess.evidence_of(edit tx, clerk.store, product) else return
@@ -62,15 +79,7 @@ fn confirmed_losses(
     """)
 
   rows.map(row => {
-    outage = row.outage
-    since = if row.last_sale is some(hour) {
-      max(outage.starts_at, hour + 1h)
-    } else {
-      outage.starts_at
-    }
-
-    silence = traffic.silence_between(since, outage.ends_at)
-    loss_of(row.sku, row.name, outage.price, Evidence { pace: outage.pace, silence })
+    loss_of(row.sku, row.name, row.outage.price, row.outage.evidence(row.last_sale, traffic))
   })
 }
 
