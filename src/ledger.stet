@@ -26,7 +26,9 @@ fn kind_of(event: Event) -> Kind {
 data ProductStock is Row { product_id: Int, stock: Stock }
 data Movement is Row { product_id: Int, kind: Kind, at: Moment, change: Levels, sighting: Shelf? }
 
-fn load(edit tx: Tx, store: Store, ids: [Int]) -> Map<Int, Stock> {
+type Stocks = Map<Int, Stock>  // By the product's id.
+
+fn load(edit tx: Tx, store: Store, ids: [Int]) -> Stocks {
   rows = tx.all<ProductStock>("select * from {access.stocks(store)} where product_id = any({ids})")
   Map.of(rows, row => (row.product_id, row.stock))
 }
@@ -36,37 +38,104 @@ pub fn stock_of(edit tx: Tx, store: Store, product_id: Int) -> Stock {
   load(edit tx, store, [product_id]).get(product_id) else Stock.empty()
 }
 
-// Returns the change that each entry made.
-pub fn post(edit tx: Tx, store: Store, when: When, entries: [Entry]) -> List<Levels> {
-  var stocks = load(edit tx, store, entries.map(entry => entry.product_id))
+spec fn levels_in(stocks: Stocks, id: Int) -> Levels {
+  stocks.get(id)?.levels else Levels { shelf: 0, back: 0 }
+}
+
+spec fn shelf_change(movements: [Movement], id: Int) -> Int {
+  movements.sum(each => if each.product_id == id { each.change.shelf } else { 0 })
+}
+
+spec fn back_change(movements: [Movement], id: Int) -> Int {
+  movements.sum(each => if each.product_id == id { each.change.back } else { 0 })
+}
+
+// Each product's figures have changed by just the sum of its movements.
+spec fn adds_up(before: Stocks, movements: [Movement], after: Stocks) -> Bool {
+  every id: Int {
+    levels_in(after, id).shelf == levels_in(before, id).shelf + shelf_change(movements, id)
+      and levels_in(after, id).back == levels_in(before, id).back + back_change(movements, id)
+  }
+}
+
+// Returns the movement that explains the entry.
+fn apply_one(edit stock: Stock, when: When, entry: Entry) -> Movement {
+  sighting = if stock.has_counted(when) {
+    none
+  } else {
+    history.shelf_shown_by(entry.event, stock.levels)
+  }
+
+  change = stock.apply(entry.event, when) catch _ {
+    fail error.conflict("the record has too few there, so count it first", code: "not_enough")
+  }
+
+  kind = kind_of(entry.event)
+  Movement { product_id: entry.product_id, kind, at: when.moment(), change, sighting }
+}
+
+fn apply_all(edit stocks: Stocks, when: When, entries: [Entry]) -> List<Movement> {
+  claim if succeeds { adds_up(old stocks, result, stocks) }
+  claim if succeeds {
+    result.map(each => each.product_id) == entries.map(each => each.product_id)
+  }
+
+  claim if when is :now(_) and entries is [entry] and entry.event is :count(found) {
+    succeeds
+      and levels_in(stocks, entry.product_id).shelf == found.shelf
+      and levels_in(stocks, entry.product_id).back == found.back
+  }
+
+  // However many entries are late for a product's last count, its stock is left as it was.
+  claim every id: Int {
+    if succeeds and (old stocks).get(id) is some(stock) and stock.has_counted(when) {
+      stocks.get(id) == some(stock)
+    }
+  }
+
   var movements = List<Movement>()
   for entry in entries {
     edit stock = stocks.get_or_insert(entry.product_id, Stock.empty())
-    sighting = if stock.has_counted(when) {
-      none
-    } else {
-      history.shelf_shown_by(entry.event, stock.levels)
-    }
-
-    change = stock.apply(entry.event, when) catch _ {
-      fail error.conflict("the record has too few there, so count it first", code: "not_enough")
-    }
-
-    kind = kind_of(entry.event)
-    movements.push(Movement {
-      product_id: entry.product_id,
-      kind,
-      at: when.moment(),
-      change,
-      sighting,
-    })
+    movements.push(apply_one(edit stock, when, entry))
   }
 
+  movements
+}
+
+fn save(edit tx: Tx, store: Store, stocks: Stocks, movements: [Movement]) {
   rows = stocks.map((product_id, stock) => ProductStock { product_id, stock })
   _ = tx.insert_all(access.writable_stocks(store), rows, on_conflict: """
     (product_id) do update
     set shelf = excluded.shelf, back = excluded.back, counted_at = excluded.counted_at
     """)
   _ = tx.insert_all(access.writable_movements(store), movements)
+}
+
+// Returns the change that each entry made.
+pub fn post(edit tx: Tx, store: Store, when: When, entries: [Entry]) -> List<Levels> {
+  // What's saved adds up, starting from the figures that were read.
+  claim before save(_, _, after, movements) {
+    any load(_, _, ids) returned loaded {
+      adds_up(loaded, movements, after) and every each in movements { ids.has(each.product_id) }
+    }
+  }
+
+  claim save.calls.size <= 1
+  claim if succeeds {
+    any save(_, _, _, movements) returned _ { result == movements.map(each => each.change) }
+  }
+
+  // A count's change is the difference between what was found and what was read.
+  claim if succeeds and when is :now(_) and entries is [entry] and entry.event is :count(found) {
+    any load(_, _, _) returned loaded {
+      result is [change]
+        and change.shelf == found.shelf - levels_in(loaded, entry.product_id).shelf
+        and change.back == found.back - levels_in(loaded, entry.product_id).back
+    }
+  }
+
+  var stocks = load(edit tx, store, entries.map(entry => entry.product_id))
+  movements = apply_all(edit stocks, when, entries)
+  save(edit tx, store, stocks, movements)
   movements.map(movement => movement.change)
 }
