@@ -37,6 +37,22 @@ data Finding is Json { sku: Sku, recorded: Levels, found: Count, note: Note? = n
 data Correction is Json { id: Int, outcome: Outcome, difference: Levels, stock: Levels }
 
 fn add_check(clerk: Clerk, edit tx: Tx, new: Finding) -> Created<Correction> {
+  // All that it posts is the count that was sent, and only if the record is what the clerk saw.
+  claim ledger.post.calls.size <= 1
+  claim before ledger.post(_, _, when, entries) {
+    when is :now(_)
+      and entries is [only]
+      and only.event == :count(new.found)
+      and any catalog.find(_, _, sku) returned counted {
+        sku == new.sku and counted.id == only.product_id and counted.stock == new.recorded
+      }
+  }
+
+  // The clerk is told the change that was made.
+  claim if succeeds {
+    any ledger.post(_, _, _, _) returned changes { changes == [result.value.difference] }
+  }
+
   product = catalog.find(edit tx, clerk.store, new.sku)
   if product.stock != new.recorded {
     fail error.conflict("the record has changed, so look again", code: "record_changed")

@@ -15,10 +15,23 @@ import ./catalog
 import ./checklist
 import ./checks
 import ./database
+import ./ledger
 import ./lost_sales
 import ./opening_hours
 import ./sales
 import ./stores
+
+// Stock changes only for something that a person or a till has reported, and so never by suspicion.
+claim never uses ledger.post except [
+  back_room.add_delivery,
+  back_room.add_move,
+  sales.upload,
+  checks.add_check,
+]
+
+claim never uses ledger.save except [ledger.post]
+claim never uses access.writable_stocks except [ledger.save]
+claim never uses access.writable_movements except [ledger.save]
 
 fn add_routes(edit router: http.Router<Text>) {
   stores.add_routes(edit router)

@@ -44,6 +44,15 @@ data Sale is Row { product_id: Int, hour: Moment, units: Int }
 
 // A second upload for an hour replaces the first, and the stock changes only by what differs.
 fn upload(feed: Feed, edit tx: Tx, new: Upload) {
+  // The ledger gets only those differences, dated at the hour's end, so that it can tell whether a
+  // count has seen them.
+  claim ledger.post.calls.size <= 1
+  claim if succeeds { ledger.post returned _ }
+  claim before ledger.post(_, _, when, entries) {
+    when == :earlier(new.hour + 1h)
+      and any differences(_, _) returned changes { entries == changes }
+  }
+
   check_upload(edit tx, feed, new)
   hour: Moment = new.hour
   ids = catalog.ids_of_lines(edit tx, feed.store, new.lines.map(line => line.sku))
@@ -66,9 +75,42 @@ fn upload(feed: Feed, edit tx: Tx, new: Upload) {
   _ = ledger.post(edit tx, feed.store, :earlier(hour + 1h), differences(replaced, sold))
 }
 
+spec fn units_of(sales: [Sale], id: Int) -> Int {
+  sales.sum(sale => if sale.product_id == id { sale.units } else { 0 })
+}
+
 fn differences(before: [Sale], after: [Sale]) -> List<Entry> {
-  var extra = Map.of(after, sale => (sale.product_id, sale.units))
-  for sale in before { extra.get_or_insert(sale.product_id, 0) -= sale.units }
+  // A product is charged just what's new, so a repeated upload is charged nothing.
+  claim every entry in result {
+    entry.event is :sale(units)
+      and units != 0
+      and units == units_of(after, entry.product_id) - units_of(before, entry.product_id)
+  }
+
+  // It's charged that once.
+  claim every id: Int {
+    units_of(after, id) == units_of(before, id) or any entry in result { entry.product_id == id }
+  }
+
+  claim every later in 0..result.size {
+    every earlier in 0..later { result[earlier].product_id != result[later].product_id }
+  }
+
+  var extra = Map<Int, Int>()
+  for at, sale in after {
+    invariant every id: Int { (extra.get(id) else 0) == units_of(after[..at], id) }
+
+    extra.get_or_insert(sale.product_id, 0) += sale.units
+  }
+
+  for at, sale in before {
+    invariant every id: Int {
+      (extra.get(id) else 0) == units_of(after, id) - units_of(before[..at], id)
+    }
+
+    extra.get_or_insert(sale.product_id, 0) -= sale.units
+  }
+
   extra.retain((_, units) => units != 0)
   extra.map((product_id, units) => Entry { product_id, event: :sale(units) })
 }
