@@ -1,5 +1,6 @@
 // The tables.
 import server/db
+import server/db_rules
 import server/idempotency_sql
 
 pub type Migrations {}
@@ -149,5 +150,33 @@ pub Migrations is db.Schema {
         create index outage_by_end on outage (store_id, ends_at)
         """,
     ),
+    db_rules.on_insert(
+      "check_is_the_change_made",
+      "shelf_check",
+      """
+        (new.at, new.shelf, new.back) = (
+          select at, shelf, back from movement
+          where movement.store_id = new.store_id and movement.product_id = new.product_id
+            and kind = 'count'
+          order by id desc limit 1)
+        """,
+    ),
+    // Adding up at every write would make uploads three times as slow, and slower as movements pile
+    // up. So it's done at each check, and ledger.stet proves that each of its writes keeps the sum.
+    db_rules.on_insert(
+      "checked_stock_adds_up",
+      "shelf_check",
+      """
+        exists (
+          select 1 from stock
+          where stock.store_id = new.store_id and stock.product_id = new.product_id
+            and (stock.shelf, stock.back) = (
+              select sum(movement.shelf), sum(movement.back) from movement
+              where movement.store_id = new.store_id and movement.product_id = new.product_id))
+        """,
+    ),
+    db_rules.on_update("movement_is_final", "movement", "false"),
+    db_rules.on_delete("movement_is_kept", "movement", "false"),
+    db_rules.on_update("check_is_final", "shelf_check", "false"),
   ]
 }
