@@ -5,10 +5,10 @@ import tasks
 import time
 import server/access_test { Customer }
 import server/db { Schema }
-import server/scenarios { Reply, TestClient, anonymous, as_user, wait }
+import server/scenarios { Reply, TestClient, anonymous, as_user, move_clock, wait }
 import server/test_db
 import ./calendar { Opening, Weekday }
-import ./stock { Levels }
+import ./stock { Levels, Place }
 
 with scenarios
 
@@ -131,8 +131,9 @@ fn deliver(shop: Shop, reference: Str, sku: Str, units: Int, to: Str, at: Moment
   )
 }
 
-fn move(clerk: TestClient, sku: Str, units: Int, to: Str) -> Reply {
-  clerk.post("/moves", json.object().put("sku", sku).put("units", units).put("to", to).finish())
+fn move(clerk: TestClient, sku: Str, units: Int, to: Str, at: Moment? = none) -> Reply {
+  body = json.object().put("sku", sku).put("units", units).put("to", to).put("at", at)
+  clerk.post("/moves", body.finish())
 }
 
 // Returns the shelf's figure and the back room's, and checks that the movements add up to them.
@@ -494,6 +495,40 @@ test "late news of what a count already saw doesn't change the stock again" {
   })
 }
 
+test "correcting an upload after a count changes the stock only if its hour ended after the count" {
+  with_server(() => {
+    shop = trading_shop()
+    sell(shop, 1, 8, 9, [("tea", 4), ("peach", 4)])
+    expect report(shop.clerk, "tea", (16, 0), (11, 0)).status() == 201
+    wait(1h)
+    sell(shop, 1, 9, 10, [("tea", 2)])
+
+    // The tea was counted, and the peach jam wasn't.
+    for (units, peach) in [(9, 11), (1, 19), (0, 20), (4, 16)] {
+      sell(shop, 1, 8, 9, [("tea", units), ("peach", units)])
+      expect stock_of(shop, "tea") == (9, 0) and stock_of(shop, "peach") == (peach, 0)
+    }
+
+    sell(shop, 1, 9, 10, [("tea", 5)])
+    expect stock_of(shop, "tea") == (6, 0)
+    sell(shop, 1, 9, 10, [])
+    expect stock_of(shop, "tea") == (11, 0)
+  })
+}
+
+test "a correction that races a count is never taken off what the clerk found" {
+  with_server(() => {
+    shop = trading_shop()
+    statuses = simulate(only: [], () => tasks.map_index(2, i => {
+      if i == 0 { return report(shop.clerk, "tea", (20, 0), (15, 0)).status() }
+      upload(shop.feed, march(-1, 10), [("tea", 5)]).status()
+    }))
+
+    expect (statuses == [201, 204] and stock_of(shop, "tea") == (15, 0))
+      or (statuses == [409, 204] and stock_of(shop, "tea") == (18, 0))
+  })
+}
+
 test "a product that stays silent after a check comes back on the list" {
   with_server(() => {
     shop = trading_shop()
@@ -504,6 +539,119 @@ test "a product that stays silent after a check comes back on the list" {
 
     sell(shop, 1, 11, 12, [])
     expect suspects(shop).has("tea")
+  })
+}
+
+// ## The stock, against a diary
+
+// There are few of each thing, so that steps often meet on one product, hour or reference.
+type Good = tea | peach
+type Few = Int where 0 <= it <= 3
+type HoursAgo = Int where 0 <= it <= 2
+
+type Step =
+  | delivery(good: Good, reference: Few, units: Few, to: Place, ago: HoursAgo?)
+  | move(good: Good, units: Few, to: Place, ago: HoursAgo?)
+  | upload(ago: HoursAgo, tea: Few, peach: Few)
+  | count(good: Good, shelf: Few, back: Few)
+  | stale_count(good: Good)
+  | next_hour
+
+type Steps = List<Step> where it.size <= 24
+
+data Change { good: Good, at: Moment, levels: Levels }
+
+// It keeps no running figures, and has only the last version of each upload.
+data Diary {
+  counts: List<Change> = [],
+  arrivals: List<Change> = [],
+  sold: Map<(Good, Moment), Int> = Map(),
+  references: Set<Int> = Set(),
+  differences: List<Levels> = [],
+}
+
+fn Diary.is_after_count(self, good: Good, at: Moment) -> Bool {
+  @counts.all(count => count.good != good or count.at < at)
+}
+
+// The stock is the last count, and whatever has happened since.
+fn Diary.stock(self, good: Good) -> (Int, Int) {
+  counted = @counts.last_where(count => count.good == good)?.levels else levels((0, 0))
+  since = @arrivals.filter(each => each.good == good and @is_after_count(good, each.at))
+  var shelf = counted.shelf + since.sum(each => each.levels.shelf)
+  for (sold, hour), units in @sold {
+    if sold == good and @is_after_count(good, hour + 1h) { shelf -= units }
+  }
+
+  (shelf, counted.back + since.sum(each => each.levels.back))
+}
+
+fn Diary.take_step(edit self, shop: Shop, step: Step) {
+  wait(1s)  // No two steps are at the same moment.
+  now = Clock.now()
+  this_hour = Moment.from_seconds(now.seconds() / 3600 * 3600)
+  match step {
+    :delivery(good, reference, few, to, ago) => {
+      (units, at) = (few + 1, ago.map(hours => this_hour - 1h * hours))
+      reply = deliver(shop, "D{reference}", good.name, units, to.name, at)
+      expect reply.status() == if @references.has(reference) { 409 } else { 201 }
+      if @references.has(reference) { return }
+
+      @references.add(reference)
+      added = if to is :shelf { (units, 0) } else { (0, units) }
+      @arrivals.push(Change { good, at: at else now, levels: levels(added) })
+    }
+    :move(good, few, to, ago) => {
+      (units, at) = (few + 1, ago.map(hours => this_hour - 1h * hours))
+      (shelf, back) = @stock(good)
+      there = if to is :shelf { back } else { shelf }
+      is_refused = @is_after_count(good, at else now) and units > there
+      expect move(shop.clerk, good.name, units, to.name, at).status()
+        == if is_refused { 409 } else { 200 }
+      if is_refused { return }
+
+      shifted = if to is :shelf { (units, -units) } else { (-units, units) }
+      @arrivals.push(Change { good, at: at else now, levels: levels(shifted) })
+    }
+    :upload(ago, tea, peach) => {
+      hour = this_hour - 1h * (ago + 1)
+      sold: List<(Str, Int)> = [("tea", tea), ("peach", peach)]
+      expect upload(shop.feed, hour, sold.filter(line => line.1 > 0)).status() == 204
+      @sold[(Good.tea, hour)] = tea
+      @sold[(Good.peach, hour)] = peach
+    }
+    :count(good, shelf, back) => {
+      was = @stock(good)
+      expect report(shop.clerk, good.name, was, (shelf, back)).status() == 201
+      @counts.push(Change { good, at: now, levels: levels((shelf, back)) })
+      @differences.push(levels((shelf - was.0, back - was.1)))
+    }
+    :stale_count(good) => {
+      (shelf, back) = @stock(good)
+      expect report(shop.clerk, good.name, (shelf + 1, back - 1), (0, 0)).status() == 409
+    }
+    :next_hour => move_clock(1h)
+  }
+}
+
+test "the stock agrees with a diary, whatever order things are reported in" (steps: Steps) {
+  set_time_limit(5m)
+  with_server(() => {
+    shop = shop_with_products()
+    var diary = Diary {}
+    for step in steps {
+      diary.take_step(shop, step)
+      for good in Good.all { expect stock_of(shop, good.name) == diary.stock(good) }
+    }
+
+    // Looking for suspects changes nothing.
+    expect shop.clerk.get("/checklist").status() == 200
+    expect shop.manager.get("/lost-sales").status() == 200
+    for good in Good.all { expect stock_of(shop, good.name) == diary.stock(good) }
+
+    checks = shop.manager.get("/checks")
+    expect List.filled_by(checks.int_at("items.size"), i => checks.json_at("items.{i}.difference"))
+      == diary.differences.reversed().map(each => json.encode(each))
   })
 }
 
