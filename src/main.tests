@@ -7,6 +7,7 @@ import server/access_test { Customer }
 import server/db { Schema }
 import server/scenarios { Reply, TestClient, anonymous, as_user, move_clock, wait }
 import server/test_db
+import server/two_worlds
 import ./calendar { Opening, Weekday }
 import ./stock { Levels, Place }
 
@@ -655,6 +656,124 @@ test "the stock agrees with a diary, whatever order things are reported in" (ste
   })
 }
 
+// ## How much history is read
+
+fn expected_units(shop: Shop, sku: Str) -> Text {
+  at = suspects(shop).find(sku) else return "not listed"
+  shop.clerk.get("/checklist").json_at("items.{at}.expected_units")
+}
+
+test "the pace has the first hour of its four weeks and not the one before, however long ago" {
+  last_day = each(0, -100)
+  with_server(() => {
+    shop = shop_with_products()
+    _ = deliver(shop, "D1", "tea", 1000, "shelf", march(-200, 8))
+    sell(shop, last_day - 28, 10, 11, [("tea", 500)])
+    sell(shop, last_day - 28, 11, 12, [("tea", 7)])
+    sell(shop, last_day, 9, 11, [("tea", 1)])
+    sell(shop, 1, 8, 9, [], customers: 300)
+    expect expected_units(shop, "tea") == "9"
+
+    // A check reads the history for itself.
+    expect report(shop.clerk, "tea", (491, 0), (0, 0)).status() == 201
+    expect lost(shop, "confirmed") == "9 for 18"
+  })
+}
+
+test "a shelf that was empty at the very start of the four weeks doesn't slow the pace" {
+  with_server(() => {
+    shop = shop_with_products()
+    sell(shop, -28, 11, 12, [], customers: 9000)
+    _ = deliver(shop, "D1", "tea", 20, "shelf", march(-28, 11) + 1m)
+    sell(shop, 0, 8, 11, [("tea", 3)])
+    sell(shop, 1, 8, 9, [], customers: 300)
+    expect expected_units(shop, "tea") == "9"
+  })
+}
+
+test "a similar flavor's pace is from the four weeks before the silence, even if it has sold since" {
+  with_server(() => {
+    shop = shop_with_products()
+    for sku in ["apricot", "peach"] { _ = deliver(shop, sku, sku, 1000, "shelf", march(-200, 8)) }
+    sell(shop, -68, 10, 11, [("peach", 500)])
+    sell(shop, -68, 11, 12, [("apricot", 2), ("peach", 4)])
+    sell(shop, -40, 9, 11, [("apricot", 2), ("peach", 1)])
+    sell(shop, 0, 8, 11, [("peach", 10)])
+    advice = shop.clerk.get("/checklist").text_at("items.0.hints.0.advice")
+    expect advice.starts_with("Peach jam has sold 24 more than usual.")
+  })
+}
+
+// Hours that are this far apart put each other on both sides of the four weeks' edge.
+const trading_hours = [0, 1, 2, 3, 4, 300, 671, 672, 673, 674, 675]
+
+type Coverage = open | closed | missing
+data TradingHour { coverage: Coverage, units: Few, found_at_half_past: Bool? }
+
+fn TradingHour.has_sold(self) -> Bool { @coverage is not :missing and @units > 0 }
+
+// Each hour has its own number of customers, so that one which is left out or let in shows.
+fn customers_in(at: Int) -> Int { 10 + at }
+
+// Returns the units that should have sold since the last news of the shelf, with a crowd at the
+// end.
+fn model_units(hours: [TradingHour], crowd: Int) -> F64? {
+  last_news =
+    try hours.find_last_where(hour => hour.has_sold() or hour.found_at_half_past is not none)
+  last_seen = try hours.find_last_where(hour => hour.has_sold() or hour.found_at_half_past == true)
+  var units = 0, customers = 0, selling_hours = 0, silent = crowd, is_empty = false
+  for at, hour in reverse hours {
+    if hour.has_sold() { is_empty = false }
+    if hour.found_at_half_past is some(is_found) { is_empty = not is_found }
+    if hour.coverage is not :open { continue }
+
+    if at > last_news { silent += customers_in(at) }
+    is_over = at < last_seen or (at == last_seen and hour.has_sold())
+    is_recent = trading_hours[last_seen] - trading_hours[at] < 28 * 24
+    if is_over and is_recent and (hour.has_sold() or not is_empty) {
+      units += hour.units
+      customers += customers_in(at)
+      if hour.has_sold() { selling_hours += 1 }
+    }
+  }
+
+  if selling_hours < 3 { none } else { F64(units * silent) / F64(customers) }
+}
+
+test "the checklist agrees with a plain model, over more than four weeks" (
+  hours: [TradingHour; 11],
+  weeks_later: Few,
+) {
+  set_time_limit(5m)
+  with_server(() => {
+    (shop, start) = (shop_with_products(), march(1, 10))
+    expect set_hours(shop.manager, start, daily(0, 24)).status() == 204
+    _ = deliver(shop, "D1", "tea", 1000, "back")
+    for at, hour in hours {
+      begins = start + 1h * trading_hours[at]
+      move_clock(begins + 30m - Clock.now())
+      if hour.found_at_half_past is some(is_found) {
+        found = (if is_found { 5 } else { 0 }, 1000)
+        expect report(shop.clerk, "tea", stock_of(shop, "tea"), found).status() == 201
+      }
+
+      move_clock(31m)
+      if hour.coverage is :closed { _ = add_closure(shop.manager, begins + 59m, begins + 1h) }
+      if hour.coverage is not :missing {
+        expect upload(shop.feed, begins, [("tea", hour.units)], customers_in(at)).status() == 204
+      }
+    }
+
+    (rush, crowd) = (start + 676h + 168h * weeks_later, 100_000)
+    move_clock(rush + 61m - Clock.now())
+    expect upload(shop.feed, rush, [], crowd).status() == 204
+    expect expected_units(shop, "tea") == match model_units(hours, crowd) {
+      some(units) => json.encode((units * 100.0).round() / 100.0)
+      none => "not listed"
+    }
+  })
+}
+
 // ## Hints
 
 fn hints_for(shop: Shop, sku: Str) -> List<Text> {
@@ -819,4 +938,22 @@ fn set_up_store(name: Str) -> Customer {
 test "each route keeps stores apart, and each role to its work" {
   set_time_limit(10m)
   access_test.run(with_server, set_up_store)
+}
+
+// The same rows are added in both worlds, since ids are shared by all stores (see NOTES.md).
+test "no reply to a store depends on what another has sold" {
+  set_time_limit(10m)
+  two_worlds.run(with_server, worlds => {
+    (shop, other) = (trading_shop(), trading_shop("Low Road"))
+    sell(other, -1, 11, 14, [])
+    _ = worlds.secretly_either(
+      owner: shop.manager,
+      outsiders: [other.manager],  // A manager may use every route that a clerk or a feed may.
+      first: () => upload(shop.feed, march(-1, 14), [("tea", 1)], customers: 5),
+      second: () => upload(shop.feed, march(-1, 15), [("peach", 900)], customers: 9000),
+    )
+
+    expect move(other.manager, "peach", 1, "back").status() == 200
+    expect report(other.manager, "tea", (20, 0), (0, 0)).status() == 201
+  })
 }
