@@ -72,6 +72,14 @@ pub fn Evidence.outweighs(self, other: Evidence) -> Bool {
   @weight() * other.pace.customers > other.weight() * @pace.customers
 }
 
+// The order is that of the expected units, with both sides multiplied by the paces' customers.
+pub proof fn more_expected_units_come_first(a: Evidence, b: Evidence) {
+  spec of_a = a.pace.units * a.silence.customers * b.pace.customers
+  spec of_b = b.pace.units * b.silence.customers * a.pace.customers
+
+  claim a.outweighs(b) == (of_a > of_b)
+}
+
 // Sorting needs this.
 proof fn weights_are_ordered(a: Evidence, b: Evidence, c: Evidence) {
   claim not a.outweighs(c) or a.outweighs(b) or b.outweighs(c)
