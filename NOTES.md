@@ -9,6 +9,8 @@
   that's bought by the dozen is suspected sooner than it should be.
 - **Does the time of day matter?** Every customer is taken to be as likely to buy. A product that only
   sells at breakfast may be suspected by the evening.
+- **Is it a secret how busy other stores are?** It's taken not to be. Ids come from counters that all
+  stores share, so a gap in them shows how many rows the others added, though not what they hold.
 
 ## Rules that must always hold
 1. Closed hours and missing sales uploads never count as silence.
@@ -18,6 +20,8 @@
 5. Nothing is counted twice: not a repeated upload, not a repeated delivery, and not a late report of
    something that a clerk's count already included.
 6. Nobody sees or changes another store's data, and only managers see the report of lost sales.
+7. A product's movements add up to its stock, and the difference saved with a check is the change that
+   it made. Movements and checks are never rewritten.
 
 ## Other rules
 Stock
@@ -27,6 +31,8 @@ Stock
 - A delivery, a move or an hour's sales that was over by the product's last count changes nothing.
   It's listed among the movements with a change of zero.
 - A check gets 409 `record_changed` if the stock is no longer what the clerk was shown.
+- A check gets 500 if the product's movements don't add up to its stock, as after an edit by hand in
+  the database.
 - Any product may be checked, listed or not. That's also how to enter opening stock, or to write off
   a product that's no longer sold.
 
@@ -53,6 +59,7 @@ Suspicion
 Lost sales
 - A check that finds the shelf empty, when the record had stock, confirms the silence's expected units
   as lost. They're valued at the price and pace of that moment, and reported on the check's day.
-- Uploads and closures that are entered after a check still change its estimate.
+- Uploads and closures that are entered after a check still change its estimate. But they never move
+  its start earlier, even if a correction takes back the last sale.
 - Nothing is taken off for customers who bought something else, and nothing is counted while the
   record has no stock. A report's totals cover every product, and its lists have the 100 costliest.

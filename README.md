@@ -70,25 +70,62 @@ or a feed may. Fields with a `?` are optional, and times are RFC 3339.
 
 Lists take `limit` and `after`, and give the `next` value of `after`. To retry a move or a check
 safely, send an `Idempotency-Key` header. A request may have 50,000 lines, in 8 MiB. A store of
-30,000 products and half a million lines of sales gets its checklist in about a second.
+30,000 products and half a million lines of sales gets its checklist in one to four seconds,
+depending on the machine.
 
 ## What's proved, and what's only tested
 
-Proved, for every input:
-- **A silence is made of just the uploaded hours that the calendar calls open,** both for the list
-  and for lost sales, and no hour that a closure touches is open. Reading the weekly hours in the
-  store's time zone, and finding when a silence began, are only tested.
-- **With equal silence and traffic, a faster seller is listed before a slower one,** and is suspected
-  whenever the slower one is, given that both have stock and a pace. Working out the pace is only
-  tested, against a plain model.
-- **The rule for a count changes the stock by exactly the difference found.** A delivery adds its
-  units, a sale takes its own, a move keeps the total, and none is applied if it's dated before the
-  last count. Loading and saving those figures is only tested.
-- **A product isn't suspected if its record has no stock,** or if no customer came in its silence.
+### Proved
 
-The compiler checks that the checklist and the report can't save anything, and that only deliveries,
-moves, sales and checks reach the ledger. So **suspicion alone never changes a stock figure.**
+These hold for every input, if the call returns. No proof covers the SQL, so each starts from the
+rows that were read, and stops at the rows that are handed over to be saved.
 
-Only tested: hints, the figures for odds and lost sales, repeated uploads and deliveries, calls that
-race, retries through crashes, and keeping stores and roles apart. The scripts in test/ run the built
-server on a simulated store with three emptied shelves, and on the longest requests.
+- **An hour is open exactly when the calendar says so:** the weekly hours in force at every moment of
+  it include it, and no closure touches it. Finding its day and hour in the store's time zone is only
+  tested.
+- **A product's silence is every open, uploaded hour since its last sale or sighting, and no other.**
+  A sighting is a check, or goods arriving where the record had none. Telling which events are
+  sightings is only tested.
+- **Its pace is its units over its customers,** in the open, uploaded hours of the four weeks before it
+  was last on the shelf, leaving out time when the shelf turned out to be empty. It has a pace exactly
+  when it sold in three or more of those hours. That the query reads all four weeks is only tested.
+- **It's suspected exactly when its record has stock, it has a pace, and five or more units were
+  expected** in that silence. The ranking has all the suspects it's given, with the most expected
+  units first. So **with equal silence and traffic, a faster seller comes before a slower one.**
+  Passing each product to those rules, and turning the ranking into a reply, are only tested.
+- **A confirmed loss is estimated from just the open, uploaded hours** between the start of its
+  silence, or a later sale, and the check. Saving that start and finding that sale are only tested.
+- **A check changes the stock by exactly the difference found,** and the clerk is told that change. It
+  posts only the count that was sent, and only if the record is what the clerk was shown.
+- **By the rule for stock, a delivery adds its units, a sale takes its own, and a move keeps the
+  total.** None is applied if it's dated at or before the last count. Carrying those three from the
+  request to that rule is only tested.
+- **The movements that are saved add up to the change in each product's stock.**
+- **An upload hands the ledger just the difference between the hour's old and new sales,** once for
+  each product, dated at the hour's end. Gathering those old and new sales is only tested.
+
+The compiler checks that the checklist and the report can't save anything, that only deliveries,
+moves, uploads and checks reach the ledger, and that only the ledger asks to write stock or movements.
+So **suspicion alone never changes a stock figure.**
+
+### Checked at run time
+
+A request that would break one of these gets a 500, and saves nothing.
+
+- Postgres refuses a check unless its saved difference is the change that its count made, and the
+  product's movements add up to its saved stock. That sum is taken at each check, not at every write.
+- Postgres refuses to change or delete a movement, or to change a check.
+- The proofs need timetables, uploads, sales and sightings in order of time. That's checked whenever
+  they're read.
+
+### Only tested
+
+- The whole path through the routes and the SQL. Generated tests compare the stock with a diary of
+  deliveries, moves, uploads, corrections and counts in any order, and the checklist with a plain
+  model over more than four weeks.
+- Repeated deliveries, calls that race, and retries through crashes.
+- Keeping stores and roles apart, and that replies don't depend on another store's sales.
+- Hints, the figures for odds and lost sales, and the report's days and totals.
+
+The scripts in test/ run the built server on a simulated store with three emptied shelves, and on the
+longest requests.
