@@ -119,7 +119,10 @@ pub fn History.pace_until(self, end: Moment, traffic: Traffic) -> Pace? {
   for at, upload in hours {
     invariant selling_hours == hours[..at].count(each => @has_sale(each.hour))
     invariant units == hours[..at].sum(each => @sold_in_hour(each.hour))
+
+    // An hour's customers count unless the shelf turned out to be empty.
     invariant customers == hours[..at].sum(each => @could_buy(each))
+
     invariant next_sale == 0 or (at > 0 and @sales[next_sale - 1].hour < hours[at - 1].hour)
     invariant next_sighting == 0
       or (at > 0 and @sightings[next_sighting - 1].at <= hours[at - 1].hour)
