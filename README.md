@@ -123,7 +123,8 @@ A request that would break one of these gets a 500, and saves nothing.
 - The whole path through the routes and the SQL. Generated tests compare the stock with a diary of
   deliveries, moves, uploads, corrections and counts in any order, and the checklist with a plain
   model over more than four weeks.
-- Repeated deliveries, calls that race, and retries through crashes.
+- Repeated deliveries, calls that race, and retries through crashes. A run of the tests tries only some
+  of the possible orders and faults.
 - Keeping stores and roles apart, and that replies don't depend on another store's sales.
 - Hints, the figures for odds and lost sales, and the report's days and totals.
 
