@@ -33,6 +33,11 @@ claim never uses ledger.save except [ledger.post]
 claim never uses access.writable_stocks except [ledger.save]
 claim never uses access.writable_movements except [ledger.save]
 
+// Whatever changes a store's stock has first waited for its turn, so no other write can overtake it.
+claim before ledger.post(_, store, _, _) inside db.change {
+  any db.Tx.lock<access.StoreKind>(_, locked) returned _ { locked == store }
+}
+
 fn add_routes(edit router: http.Router<Text>) {
   stores.add_routes(edit router)
   accounts.add_routes(edit router)
