@@ -47,10 +47,13 @@ pub StoreKind is auth.TenantKind { name = "store" }
 // Gives access to one store's rows. It only ever comes from the caller's own account.
 pub type Store = owned.TenantOf<StoreKind>
 
-// Reads the account again in the request's transaction, since it may have just been closed.
+// A write waits here for the store's earlier writes, so what its handler reads is still true when
+// it commits. A read doesn't wait. The account is then read again, since it may have just been
+// closed.
 fn admit_as(roles: [Role], caller: SignedIn<Text>, edit tx: Tx) -> (Store, Int) {
   id = caller.id.to_int() else fail error.forbidden("this needs an account in a store")
   store = owned.owner_by_row_in(edit tx, Accounts.whole(), "id", id) else fail error.new(401)
+  tx.lock(store)
   account = tx.find<Account>(Accounts.readable(store), id) else fail error.new(401)
   if not roles.has(account.role) { fail error.forbidden("your role may not do that") }
   (store, id)

@@ -33,7 +33,8 @@ claim never uses ledger.save except [ledger.post]
 claim never uses access.writable_stocks except [ledger.save]
 claim never uses access.writable_movements except [ledger.save]
 
-// Whatever changes a store's stock has first waited for its turn, so no other write can overtake it.
+// Whatever changes a store's stock has first waited for its turn, so no other write can overtake
+// it.
 claim before ledger.post(_, store, _, _) inside db.change {
   any db.Tx.lock<access.StoreKind>(_, locked) returned _ { locked == store }
 }
@@ -66,9 +67,9 @@ fn main() {
   // Check the settings first, since a migration can't be undone.
   http_config.validate(host)
 
-  // Transactions behave as if they ran one at a time, across all copies of the server. So what a
-  // handler has checked is still true when it commits.
-  var opened = db.open_from_settings(db.all_serializable())
+  // A store's writes take turns, by the lock in access.stet, across all copies of the server. At
+  // serializable, a long upload would lose to every short write, until it was refused.
+  var opened = db.open_from_settings(db.all_read_committed())
   opened.migrate<database.Migrations>()
 
   // Up to four cores serve requests. They share what's created above, and the database's
