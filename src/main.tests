@@ -543,6 +543,20 @@ test "a product that stays silent after a check comes back on the list" {
   })
 }
 
+test "a new product's pace is the same whether a delivery or a count brought it in" {
+  with_server(() => {
+    shop = shop_with_products()
+    sell(shop, 0, 8, 10, [], customers: 9000)  // The store had neither product yet.
+    _ = deliver(shop, "D1", "peach", 20, "shelf")
+    expect report(shop.clerk, "tea", (0, 0), (20, 0)).status() == 201
+    move_clock(7h)
+    sell(shop, 1, 10, 13, [("tea", 3), ("peach", 2)])
+    sell(shop, 1, 13, 16, [])
+    expect suspects(shop) == ["tea", "peach"]
+    expect expected_units(shop, "tea") == "9"
+  })
+}
+
 // ## The stock, against a diary
 
 // There are few of each thing, so that steps often meet on one product, hour or reference.
