@@ -60,6 +60,12 @@ spec fn adds_up(before: Stocks, movements: [Movement], after: Stocks) -> Bool {
 
 // Returns the movement that explains the entry.
 fn apply_one(edit stock: Stock, when: When, entry: Entry) -> Movement {
+  // However goods enter a record that had none, the time without them isn't held against the pace.
+  // A corrected sale brings no goods: it shows that they never left.
+  claim if succeeds and entry.event is not :sale(_) {
+    if (old stock).levels.total() <= 0 < stock.levels.total() { result.sighting is some(:empty) }
+  }
+
   sighting = if stock.has_counted(when) {
     none
   } else {
