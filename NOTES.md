@@ -49,7 +49,8 @@ Suspicion
 - A silence starts again at each sale, at each check, and when goods arrive where the record had none.
   That last is judged by the record as it is when they're entered, so send old history in order.
 - The pace comes from the four weeks before the product was last known to be on the shelf, by a sale
-  or a check. It leaves out time when the shelf turned out to be empty.
+  or a check. It leaves out time when the shelf turned out to be empty. A check that finds goods
+  where the record had none at all is taken as their arrival, like a delivery.
 - A product that sold in fewer than three of those hours has no pace, and is never suspected. Nor is
   one whose shelf and back room add up to zero or less.
 - Products that tie are listed by SKU.

@@ -14,7 +14,7 @@ pub data Sighting { at: Moment, shelf: Shelf }
 // Returns what an event shows about the shelf, given the record before it.
 pub fn shelf_shown_by(event: Event, recorded: Levels) -> Shelf? {
   match event {
-    :count(found) => if found.shelf > 0 { :stocked } else { :empty }
+    :count(found) => if found.shelf > 0 and recorded.total() > 0 { :stocked } else { :empty }
     :delivery(to, _) if recorded.total() <= 0 or (to is :shelf and recorded.shelf <= 0) => :empty
     :move(:shelf, _) if recorded.shelf <= 0 => :empty
     :delivery(_, _) | :move(_, _) | :sale(_) => none
