@@ -813,6 +813,15 @@ test "a clerk is pointed to a case in the back, and to a delivery that hasn't so
   })
 }
 
+test "a delivery isn't doubted before it has had a chance to sell" {
+  with_server(() => {
+    shop = trading_shop()
+    sell(shop, -1, 11, 14, [])
+    _ = deliver(shop, "D2", "tea", 6, "shelf")
+    expect hints_for(shop, "tea") == ["missing"]
+  })
+}
+
 test "a similar flavor is named if it sells well above its pace, and an unrelated product isn't" {
   with_server(() => {
     shop = trading_shop()
