@@ -822,6 +822,22 @@ test "a delivery isn't doubted before it has had a chance to sell" {
   })
 }
 
+test "a delivery is doubted exactly when a whole open, uploaded hour with customers has followed it" {
+  set_time_limit(5m)
+  (coverage, customers) = (each(Coverage.all), each(0, 100))
+  arrival = march(0, 10) + each(-1m, 0m, 1m)
+  with_server(() => {
+    shop = trading_shop()
+    sell(shop, -1, 11, 14, [])
+    _ = deliver(shop, "D2", "tea", 6, "shelf", arrival)
+    if coverage is :closed { _ = add_closure(shop.manager, march(0, 10), march(0, 11)) }
+    if coverage is not :missing { sell(shop, 0, 10, 11, [], customers) }
+
+    could_have_sold = coverage is :open and customers > 0 and arrival <= march(0, 10)
+    expect hints_for(shop, "tea").has("delivery_unsold") == could_have_sold
+  })
+}
+
 test "a similar flavor is named if it sells well above its pace, and an unrelated product isn't" {
   with_server(() => {
     shop = trading_shop()
