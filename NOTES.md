@@ -56,6 +56,7 @@ Suspicion
 - Products that tie are listed by SKU.
 - A product of the same family is named in a hint if its record is below zero, or if it sold three
   standard deviations, and at least three units, above its pace in the silence. At most three are.
+- A hint doubts a delivery only once a whole open, uploaded hour with customers has followed it.
 
 Lost sales
 - A check that finds the shelf empty, when the record had stock, confirms the silence's expected units

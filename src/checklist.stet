@@ -50,7 +50,7 @@ fn show_checklist(clerk: Clerk, edit tx: Tx, wanted: Wanted) -> Checklist {
     hints: hints.for_product(
       suspect.product,
       oversellers.get(suspect.product.id) else [],
-      delivered_in_silence(edit tx, clerk.store, suspect),
+      delivered_in_silence(edit tx, clerk.store, suspect, traffic),
     ),
   })
 
@@ -87,10 +87,13 @@ fn find_oversellers(
   found
 }
 
-fn delivered_in_silence(edit tx: Tx, store: Store, suspect: Suspect) -> Int {
+// A delivery counts only once it has been seen not to sell.
+fn delivered_in_silence(edit tx: Tx, store: Store, suspect: Suspect, traffic: Traffic) -> Int {
+  last_chance = traffic.hours.last_where(upload => upload.customers > 0)
+    else panic("a suspect's silence had customers")
   row.required(tx.one<Int>("""
     select coalesce(sum(shelf + back), 0)::bigint from {access.movements(store)}
     where product_id = {suspect.product.id} and kind = {ledger.Kind.delivery}
-      and at >= {suspect.evidence.silence.since}
+      and at between {suspect.evidence.silence.since} and {last_chance.hour}
     """))
 }
