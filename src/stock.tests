@@ -28,3 +28,13 @@ test "what happens now is applied, even if this server's clock is behind the cou
   expect stock.levels == Levels { shelf: 6, back: 0 }
   expect stock.apply(:move(:shelf, 1), :now(hour(11))) fails NotEnough {}
 }
+
+test "a recount on a slower clock doesn't let in sales that both counts saw" {
+  var stock = stock_of(6, 0)
+  for at in [hour(10) + 1s, hour(10) - 1s] {
+    _ = stock.apply(:count(Count { shelf: 4, back: 0 }), :now(at))
+  }
+
+  _ = stock.apply(:sale(2), :earlier(hour(10)))
+  expect stock.levels == Levels { shelf: 4, back: 0 }
+}
