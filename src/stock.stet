@@ -65,6 +65,11 @@ pub fn Stock.apply(edit self, event: Event, when: When) -> Levels {
   // What a count has already seen isn't applied again.
   claim if is_seen { succeeds and @levels == was }
 
+  // Nor is it ever forgotten, whatever the clock says.
+  claim every late: When {
+    if (old self).has_counted(late) { @has_counted(late) }
+  }
+
   claim if event is :delivery(to, units) and not is_seen {
     succeeds
       and result.shelf + result.back == units
