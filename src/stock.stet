@@ -57,7 +57,7 @@ pub fn Stock.apply(edit self, event: Event, when: When) -> Levels {
   // A count changes the record by exactly the difference found.
   claim if event is :count(found) and not is_seen {
     succeeds
-      and @counted_at == some(when.moment())
+      and @counted_at == some(max(when.moment(), (old @counted_at) else when.moment()))
       and result.shelf == found.shelf - was.shelf
       and result.back == found.back - was.back
   }
@@ -107,6 +107,9 @@ pub fn Stock.apply(edit self, event: Event, when: When) -> Levels {
   }
 
   @levels = Levels { shelf: @levels.shelf + change.shelf, back: @levels.back + change.back }
-  if event is :count(_) { @counted_at = when.moment() }
+  if event is :count(_) and not @has_counted(:earlier(when.moment())) {
+    @counted_at = when.moment()
+  }
+
   change
 }
