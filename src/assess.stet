@@ -10,7 +10,7 @@ import ./opening_hours
 import ./suspicion { Candidate, Evidence }
 import ./traffic { Traffic, Upload }
 
-// The limits for a route that judges every product.
+// The limits for a route that reads a store's whole history.
 pub const whole_store = http.Options { cpu: 5s, time_limit: 60s }
 
 pub fn traffic_of(edit tx: Tx, store: Store) -> Traffic {

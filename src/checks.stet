@@ -8,6 +8,7 @@ import server/owned
 import server/row
 import server/verbs { Verbs }
 import ./access { Clerk, Manager }
+import ./assess
 import ./catalog { Sku }
 import ./ledger { Entry }
 import ./lost_sales
@@ -15,7 +16,7 @@ import ./stock { Count, Levels }
 import ./stores { Added }
 
 pub fn add_routes(edit router: http.Router<Text>) {
-  router.change("POST /checks", add_check)
+  router.with(assess.whole_store, group => group.change("POST /checks", add_check))
   router.query("GET /checks", list_checks)
 }
 
