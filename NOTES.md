@@ -5,6 +5,16 @@
   sales upload gives.
 - **Did an hour's sales come before or after a count in that hour?** Hourly figures can't say. They
   are taken to come after it, so a mistake leaves the record too low, and never invents stock.
+  But if six sell and a clerk then finds none, the record ends at -6, and a delivery of six leaves the
+  product unsuspected. The alternative is to take off no more than the count and later arrivals allow.
+- **Should late uploads change what a delivery showed?** If a product sells out while the feed is down,
+  and is restocked before the uploads arrive, its sold-out hours count as silence and suspected loss,
+  and later slow its pace. The alternative is to replay the movements by date for each checklist.
+- **When did a product arrive, if it sold before any delivery or count?** It's taken to have been there
+  all along, so a new product's pace is too low unless its delivery has the true `at`. The alternative
+  is to start at its first sale, which overrates slow sellers.
+- **Are three selling hours the right minimum for a pace?** A product that sold 100 in two hours isn't
+  listed, while one that sold three in three hours may be. That's an exception to rule 4.
 - **Do people buy one unit at a time?** The odds assume so, since uploads give only units. A product
   that's bought by the dozen is suspected sooner than it should be.
 - **Does the time of day matter?** Every customer is taken to be as likely to buy. A product that only
@@ -18,7 +28,7 @@
 3. A confirmed check changes the stock by exactly the difference found.
 4. With equal silence and traffic, a faster seller ranks as more suspicious.
 5. Nothing is counted twice: not a repeated upload, not a repeated delivery, and not a late report of
-   something that a clerk's count already included.
+   something that a clerk's count already included, apart from sales in the count's own hour.
 6. Nobody sees or changes another store's data, and only managers see the report of lost sales.
 7. A product's movements add up to its stock, and the difference saved with a check is the change that
    it made. Movements and checks are never rewritten.
@@ -35,12 +45,13 @@ Stock
   the database.
 - Any product may be checked, listed or not. That's also how to enter opening stock, or to write off
   a product that's no longer sold.
+- A store's writes take turns, so a move or a check waits while a long upload is being saved.
 
 Sales and hours
 - An upload is the whole of its hour, and a second one replaces it. One with an unknown or a repeated
   SKU, or with sales and no customers, is refused whole, and its hour stays missing.
 - Hours begin on the hour by the store's own clock, and opening hours are whole hours. A store's time
-  zone can't be changed.
+  zone can't be changed. If the clocks change partway through an hour, it goes by its start.
 - A store's first hours also cover its past. An hour that a closure touches is closed. If new hours
   begin partway through an hour, it's open only if both the old and the new have it open.
 - A sale in a closed hour still changes the stock and ends a silence, but isn't part of the pace.

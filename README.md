@@ -81,11 +81,12 @@ These hold for every input, if the call returns. No proof covers the SQL, so eac
 rows that were read, and stops at the rows that are handed over to be saved.
 
 - **An hour is open exactly when the calendar says so:** the weekly hours in force at every moment of
-  it include it, and no closure touches it. Finding its day and hour in the store's time zone is only
-  tested.
+  it include it, and no closure touches it. Its day and hour are those of its start, and finding them
+  in the store's time zone is only tested.
 - **A product's silence is every open, uploaded hour since its last sale or sighting, and no other.**
-  A sighting is a check, or goods arriving where the record had none. Telling which events are
-  sightings is only tested.
+  A sighting is a check, or goods arriving where the record had none. A delivery or a count that brings
+  stock to a record with none, as it stands when that's entered, is always one of an empty shelf.
+  Telling the other sightings is only tested.
 - **Its pace is its units over its customers,** in the open, uploaded hours of the four weeks before it
   was last on the shelf, leaving out time when the shelf turned out to be empty. It has a pace exactly
   when it sold in three or more of those hours. That the query reads all four weeks is only tested.
@@ -98,8 +99,10 @@ rows that were read, and stops at the rows that are handed over to be saved.
 - **A check changes the stock by exactly the difference found,** and the clerk is told that change. It
   posts only the count that was sent, and only if the record is what the clerk was shown.
 - **By the rule for stock, a delivery adds its units, a sale takes its own, and a move keeps the
-  total.** None is applied if it's dated at or before the last count. Carrying those three from the
-  request to that rule is only tested.
+  total.** None is applied if it's dated at or before the last count, whose time never moves back.
+  Carrying those three from the request to that rule is only tested.
+- **Every change of stock first takes its store's lock,** in the same transaction. That the lock makes
+  writes take turns is only tested.
 - **The movements that are saved add up to the change in each product's stock.**
 - **An upload hands the ledger just the difference between the hour's old and new sales,** once for
   each product, dated at the hour's end. Gathering those old and new sales is only tested.
@@ -128,5 +131,5 @@ A request that would break one of these gets a 500, and saves nothing.
 - Keeping stores and roles apart, and that replies don't depend on another store's sales.
 - Hints, the figures for odds and lost sales, and the report's days and totals.
 
-The scripts in test/ run the built server on a simulated store with three emptied shelves, and on the
-longest requests.
+The scripts in test/ run the built server on a simulated store with three emptied shelves, on the
+longest requests, on a long upload while clerks restock, and on ten years of uploads.
