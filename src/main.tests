@@ -557,6 +557,87 @@ test "a new product's pace is the same whether a delivery or a count brought it 
   })
 }
 
+// ## Late entries
+
+// Hour 0 began 40 hours before the clock starts.
+fn hour_number(n: Int) -> Moment { march(1, 9) - 40h + 1h * n }
+
+fn all_day_shop() -> Shop {
+  shop = shop_with_products()
+  expect set_hours(shop.manager, march(-200, 0), daily(0, 24)).status() == 204
+  shop
+}
+
+fn sell_jam(shop: Shop, first: Int, last: Int, units: Int) {
+  for n in first..=last {
+    expect upload(shop.feed, hour_number(n), [("apricot", units)]).status() == 204
+  }
+}
+
+// What the checklist says of the apricot jam, in a shop that sells nothing else.
+fn verdict(shop: Shop) -> Text {
+  list = shop.clerk.get("/checklist")
+  if list.int_at("items.size") == 0 { return "not listed" }
+  "{list.json_at("items.0.expected_units")} in {list.int_at("items.0.silence.open_hours")} hours"
+}
+
+test "late uploads don't blame a product that had sold out, nor hide its next silence" {
+  is_moved = each(false, true)
+  with_server(() => {
+    shop = all_day_shop()
+    _ = deliver(shop, "D1", "apricot", 6, "shelf", hour_number(0))
+    if is_moved {
+      _ = deliver(shop, "D2", "apricot", 12, "back", hour_number(0))
+      expect move(shop.clerk, "apricot", 12, "shelf", hour_number(23)).status() == 200
+    } else {
+      _ = deliver(shop, "D2", "apricot", 12, "shelf", hour_number(23))
+    }
+
+    sell_jam(shop, 0, 2, units: 2)
+    sell_jam(shop, 3, 22, units: 0)
+    expect verdict(shop) == "not listed" and lost(shop, "suspected") == "0 for 0"
+
+    sell_jam(shop, 23, 25, units: 2)
+    sell_jam(shop, 26, 28, units: 0)
+    expect verdict(shop) == "6 in 3 hours"
+  })
+}
+
+test "a corrected upload changes whether a delivery found the record empty" {
+  is_entered_first = each(true, false)
+  with_server(() => {
+    shop = all_day_shop()
+    _ = deliver(shop, "D1", "apricot", 6, "shelf", hour_number(0))
+    if is_entered_first {
+      _ = deliver(shop, "D2", "apricot", 12, "shelf", hour_number(23))
+    }
+
+    sell_jam(shop, 0, 2, units: 2)
+    sell_jam(shop, 3, 22, units: 0)
+    if not is_entered_first {
+      _ = deliver(shop, "D2", "apricot", 12, "shelf", hour_number(23))
+    }
+
+    sell_jam(shop, 2, 2, units: 1)
+    expect verdict(shop) == "33.33 in 20 hours"
+    sell_jam(shop, 2, 2, units: 2)
+    expect verdict(shop) == "not listed"
+  })
+}
+
+test "a late delivery is judged by the record at its own time" {
+  with_server(() => {
+    shop = all_day_shop()
+    _ = deliver(shop, "D1", "apricot", 6, "shelf", hour_number(0))
+    for n in 0..=11 {
+      sell_jam(shop, n, n, units: if n is 0 | 4 | 5 { 2 } else { 0 })
+    }
+
+    _ = deliver(shop, "D2", "apricot", 12, "shelf", hour_number(4))
+    expect verdict(shop) == "6 in 6 hours"
+  })
+}
+
 // ## The stock, against a diary
 
 // There are few of each thing, so that steps often meet on one product, hour or reference.
