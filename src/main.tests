@@ -638,16 +638,17 @@ test "a late delivery is judged by the record at its own time" {
   })
 }
 
-// ## The stock, against a diary
+// ## The stock and the checklist, against a diary
 
 // There are few of each thing, so that steps often meet on one product, hour or reference.
 type Good = tea | peach
 type Few = Int where 0 <= it <= 3
 type HoursAgo = Int where 0 <= it <= 2
+type HalfHoursAgo = Int where 0 <= it <= 5
 
 type Step =
-  | delivery(good: Good, reference: Few, units: Few, to: Place, ago: HoursAgo?)
-  | move(good: Good, units: Few, to: Place, ago: HoursAgo?)
+  | delivery(good: Good, reference: Few, units: Few, to: Place, ago: HalfHoursAgo?)
+  | move(good: Good, units: Few, to: Place, ago: HalfHoursAgo?)
   | upload(ago: HoursAgo, tea: Few, peach: Few)
   | count(good: Good, shelf: Few, back: Few)
   | stale_count(good: Good)
@@ -662,6 +663,7 @@ data Diary {
   counts: List<Change> = [],
   arrivals: List<Change> = [],
   sold: Map<(Good, Moment), Int> = Map(),
+  sold_unseen: Map<(Good, Moment), Int> = Map(),  // Without the uploads that came after a count.
   references: Set<Int> = Set(),
   differences: List<Levels> = [],
 }
@@ -670,16 +672,88 @@ fn Diary.is_after_count(self, good: Good, at: Moment) -> Bool {
   @counts.all(count => count.good != good or count.at < at)
 }
 
-// The stock is the last count, and whatever has happened since.
-fn Diary.stock(self, good: Good) -> (Int, Int) {
-  counted = @counts.last_where(count => count.good == good)?.levels else levels((0, 0))
-  since = @arrivals.filter(each => each.good == good and @is_after_count(good, each.at))
-  var shelf = counted.shelf + since.sum(each => each.levels.shelf)
-  for (sold, hour), units in @sold {
-    if sold == good and @is_after_count(good, hour + 1h) { shelf -= units }
+fn Diary.add_arrival(edit self, arrival: Change) {
+  if @is_after_count(arrival.good, arrival.at) { @arrivals.push(arrival) }
+}
+
+// The record is the last count before `at`, and whatever is dated between the two.
+fn Diary.record_before(self, good: Good, at: Moment) -> (Int, Int) {
+  count = @counts.last_where(each => each.good == good and each.at < at)
+    else Change { good, at: Moment.epoch(), levels: levels((0, 0)) }
+  since = @arrivals.filter(each => each.good == good and count.at < each.at < at)
+  var shelf = count.levels.shelf + since.sum(each => each.levels.shelf)
+  for (sold, hour), units in @sold_unseen {
+    if sold == good and count.at < hour + 1h <= at { shelf -= units }
   }
 
-  (shelf, counted.back + since.sum(each => each.levels.back))
+  (shelf, count.levels.back + since.sum(each => each.levels.back))
+}
+
+fn Diary.stock(self, good: Good) -> (Int, Int) { @record_before(good, Clock.now() + 1s) }
+
+data News { at: Moment, was_empty: Bool }
+
+// Returns all that's known of the shelf, in order. An hour's sales come first at the hour's end.
+fn Diary.news(self, good: Good) -> List<News> {
+  var news = List<News>()
+  for (sold, hour), units in @sold {
+    if sold == good and units > 0 { news.push(News { at: hour + 1h, was_empty: false }) }
+  }
+
+  for count in @counts.filter(each => each.good == good) {
+    (shelf, back) = @record_before(good, count.at)
+    news.push(News { at: count.at, was_empty: count.levels.shelf == 0 or shelf + back <= 0 })
+  }
+
+  for arrival in @arrivals.filter(each => each.good == good) {
+    (shelf, back) = @record_before(good, arrival.at)
+    if shelf <= 0 < arrival.levels.shelf or shelf + back <= 0 < arrival.levels.total() {
+      news.push(News { at: arrival.at, was_empty: true })
+    }
+  }
+
+  news.sorted_by(each => each.at)
+}
+
+// Returns the start of a suspect's silence, and its expected units. Every hour is open, has as many
+// customers as the others, and is within the four weeks.
+fn Diary.suspicion(self, good: Good) -> (Moment, Text)? {
+  news = @news(good)
+  since = (try news.last()).at
+  last_on_shelf = (try news.last_where(each => not each.was_empty)).at
+  var pace = List<Int>(), silent_hours = 0
+  for (sold, hour), units in @sold {
+    if sold != good { continue }
+    was_empty = news.first_where(each => each.at > hour)?.was_empty == true
+    if hour + 1h <= last_on_shelf and (units > 0 or not was_empty) { pace.push(units) }
+    if hour >= since { silent_hours += 1 }
+  }
+
+  (shelf, back) = @stock(good)
+  if shelf + back <= 0 or pace.count(units => units > 0) < 3 { return none }
+  expected = F64(pace.sum() * silent_hours) / F64(pace.size)
+  if expected < 5.0 { none } else { (since, json.encode((expected * 100.0).round() / 100.0)) }
+}
+
+fn Diary.compare(self, shop: Shop) {
+  list = shop.clerk.get("/checklist")
+  skus = List.filled_by(list.int_at("items.size"), i => list.text_at("items.{i}.sku"))
+  for good in Good.all {
+    expect stock_of(shop, good.name) == @stock(good)
+    expect @suspicion(good) == skus.find(good.name).map(i => {
+      since = time.parse(list.text_at("items.{i}.silence.since")) else panic("that's a time")
+      (since, list.json_at("items.{i}.expected_units"))
+    })
+  }
+}
+
+fn Diary.upload(edit self, shop: Shop, hour: Moment, tea: Int, peach: Int) {
+  sold: List<(Str, Int)> = [("tea", tea), ("peach", peach)]
+  expect upload(shop.feed, hour, sold.filter(line => line.1 > 0)).status() == 204
+  for (good, units) in [(Good.tea, tea), (Good.peach, peach)] {
+    @sold[(good, hour)] = units
+    if @is_after_count(good, hour + 1h) { @sold_unseen[(good, hour)] = units }
+  }
 }
 
 fn Diary.take_step(edit self, shop: Shop, step: Step) {
@@ -688,17 +762,17 @@ fn Diary.take_step(edit self, shop: Shop, step: Step) {
   this_hour = Moment.from_seconds(now.seconds() / 3600 * 3600)
   match step {
     :delivery(good, reference, few, to, ago) => {
-      (units, at) = (few + 1, ago.map(hours => this_hour - 1h * hours))
+      (units, at) = (few + 1, ago.map(halves => this_hour - 30m * halves))
       reply = deliver(shop, "D{reference}", good.name, units, to.name, at)
       expect reply.status() == if @references.has(reference) { 409 } else { 201 }
       if @references.has(reference) { return }
 
       @references.add(reference)
       added = if to is :shelf { (units, 0) } else { (0, units) }
-      @arrivals.push(Change { good, at: at else now, levels: levels(added) })
+      @add_arrival(Change { good, at: at else now, levels: levels(added) })
     }
     :move(good, few, to, ago) => {
-      (units, at) = (few + 1, ago.map(hours => this_hour - 1h * hours))
+      (units, at) = (few + 1, ago.map(halves => this_hour - 30m * halves))
       (shelf, back) = @stock(good)
       there = if to is :shelf { back } else { shelf }
       is_refused = @is_after_count(good, at else now) and units > there
@@ -707,15 +781,9 @@ fn Diary.take_step(edit self, shop: Shop, step: Step) {
       if is_refused { return }
 
       shifted = if to is :shelf { (units, -units) } else { (-units, units) }
-      @arrivals.push(Change { good, at: at else now, levels: levels(shifted) })
+      @add_arrival(Change { good, at: at else now, levels: levels(shifted) })
     }
-    :upload(ago, tea, peach) => {
-      hour = this_hour - 1h * (ago + 1)
-      sold: List<(Str, Int)> = [("tea", tea), ("peach", peach)]
-      expect upload(shop.feed, hour, sold.filter(line => line.1 > 0)).status() == 204
-      @sold[(Good.tea, hour)] = tea
-      @sold[(Good.peach, hour)] = peach
-    }
+    :upload(ago, tea, peach) => @upload(shop, this_hour - 1h * (ago + 1), tea, peach)
     :count(good, shelf, back) => {
       was = @stock(good)
       expect report(shop.clerk, good.name, was, (shelf, back)).status() == 201
@@ -749,6 +817,63 @@ test "the stock agrees with a diary, whatever order things are reported in" (ste
     expect List.filled_by(checks.int_at("items.size"), i => checks.json_at("items.{i}.difference"))
       == diary.differences.reversed().map(each => json.encode(each))
   })
+}
+
+// Both goods sell so fast that one silent hour lists them. One of each is left on the shelf, with
+// more tea in the back, and the last three hours have had no sales.
+fn Diary.open(edit self, shop: Shop) {
+  for (good, units, to) in [(Good.tea, 301, Place.shelf), (:tea, 6, :back), (:peach, 301, :shelf)] {
+    at = march(1, 3)
+    expect deliver(shop, "{good} {to}", good.name, units, to.name, at).status() == 201
+    added = if to is :shelf { (units, 0) } else { (0, units) }
+    @add_arrival(Change { good, at, levels: levels(added) })
+  }
+
+  for hour in 3..6 { @upload(shop, march(1, hour), 100, 100) }
+  for hour in 6..9 { @upload(shop, march(1, hour), 0, 0) }
+}
+
+// A silent hour shows where the silence began. A sale then brings every earlier hour into the pace.
+const closing_steps: List<Step> = [
+  :next_hour,
+  :upload(0, 0, 0),
+  :upload(0, 1, 1),
+  :next_hour,
+  :upload(0, 0, 0),
+]
+
+fn compare_with_diary(steps: [Step]) {
+  with_server(() => {
+    shop = all_day_shop()
+    var diary = Diary {}
+    diary.open(shop)
+    for step in steps + closing_steps {
+      diary.take_step(shop, step)
+      diary.compare(shop)
+    }
+  })
+}
+
+test "silence and pace agree with a diary, whatever order things are reported in" (steps: Steps) {
+  set_time_limit(5m)
+  compare_with_diary(steps)
+}
+
+fn each_order(steps: [Step]) -> List<Step> {
+  var order = List<Step>()
+  for step in steps { order.insert(each(0..=order.size), step) }
+  order
+}
+
+test "selling out, restocking and a count agree with a diary in every order" {
+  set_time_limit(5m)
+  restocking: Step = each(
+    :move(:tea, 1, :shelf, 1),
+    :delivery(:peach, 0, 1, :back, 1),
+    :delivery(:peach, 0, 1, :shelf, 2),
+  )
+  good: Good = if restocking is :move(_, _, _, _) { :tea } else { :peach }
+  compare_with_diary(each_order([:upload(2, 1, 1), restocking, :count(good, 1, 1)]))
 }
 
 // ## How much history is read
