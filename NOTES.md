@@ -7,9 +7,6 @@
   are taken to come after it, so a mistake leaves the record too low, and never invents stock.
   But if six sell and a clerk then finds none, the record ends at -6, and a delivery of six leaves the
   product unsuspected. The alternative is to take off no more than the count and later arrivals allow.
-- **Should late uploads change what a delivery showed?** If a product sells out while the feed is down,
-  and is restocked before the uploads arrive, its sold-out hours count as silence and suspected loss,
-  and later slow its pace. The alternative is to replay the movements by date for each checklist.
 - **When did a product arrive, if it sold before any delivery or count?** It's taken to have been there
   all along, so a new product's pace is too low unless its delivery has the true `at`. The alternative
   is to start at its first sale, which overrates slow sellers.
@@ -32,11 +29,13 @@
 6. Nobody sees or changes another store's data, and only managers see the report of lost sales.
 7. A product's movements add up to its stock, and the difference saved with a check is the change that
    it made. Movements and checks are never rewritten.
+8. Between two counts of a product, the same accepted deliveries, moves and final uploads give the same
+   stock, silence and pace, in whatever order they're entered.
 
 ## Other rules
 Stock
 - Sales come off the shelf's figure, which may go below zero. Returns aren't taken: count them.
-- A move of more than the record has there gets 409 `not_enough`.
+- A move of more than the record now has there gets 409 `not_enough`, whatever its `at`.
 - A delivery's reference can be used once in a store, and then gets 409 `already_delivered`.
 - A delivery, a move or an hour's sales that was over by the product's last count changes nothing.
   It's listed among the movements with a change of zero.
@@ -58,7 +57,10 @@ Sales and hours
 
 Suspicion
 - A silence starts again at each sale, at each check, and when goods arrive where the record had none.
-  That last is judged by the record as it is when they're entered, so send old history in order.
+  That last goes by the record just before their `at`: all that's dated earlier, and the sales of every
+  hour that had ended by then, as now corrected. Entries with the same `at` don't see each other.
+- An entry that a count had already seen is left out of that record, and starts no silence. That goes
+  for a corrected upload too. A saved check keeps what it showed about the shelf.
 - The pace comes from the four weeks before the product was last known to be on the shelf, by a sale
   or a check. It leaves out time when the shelf turned out to be empty. A check that finds goods
   where the record had none at all is taken as their arrival, like a delivery.

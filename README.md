@@ -84,9 +84,11 @@ rows that were read, and stops at the rows that are handed over to be saved.
   it include it, and no closure touches it. Its day and hour are those of its start, and finding them
   in the store's time zone is only tested.
 - **A product's silence is every open, uploaded hour since its last sale or sighting, and no other.**
-  A sighting is a check, or goods arriving where the record had none. A delivery or a count that brings
-  stock to a record with none, as it stands when that's entered, is always one of an empty shelf.
-  Telling the other sightings is only tested.
+  A sighting is a check, or goods arriving where the record had none. A count that brings stock to a
+  record with none is always one of an empty shelf. What other counts show is only tested.
+- **A delivery or a move is a sighting exactly when it brought goods to a shelf or a store whose record
+  had none just before its date.** That record is today's, without the deliveries, moves and counts of
+  that moment or later, or the sales of hours that ended later. Reading all of those is only tested.
 - **Its pace is its units over its customers,** in the open, uploaded hours of the four weeks before it
   was last on the shelf, leaving out time when the shelf turned out to be empty. It has a pace exactly
   when it sold in three or more of those hours. That the query reads all four weeks is only tested.
@@ -118,14 +120,14 @@ A request that would break one of these gets a 500, and saves nothing.
 - Postgres refuses a check unless its saved difference is the change that its count made, and the
   product's movements add up to its saved stock. That sum is taken at each check, not at every write.
 - Postgres refuses to change or delete a movement, or to change a check.
-- The proofs need timetables, uploads, sales and sightings in order of time. That's checked whenever
-  they're read.
+- The proofs need timetables, uploads, sales, movements and sightings in order of time. That's checked
+  whenever they're read.
 
 ### Only tested
 
-- The whole path through the routes and the SQL. Generated tests compare the stock with a diary of
-  deliveries, moves, uploads, corrections and counts in any order, and the checklist with a plain
-  model over more than four weeks.
+- The whole path through the routes and the SQL. Generated tests compare the stock, silence and pace
+  with a diary of deliveries, moves, uploads, corrections and counts in any order, and the checklist
+  with a plain model over more than four weeks.
 - Repeated deliveries, calls that race, and retries through crashes. A run of the tests tries only some
   of the possible orders and faults.
 - Keeping stores and roles apart, and that replies don't depend on another store's sales.

@@ -1,5 +1,6 @@
 #!/usr/bin/env python3
 """Times a store of 30,000 products, with four weeks of sales, which come to half a million lines.
+Every product also has a delivery each week.
 
 It needs PROGRAM, PORT, URL and the DATABASE_URL of an empty database.
 """
@@ -20,6 +21,9 @@ with store(opens=0, closes=24) as manager:
     manager.timed("POST", "/deliveries", {"reference": "1", "at": hours_ago(673), "lines": lines})
 
     for ago in range(672, 0, -1):
+        if ago % 168 == 160:
+            restock = [{"sku": sku, "units": 6} for sku in skus]
+            manager.timed("POST", "/deliveries", {"reference": f"w{ago}", "at": hours_ago(ago), "lines": restock})
         sold = {skus[int(len(skus) * rng.random() ** 2)] for _ in range(800)}
         if ago <= 48:
             sold.discard("p0")

@@ -5,8 +5,11 @@ import server/db { Tx }
 import server/http
 import ./access { Store }
 import ./catalog { Product }
-import ./history { History, Sale, Sighting }
+import ./history { History, Sale }
+import ./ledger { Kind, Movement }
 import ./opening_hours
+import ./sightings
+import ./stock { Levels }
 import ./suspicion { Candidate, Evidence }
 import ./traffic { Traffic, Upload }
 
@@ -22,14 +25,27 @@ data Past is Row {
   id: Int,
   hours: List<Moment>,
   units: List<Int>,
-  seen_at: List<Moment>,
-  seen_as: List<history.Shelf>,
+  moved_at: List<Moment>,
+  kinds: List<Kind>,
+  to_shelf: List<Int>,
+  to_back: List<Int>,
+  seen_as: List<history.Shelf?>,
 }
 
-fn Past.history(self) -> History {
+fn Past.history(self, recorded: Levels) -> History {
+  var movements = List.filled_by(@moved_at.size, i => Movement {
+    product_id: @id,
+    kind: @kinds[i],
+    at: @moved_at[i],
+    change: Levels { shelf: @to_shelf[i], back: @to_back[i] },
+    sighting: @seen_as[i],
+  })
+
+  // Postgres gives them in its index's order, since it would take longer to sort them.
+  movements.sort_by(each => (each.at, each.kind is not :sale))
   History {
     sales: List.filled_by(@hours.size, i => Sale { hour: @hours[i], units: @units[i] }),
-    sightings: List.filled_by(@seen_at.size, i => Sighting { at: @seen_at[i], shelf: @seen_as[i] }),
+    sightings: sightings.in_movements(recorded, movements),
   }
 }
 
@@ -47,7 +63,9 @@ pub fn each_history(
     pasts = tx.all<Past>("""
       select wanted.id,
         coalesce(sold.hours, '\{}') as hours, coalesce(sold.units, '\{}') as units,
-        coalesce(seen.times, '\{}') as seen_at, coalesce(seen.shelves, '\{}') as seen_as
+        coalesce(moved.times, '\{}') as moved_at, coalesce(moved.kinds, '\{}') as kinds,
+        coalesce(moved.to_shelf, '\{}') as to_shelf, coalesce(moved.to_back, '\{}') as to_back,
+        coalesce(moved.seen_as, '\{}') as seen_as
       from unnest({batch.map(product => product.id)}::bigint[]) with ordinality as wanted (id, place),
         lateral (
           select least(max(hour), {earliest}) - {history.pace_period}::interval as start
@@ -56,13 +74,15 @@ pub fn each_history(
           select array_agg(hour order by hour) as hours, array_agg(units order by hour) as units
           from {sales} where product_id = wanted.id and hour >= recent.start) sold,
         lateral (
-          select array_agg(at order by at, movement.id) as times,
-            array_agg(sighting order by at, movement.id) as shelves
-          from {movements}
-          where product_id = wanted.id and sighting is not null and at >= recent.start) seen
+          select array_agg(at) as times, array_agg(kind) as kinds, array_agg(shelf) as to_shelf,
+            array_agg(back) as to_back, array_agg(sighting) as seen_as
+          from (
+            select at, kind, shelf, back, sighting from {movements}
+            where product_id = wanted.id and at >= recent.start
+            order by at, movement.id) by_date) moved
       order by wanted.place
       """)
-    for at, product in batch { visit(product, pasts[at].history()) }
+    for at, product in batch { visit(product, pasts[at].history(product.stock)) }
   }
 }
 

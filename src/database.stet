@@ -178,5 +178,15 @@ pub Migrations is db.Schema {
     db_rules.on_update("movement_is_final", "movement", "false"),
     db_rules.on_delete("movement_is_kept", "movement", "false"),
     db_rules.on_update("check_is_final", "shelf_check", "false"),
+    db.step(
+      "index_movement_by_date",
+      """
+        create index concurrently if not exists movement_by_date
+          on movement (store_id, product_id, at, id) include (kind, shelf, back, sighting)
+        """,
+    ),
+    db.step("drop_movement_sightings", "drop index concurrently if exists movement_sightings"),
+    // Deliveries and moves are now saved without the sighting that an older build would look for.
+    db.step("arrivals_go_by_date", "select 1 as arrivals_go_by_date"),
   ]
 }

@@ -1,6 +1,6 @@
 // What a product's past says: since when it has been silent, and how fast it sold before that.
 import sql { Row }
-import ./stock { Event, Levels }
+import ./stock { Count, Levels }
 import ./traffic { Traffic, Upload }
 
 pub data Sale { hour: Moment, units: Int }
@@ -11,14 +11,9 @@ pub type Shelf = empty | stocked
 pub Shelf is Row
 pub data Sighting { at: Moment, shelf: Shelf }
 
-// Returns what an event shows about the shelf, given the record before it.
-pub fn shelf_shown_by(event: Event, recorded: Levels) -> Shelf? {
-  match event {
-    :count(found) => if found.shelf > 0 and recorded.total() > 0 { :stocked } else { :empty }
-    :delivery(to, _) if recorded.total() <= 0 or (to is :shelf and recorded.shelf <= 0) => :empty
-    :move(:shelf, _) if recorded.shelf <= 0 => :empty
-    :delivery(_, _) | :move(_, _) | :sale(_) => none
-  }
+// Returns what a count shows about the shelf, given the record before it.
+pub fn shelf_shown_by(found: Count, recorded: Levels) -> Shelf {
+  if found.shelf > 0 and recorded.total() > 0 { :stocked } else { :empty }
 }
 
 pub type Sales = List<Sale> where every i in 1..it.size { it[i - 1].hour < it[i].hour }

@@ -24,7 +24,15 @@ fn kind_of(event: Event) -> Kind {
 }
 
 data ProductStock is Row { product_id: Int, stock: Stock }
-data Movement is Row { product_id: Int, kind: Kind, at: Moment, change: Levels, sighting: Shelf? }
+
+// Only a count is saved with a sighting. Older deliveries and moves may have one, which isn't used.
+pub data Movement is Row {
+  product_id: Int,
+  kind: Kind,
+  at: Moment,
+  change: Levels,
+  sighting: Shelf?,
+}
 
 type Stocks = Map<Int, Stock>  // By the product's id.
 
@@ -60,16 +68,16 @@ spec fn adds_up(before: Stocks, movements: [Movement], after: Stocks) -> Bool {
 
 // Returns the movement that explains the entry.
 fn apply_one(edit stock: Stock, when: When, entry: Entry) -> Movement {
-  // However goods enter a record that had none, the time without them isn't held against the pace.
-  // A corrected sale brings no goods: it shows that they never left.
-  claim if succeeds and entry.event is not :sale(_) {
+  // If a count finds goods where the record had none, the time without them isn't held against the
+  // pace. sightings.stet claims the same of deliveries.
+  claim if succeeds and entry.event is :count(_) {
     if (old stock).levels.total() <= 0 < stock.levels.total() { result.sighting is some(:empty) }
   }
 
-  sighting = if stock.has_counted(when) {
-    none
+  sighting: Shelf? = if entry.event is :count(found) and not stock.has_counted(when) {
+    history.shelf_shown_by(found, stock.levels)
   } else {
-    history.shelf_shown_by(entry.event, stock.levels)
+    none
   }
 
   change = stock.apply(entry.event, when) catch _ {

@@ -1,6 +1,7 @@
 // These tests run the real server beside an empty database, on a simulated network and clock.
 import json
 import keys { FakeKeys }
+import sql
 import tasks
 import time
 import server/access_test { Customer }
@@ -638,6 +639,50 @@ test "a late delivery is judged by the record at its own time" {
   })
 }
 
+test "entries of the same moment are each judged by the record before them all" {
+  is_delivery_first = each(true, false)
+  with_server(() => {
+    shop = all_day_shop()
+    _ = deliver(shop, "D1", "apricot", 7, "shelf", hour_number(0))
+    sell_jam(shop, 0, 2, units: 2)
+    sell_jam(shop, 3, 7, units: 0)
+    if is_delivery_first {
+      _ = deliver(shop, "D2", "apricot", 6, "shelf", hour_number(5))
+    }
+
+    expect move(shop.clerk, "apricot", 1, "back", hour_number(5)).status() == 200
+    if not is_delivery_first {
+      _ = deliver(shop, "D2", "apricot", 6, "shelf", hour_number(5))
+    }
+
+    expect verdict(shop) == "10 in 5 hours"
+  })
+}
+
+// Makes the rows what an older build would have saved.
+fn edit_rows(statement: Sql) {
+  with db.Pool = db.new_pool(), db.Db = test_db.of_scene() {
+    _ = db.execute(db.unchecked(statement))
+  }
+}
+
+test "a delivery that was saved with the wrong sighting is judged by its date too" {
+  with_server(() => {
+    shop = all_day_shop()
+    _ = deliver(shop, "D1", "apricot", 6, "shelf", hour_number(0))
+    for n in 0..=11 {
+      sell_jam(shop, n, n, units: if n is 0 | 4 | 5 { 2 } else { 0 })
+    }
+
+    edit_rows("""
+      with restocked as (update stock set shelf = shelf + 12 returning *)
+      insert into movement (store_id, product_id, kind, at, shelf, back, sighting)
+      select store_id, product_id, 'delivery', {hour_number(4)}, 12, 0, 'empty' from restocked
+      """)
+    expect verdict(shop) == "6 in 6 hours"
+  })
+}
+
 // ## The stock and the checklist, against a diary
 
 // There are few of each thing, so that steps often meet on one product, hour or reference.
@@ -756,6 +801,14 @@ fn Diary.upload(edit self, shop: Shop, hour: Moment, tea: Int, peach: Int) {
   }
 }
 
+// Returns the time that the server gave the entry which has just been made without one.
+fn stamp(shop: Shop, good: Good, sent_at: Moment) -> Moment {
+  latest = shop.clerk.get("/products/{good.name}/movements?limit=1")
+  at = time.parse(latest.text_at("items.0.at")) else panic("that's a time")
+  expect sent_at <= at <= Clock.now()
+  at
+}
+
 fn Diary.take_step(edit self, shop: Shop, step: Step) {
   wait(1s)  // No two steps are at the same moment.
   now = Clock.now()
@@ -769,7 +822,7 @@ fn Diary.take_step(edit self, shop: Shop, step: Step) {
 
       @references.add(reference)
       added = if to is :shelf { (units, 0) } else { (0, units) }
-      @add_arrival(Change { good, at: at else now, levels: levels(added) })
+      @add_arrival(Change { good, at: at else stamp(shop, good, now), levels: levels(added) })
     }
     :move(good, few, to, ago) => {
       (units, at) = (few + 1, ago.map(halves => this_hour - 30m * halves))
@@ -781,13 +834,13 @@ fn Diary.take_step(edit self, shop: Shop, step: Step) {
       if is_refused { return }
 
       shifted = if to is :shelf { (units, -units) } else { (-units, units) }
-      @add_arrival(Change { good, at: at else now, levels: levels(shifted) })
+      @add_arrival(Change { good, at: at else stamp(shop, good, now), levels: levels(shifted) })
     }
     :upload(ago, tea, peach) => @upload(shop, this_hour - 1h * (ago + 1), tea, peach)
     :count(good, shelf, back) => {
       was = @stock(good)
       expect report(shop.clerk, good.name, was, (shelf, back)).status() == 201
-      @counts.push(Change { good, at: now, levels: levels((shelf, back)) })
+      @counts.push(Change { good, at: stamp(shop, good, now), levels: levels((shelf, back)) })
       @differences.push(levels((shelf - was.0, back - was.1)))
     }
     :stale_count(good) => {

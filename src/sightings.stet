@@ -1,0 +1,108 @@
+// What a product's movements show about its shelf. Deliveries and moves are judged afresh by their
+// dates, so it doesn't matter in what order they and the uploads were entered.
+import ./history { Shelf, Sighting }
+import ./ledger { Movement }
+import ./stock { Levels }
+
+// Whether the movement is in the record just before `at`. Sales are dated at their hour's end.
+fn precedes(movement: Movement, at: Moment) -> Bool {
+  movement.at < at or (movement.at == at and movement.kind is :sale)
+}
+
+// These are in order of date, and sales come before anything else of the same moment.
+pub type ByDate = List<Movement>
+  where every i in 1..it.size {
+    precedes(it[i - 1], it[i].at) or (it[i - 1].at == it[i].at and it[i].kind is not :sale)
+  }
+
+// One that a count had already seen changed nothing, so it brought no goods.
+fn shelf_shown_by(movement: Movement, before: Levels) -> Shelf? {
+  change = movement.change
+  match movement.kind {
+    :count => movement.sighting
+    :sale => none
+    :delivery | :move if before.shelf <= 0 < change.shelf or before.total() <= 0 < change.total() =>
+      :empty
+    :delivery | :move => none
+  }
+}
+
+spec fn is_yet_to_come(movement: Movement, at: Moment) -> Bool {
+  if movement.kind is :sale { movement.at > at } else { movement.at >= at }
+}
+
+spec fn shelf_before(at: Moment, now: Levels, movements: [Movement]) -> Int {
+  now.shelf - movements.sum(each => if is_yet_to_come(each, at) { each.change.shelf } else { 0 })
+}
+
+spec fn back_before(at: Moment, now: Levels, movements: [Movement]) -> Int {
+  now.back - movements.sum(each => if is_yet_to_come(each, at) { each.change.back } else { 0 })
+}
+
+spec fn sighting_of(movement: Movement, now: Levels, movements: [Movement]) -> Sighting? {
+  (at, change) = (movement.at, movement.change)
+  if movement.kind is :count { return Sighting { at, shelf: try movement.sighting } }
+
+  (shelf, back) = (shelf_before(at, now, movements), back_before(at, now, movements))
+  fills_shelf = change.shelf > 0 and shelf <= 0
+  fills_store = change.shelf + change.back > 0 and shelf + back <= 0
+  if movement.kind is not :sale and (fills_shelf or fills_store) {
+    Sighting { at, shelf: :empty }
+  } else {
+    none
+  }
+}
+
+// `movements` are all of a product's since some moment, and `now` is the record after them. Working
+// back from that saves reading the years before.
+pub fn in_movements(now: Levels, movements: ByDate) -> List<Sighting> {
+  // Each sighting is one that the dates give, and none is left out.
+  claim result == movements.filter_map(each => sighting_of(each, now, movements))
+
+  var record = Levels {
+    shelf: now.shelf - movements.sum(each => each.change.shelf),
+    back: now.back - movements.sum(each => each.change.back),
+  }
+
+  var sightings = List<Sighting>(), before = record
+  for i, movement in movements {
+    invariant sightings == movements[..i].filter_map(each => sighting_of(each, now, movements))
+    invariant record.shelf == now.shelf - movements[i..].sum(each => each.change.shelf)
+    invariant record.back == now.back - movements[i..].sum(each => each.change.back)
+    invariant if i > 0 and movements[i - 1].kind is not :sale {
+      before.shelf == shelf_before(movements[i - 1].at, now, movements)
+        and before.back == back_before(movements[i - 1].at, now, movements)
+    }
+
+    proof first_of_its_moment(now, movements, i)
+
+    // Entries of the same moment are all judged by the record before any of them.
+    if i == 0 or precedes(movements[i - 1], movement.at) { before = record }
+    if shelf_shown_by(movement, before) is some(shelf) {
+      sightings.push(Sighting { at: movement.at, shelf })
+    }
+
+    record.shelf += movement.change.shelf
+    record.back += movement.change.back
+  }
+
+  sightings
+}
+
+// At the first entry of a moment, what's yet to come is the rest of the list.
+proof fn first_of_its_moment(now: Levels, movements: ByDate, i: Size) {
+  require i < movements.size
+
+  spec at = movements[i].at
+  spec is_first = movements[i].kind is not :sale and (i == 0 or precedes(movements[i - 1], at))
+  claim if is_first {
+    shelf_before(at, now, movements) == now.shelf - movements[i..].sum(each => each.change.shelf)
+      and back_before(at, now, movements) == now.back - movements[i..].sum(each => each.change.back)
+  }
+
+  if is_first {
+    prove every each in movements[..i] { not is_yet_to_come(each, at) }
+    prove every each in movements[i..] { is_yet_to_come(each, at) }
+    prove movements == movements[..i] + movements[i..]
+  }
+}
