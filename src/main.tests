@@ -683,6 +683,51 @@ test "a delivery that was saved with the wrong sighting is judged by its date to
   })
 }
 
+// ## Sales in a count's own hour
+
+// The record had 6 jams on the shelf and 6 in the back, and a check at 10:40 finds the shelf empty.
+fn counted_shop() -> Shop {
+  shop = all_day_shop()
+  for to in ["shelf", "back"] { _ = deliver(shop, to, "apricot", 6, to) }
+  set_clock(march(1, 10) + 40m)
+  expect report(shop.clerk, "apricot", (6, 6), (0, 6)).status() == 201
+  shop
+}
+
+fn set_clock(to: Moment) { move_clock(to - Clock.now()) }
+
+fn stock_after_selling(shop: Shop, hour: Int, units: Int) -> (Int, Int) {
+  sell(shop, 1, hour, hour + 1, [("apricot", units)])
+  stock_of(shop, "apricot")
+}
+
+test "sales in a count's hour take nothing off a shelf that it found empty" {
+  with_server(() => {
+    shop = counted_shop()
+    set_clock(march(1, 11))
+    for units in [6, 6, 4, 0] { expect stock_after_selling(shop, 10, units) == (0, 6) }
+  })
+}
+
+test "sales in a count's hour take what was shelved after it, whenever that's entered" {
+  is_move_late = each(false, true)
+  with_server(() => {
+    shop = counted_shop()
+    set_clock(march(1, 10) + 50m)
+    if not is_move_late { _ = move(shop.clerk, "apricot", 4, "shelf") }
+    set_clock(march(1, 12))
+    sell(shop, 1, 10, 11, [("apricot", 6)])
+    if is_move_late {
+      expect move(shop.clerk, "apricot", 4, "shelf", march(1, 10) + 50m).body
+        == `{"shelf":0,"back":2}`
+    }
+
+    expect stock_of(shop, "apricot") == (0, 2)
+    expect stock_after_selling(shop, 10, units: 3) == (1, 2)
+    expect stock_after_selling(shop, 11, units: 5) == (-4, 2)
+  })
+}
+
 // ## The stock and the checklist, against a diary
 
 // There are few of each thing, so that steps often meet on one product, hour or reference.
