@@ -773,7 +773,9 @@ fn Diary.record_before(self, good: Good, at: Moment) -> (Int, Int) {
   since = @arrivals.filter(each => each.good == good and count.at < each.at < at)
   var shelf = count.levels.shelf + since.sum(each => each.levels.shelf)
   for (sold, hour), units in @sold_unseen {
-    if sold == good and count.at < hour + 1h <= at { shelf -= units }
+    if sold != good or not (count.at < hour + 1h <= at) { continue }
+    shelved = since.filter(each => each.at < hour + 1h).sum(each => max(each.levels.shelf, 0))
+    shelf -= if hour <= count.at { min(units, count.levels.shelf + shelved) } else { units }
   }
 
   (shelf, count.levels.back + since.sum(each => each.levels.back))
@@ -972,6 +974,21 @@ test "selling out, restocking and a count agree with a diary in every order" {
   )
   good: Good = if restocking is :move(_, _, _, _) { :tea } else { :peach }
   compare_with_diary(each_order([:upload(2, 1, 1), restocking, :count(good, 1, 1)]))
+}
+
+// The count finds one on the shelf, just after 09:00, and the rest is entered just after 10:00.
+test "the sales and restocking around a count's hour agree with a diary in every order" {
+  set_time_limit(5m)
+  restocking: Step = each(
+    :move(:tea, 0, :shelf, 1),
+    :delivery(:tea, 0, 3, :shelf, 1),
+    :delivery(:tea, 0, 0, :back, 1),
+    :delivery(:tea, 0, 0, :shelf, 0),  // It's at the hour's very end.
+    :delivery(:tea, 0, 0, :shelf, 2),  // The count saw it.
+  )
+  other: Step = each(:move(:tea, 0, :back, 1), :upload(0, 1, 0))
+  start: List<Step> = [:count(:tea, 1, 3), :next_hour]
+  compare_with_diary(start + each_order([:upload(0, 3, 3), restocking, other]))
 }
 
 // ## How much history is read
