@@ -3,10 +3,6 @@
 ## Open questions about the spec
 - **What is traffic?** It's taken to be the number of customers who paid in the hour, which each
   sales upload gives.
-- **Did an hour's sales come before or after a count in that hour?** Hourly figures can't say. They
-  are taken to come after it, so a mistake leaves the record too low, and never invents stock.
-  But if six sell and a clerk then finds none, the record ends at -6, and a delivery of six leaves the
-  product unsuspected. The alternative is to take off no more than the count and later arrivals allow.
 - **When did a product arrive, if it sold before any delivery or count?** It's taken to have been there
   all along, so a new product's pace is too low unless its delivery has the true `at`. The alternative
   is to start at its first sale, which overrates slow sellers.
@@ -31,10 +27,16 @@
    it made. Movements and checks are never rewritten.
 8. Between two counts of a product, the same accepted deliveries, moves and final uploads give the same
    stock, silence and pace, in whatever order they're entered.
+9. Sales in a count's own hour never take off more than what it found on the shelf plus what was put
+   there later in that hour, nor more than was sold.
 
 ## Other rules
 Stock
 - Sales come off the shelf's figure, which may go below zero. Returns aren't taken: count them.
+- Sales in the hour of a product's last count follow the count, up to the limit in rule 9. Moves to
+  the back room don't lower that limit. The hour's full sales still count for pace, silence and hints.
+- If a late delivery or move raises that limit, the sales that then come off are a movement of their
+  own, dated at the hour's end.
 - A move of more than the record now has there gets 409 `not_enough`, whatever its `at`.
 - A delivery's reference can be used once in a store, and then gets 409 `already_delivered`.
 - A delivery, a move or an hour's sales that was over by the product's last count changes nothing.

@@ -8,6 +8,11 @@ A product's *pace* is its units per customer over four weeks. Its pace times the
 come since it last sold is the *expected units*. That ranks the list, and at five or more, luck
 explains the silence less than once in a hundred times. NOTES.md has the finer rules.
 
+Hourly figures can't say whether a sale came before or after a count in the same hour. So that hour's
+sales take off no more than the count found on the shelf, plus what deliveries and moves put there
+later in the hour. The record can still be off by some of that hour's sales, and is too high if goods
+were shelved in it and never entered.
+
 ## Running it
 
 Postgres 14 or later has to be installed.
@@ -102,7 +107,12 @@ rows that were read, and stops at the rows that are handed over to be saved.
   posts only the count that was sent, and only if the record is what the clerk was shown.
 - **By the rule for stock, a delivery adds its units, a sale takes its own, and a move keeps the
   total.** None is applied if it's dated at or before the last count, whose time never moves back.
-  Carrying those three from the request to that rule is only tested.
+  Sales in a count's own hour are limited first, as below. Carrying those three from the request to
+  that rule is only tested.
+- **After an upload for a count's own hour, or goods shelved in it, that hour's sales have taken off
+  the lesser of what was sold and what was available.** Goods shelved before the hour's end add to
+  what was available, and nothing lowers it. Finding that hour, reading what it had sold, available and
+  taken off so far, and passing each entry to this rule are only tested.
 - **Every change of stock first takes its store's lock,** in the same transaction. That the lock makes
   writes take turns is only tested.
 - **The movements that are saved add up to the change in each product's stock.**

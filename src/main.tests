@@ -728,6 +728,51 @@ test "sales in a count's hour take what was shelved after it, whenever that's en
   })
 }
 
+test "a count's hour goes by the store's clock, and by the last count in it" {
+  with_server(() => {
+    shop = shop_with_products(time_zone: "Asia/Kolkata")
+    expect report(shop.clerk, "tea", (0, 0), (9, 0)).status() == 201
+    _ = deliver(shop, "D1", "tea", 6, "shelf")
+    expect report(shop.clerk, "tea", (15, 0), (2, 0)).status() == 201
+    set_clock(march(1, 10))
+    _ = deliver(shop, "D2", "tea", 10, "shelf", march(1, 9) + 30m)
+    expect upload(shop.feed, march(1, 8) + 30m, [("tea", 7)]).status() == 204
+    expect stock_of(shop, "tea") == (10, 0)
+
+    // Each line of a late delivery raises the limit, until all that was sold is off.
+    line = `{"sku":"tea","units":3,"to":"shelf"}`
+    body = `{"reference":"D3","at":"2027-03-01T09:29:59Z","lines":[` + "{line},{line},{line}]}"
+    expect shop.clerk.post("/deliveries", body).status() == 201
+    expect stock_of(shop, "tea") == (14, 0)
+  })
+}
+
+test "all the sales of a count's hour are in the pace, and end a silence" {
+  with_server(() => {
+    shop = counted_shop()
+    set_clock(march(1, 13))
+    sell(shop, 1, 8, 10, [("apricot", 3)])
+    expect stock_after_selling(shop, 10, units: 6) == (0, 6)
+    sell(shop, 1, 11, 13, [])
+    expect verdict(shop) == "8 in 2 hours"
+  })
+}
+
+test "a count's hour that an older build took off in full is put right by a correction" {
+  units = each(0, 4, 7)
+  with_server(() => {
+    shop = counted_shop()
+    set_clock(march(1, 11))
+    sell(shop, 1, 10, 11, [("apricot", 6)])
+    edit_rows("""
+      with overdrawn as (update stock set shelf = -6 returning *)
+      insert into movement (store_id, product_id, kind, at, shelf, back)
+      select store_id, product_id, 'sale', {march(1, 11)}, -6, 0 from overdrawn
+      """)
+    expect stock_after_selling(shop, 10, units) == (0, 6)
+  })
+}
+
 // ## The stock and the checklist, against a diary
 
 // There are few of each thing, so that steps often meet on one product, hour or reference.
