@@ -1,19 +1,12 @@
 # Notes
 
 ## Open questions about the spec
-- **What is traffic?** It's taken to be the number of customers who paid in the hour, which each
-  sales upload gives.
-- **When did a product arrive, if it sold before any delivery or count?** It's taken to have been there
-  all along, so a new product's pace is too low unless its delivery has the true `at`. The alternative
-  is to start at its first sale, which overrates slow sellers.
-- **Are three selling hours the right minimum for a pace?** A product that sold 100 in two hours isn't
-  listed, while one that sold three in three hours may be. That's an exception to rule 4.
-- **Do people buy one unit at a time?** The odds assume so, since uploads give only units. A product
-  that's bought by the dozen is suspected sooner than it should be.
-- **Does the time of day matter?** Every customer is taken to be as likely to buy. A product that only
-  sells at breakfast may be suspected by the evening.
-- **Is it a secret how busy other stores are?** It's taken not to be. Ids come from counters that all
-  stores share, so a gap in them shows how many rows the others added, though not what they hold.
+- **Should an upload that comes after a count still show that the product had sold out before it?** It's
+  taken to be an entry that the count had already seen, so it doesn't change what an earlier delivery
+  showed. The sold-out hours then slow the pace, for up to four weeks.
+- **Should a record be mended if a count's own hour came off in full, before rule 9?** Nothing changes
+  stock unprompted, so it stays too low until the next count, a correction of the product's sales in
+  that hour, or a late entry of goods shelved in it. Repeating the same upload doesn't mend it.
 
 ## Rules that must always hold
 1. Closed hours and missing sales uploads never count as silence.
@@ -43,12 +36,14 @@ Stock
   It's listed among the movements with a change of zero.
 - A check gets 409 `record_changed` if the stock is no longer what the clerk was shown.
 - A check gets 500 if the product's movements don't add up to its stock, as after an edit by hand in
-  the database.
+  the database. It doesn't repair that.
 - Any product may be checked, listed or not. That's also how to enter opening stock, or to write off
   a product that's no longer sold.
 - A store's writes take turns, so a move or a check waits while a long upload is being saved.
+- Stores may share id counters, so a gap in ids shows how many rows the others added.
 
 Sales and hours
+- Traffic is the customers who paid in the hour, which each upload gives.
 - An upload is the whole of its hour, and a second one replaces it. One with an unknown or a repeated
   SKU, or with sales and no customers, is refused whole, and its hour stays missing.
 - Hours begin on the hour by the store's own clock, and opening hours are whole hours. A store's time
@@ -66,8 +61,11 @@ Suspicion
 - The pace comes from the four weeks before the product was last known to be on the shelf, by a sale
   or a check. It leaves out time when the shelf turned out to be empty. A check that finds goods
   where the record had none at all is taken as their arrival, like a delivery.
-- A product that sold in fewer than three of those hours has no pace, and is never suspected. Nor is
-  one whose shelf and back room add up to zero or less.
+- A product that sold in fewer than three of those hours has no pace, and is never suspected, however
+  much it sold. That's an exception to rule 4. Nor is one whose shelf and back room add up to zero or
+  less.
+- Each unit is taken as one purchase, and the time of day doesn't matter.
+- A product that sold before any delivery or count is taken to have been there all along.
 - Products that tie are listed by SKU.
 - A product of the same family is named in a hint if its record is below zero, or if it sold three
   standard deviations, and at least three units, above its pace in the silence. At most three are.
@@ -76,7 +74,7 @@ Suspicion
 Lost sales
 - A check that finds the shelf empty, when the record had stock, confirms the silence's expected units
   as lost. They're valued at the price and pace of that moment, and reported on the check's day.
-- Uploads and closures that are entered after a check still change its estimate. But they never move
-  its start earlier, even if a correction takes back the last sale.
+- Uploads and closures that are entered after a check still change its estimate. But it keeps its
+  pace, and never starts earlier than the check saved, whatever is corrected.
 - Nothing is taken off for customers who bought something else, and nothing is counted while the
   record has no stock. A report's totals cover every product, and its lists have the 100 costliest.

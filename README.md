@@ -8,6 +8,10 @@ A product's *pace* is its units per customer over four weeks. Its pace times the
 come since it last sold is the *expected units*. That ranks the list, and at five or more, luck
 explains the silence less than once in a hundred times. NOTES.md has the finer rules.
 
+Give a delivery or a move that's entered late its true `at`, since silence and pace go by dates. A
+product that sold before any delivery or count is taken to have been there all along, which makes a
+new product's pace too low.
+
 Hourly figures can't say whether a sale came before or after a count in the same hour. So that hour's
 sales take off no more than the count found on the shelf, plus what deliveries and moves put there
 later in the hour. The record can still be off by some of that hour's sales, and is too high if goods
@@ -75,8 +79,8 @@ or a feed may. Fields with a `?` are optional, and times are RFC 3339.
 
 Lists take `limit` and `after`, and give the `next` value of `after`. To retry a move or a check
 safely, send an `Idempotency-Key` header. A request may have 50,000 lines, in 8 MiB. A store of
-30,000 products and half a million lines of sales gets its checklist in one to four seconds,
-depending on the machine.
+30,000 products, with weekly deliveries and half a million lines of sales, got its checklist in two to
+three seconds on four cores (slow/supermarket.py).
 
 ## What's proved, and what's only tested
 
@@ -138,6 +142,7 @@ A request that would break one of these gets a 500, and saves nothing.
 - The whole path through the routes and the SQL. Generated tests compare the stock, silence and pace
   with a diary of deliveries, moves, uploads, corrections and counts in any order, and the checklist
   with a plain model over more than four weeks.
+- That the order of entries between two counts doesn't matter. The proofs cover only its parts.
 - Repeated deliveries, calls that race, and retries through crashes. A run of the tests tries only some
   of the possible orders and faults.
 - Keeping stores and roles apart, and that replies don't depend on another store's sales.
