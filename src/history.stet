@@ -112,6 +112,7 @@ pub fn History.pace_until(self, end: Moment, traffic: Traffic) -> Pace? {
   var next_sale = 0, next_sighting = 0
   hours = traffic.between(end - pace_period, end)
   for at, upload in hours {
+    // Every sale counts, whatever was seen of the shelf.
     invariant selling_hours == hours[..at].count(each => @has_sale(each.hour))
     invariant units == hours[..at].sum(each => @sold_in_hour(each.hour))
 
