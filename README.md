@@ -149,4 +149,5 @@ A request that would break one of these gets a 500, and saves nothing.
 - Hints, the figures for odds and lost sales, and the report's days and totals.
 
 The scripts in test/ run the built server on a simulated store with three emptied shelves, on the
-longest requests, on a long upload while clerks restock, and on ten years of uploads.
+longest requests, on a long upload while clerks restock, on an hour in which 50,000 products were
+counted, and on ten years of uploads.
