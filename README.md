@@ -98,9 +98,10 @@ rows that were read, and stops at the rows that are handed over to be saved.
 - **A delivery or a move is a sighting exactly when it brought goods to a shelf or a store whose record
   had none just before its date.** That record is today's, without the deliveries, moves and counts of
   that moment or later, or the sales of hours that ended later. Reading all of those is only tested.
-- **Its pace is its units over its customers,** in the open, uploaded hours of the four weeks before it
-  was last on the shelf, leaving out time when the shelf turned out to be empty. It has a pace exactly
-  when it sold in three or more of those hours. That the query reads all four weeks is only tested.
+- **A product's pace is its units over its customers,** in the open, uploaded hours of the four weeks
+  before it was last on the shelf, leaving out time when the shelf turned out to be empty. It has a pace
+  exactly when it sold in three or more of those hours. That the query reads all four weeks is only
+  tested.
 - **It's suspected exactly when its record has stock, it has a pace, and five or more units were
   expected** in that silence. The ranking has all the suspects it's given, with the most expected
   units first. So **with equal silence and traffic, a faster seller comes before a slower one.**
@@ -113,10 +114,10 @@ rows that were read, and stops at the rows that are handed over to be saved.
   total.** None is applied if it's dated at or before the last count, whose time never moves back.
   Sales in a count's own hour are limited first, as below. Carrying those three from the request to
   that rule is only tested.
-- **After an upload for a count's own hour, or goods shelved in it, that hour's sales have taken off
-  the lesser of what was sold and what was available.** Goods shelved before the hour's end add to
-  what was available, and nothing lowers it. Finding that hour, reading what it had sold, available and
-  taken off so far, and passing each entry to this rule are only tested.
+- **Whenever the sales of a count's own hour change, or goods are shelved in it, those sales end up
+  taking off the lesser of what was sold and what was available.** Goods shelved before the hour's end
+  add to what was available, and nothing lowers it. Finding that hour, reading its figures so far, and
+  passing each entry to this rule are only tested.
 - **Every change of stock first takes its store's lock,** in the same transaction. That the lock makes
   writes take turns is only tested.
 - **The movements that are saved add up to the change in each product's stock.**
