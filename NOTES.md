@@ -1,18 +1,17 @@
 # Notes
 
 ## Open questions about the spec
-- **Should an upload that comes after a count still show that the product had sold out before it?** It's
-  taken to be an entry that the count had already seen, so it doesn't change what an earlier delivery
-  showed. The sold-out hours then slow the pace, for up to four weeks.
-- **Should a record be mended if a count's own hour came off in full, before rule 9?** Nothing changes
-  stock unprompted, so it stays too low until the next count, a correction of the product's sales in
-  that hour, or a late entry of goods shelved in it. Repeating the same upload doesn't mend it.
+- **At what rate are a similar product's lines without baskets converted, in a silence?** "As in its
+  pace" is taken to mean at the pace's own rate, whatever the silence's other lines give. So if its pace
+  has fewer than three given baskets, one customer's 24 units on a line without `baskets` still name it.
 
 ## Rules that must always hold
 1. Closed hours and missing sales uploads never count as silence.
 2. Suspicion alone never changes a stock figure.
 3. A confirmed check changes the stock by exactly the difference found.
-4. With equal silence and traffic, a faster seller ranks as more suspicious.
+4. With equal silence and traffic, a faster seller ranks as more suspicious, and is never left out of
+   the suspects while a slower one is in. Faster means in more baskets per customer, or in as many with
+   more units.
 5. Nothing is counted twice: not a repeated upload, not a repeated delivery, and not a late report of
    something that a clerk's count already included, apart from sales in the count's own hour.
 6. Nobody sees or changes another store's data, and only managers see the report of lost sales.
@@ -22,6 +21,9 @@
    stock, silence and pace, in whatever order they're entered.
 9. Sales in a count's own hour never take off more than what it found on the shelf plus what was put
    there later in that hour, nor more than was sold.
+10. Baskets never change a stock figure or make a movement.
+11. A store that never sends baskets is judged by its units alone: `expected_baskets` equals
+    `expected_units`, and every other answer is what it was before there were baskets.
 
 ## Other rules
 Stock
@@ -30,6 +32,9 @@ Stock
   the back room don't lower that limit. The hour's full sales still count for pace, silence and hints.
 - If a late delivery or move raises that limit, the sales that then come off are a movement of their
   own, dated at the hour's end.
+- Nothing mends an old record unprompted. If a count's own hour came off in full, before rule 9, the
+  record stays too low until the next count, a correction of the product's units in that hour, or a late
+  entry of goods shelved in it. Repeating the upload, even with other baskets, doesn't mend it.
 - A move of more than the record now has there gets 409 `not_enough`, whatever its `at`.
 - A delivery's reference can be used once in a store, and then gets 409 `already_delivered`.
 - A delivery, a move or an hour's sales that was over by the product's last count changes nothing.
@@ -46,6 +51,10 @@ Sales and hours
 - Traffic is the customers who paid in the hour, which each upload gives.
 - An upload is the whole of its hour, and a second one replaces it. One with an unknown or a repeated
   SKU, or with sales and no customers, is refused whole, and its hour stays missing.
+- A line's `baskets` is a whole number, no more than its units or the hour's customers, and 0 only if its
+  units are. Otherwise the upload gets 400 for that field, and none of it is saved. Null means none.
+- A second upload replaces the hour's baskets too, even if a count had seen that hour. A line that's
+  sent again without them has none, as do sales that were saved before there were baskets.
 - Hours begin on the hour by the store's own clock, and opening hours are whole hours. A store's time
   zone can't be changed. If the clocks change partway through an hour, it goes by its start.
 - A store's first hours also cover its past. An hour that a closure touches is closed. If new hours
@@ -58,22 +67,33 @@ Suspicion
   hour that had ended by then, as now corrected. Entries with the same `at` don't see each other.
 - An entry that a count had already seen is left out of that record, and starts no silence. That goes
   for a corrected upload too. A saved check keeps what it showed about the shelf.
+- So an upload after a count shows no earlier sell-out, and those sold-out hours slow the pace, for up
+  to four weeks.
 - The pace comes from the four weeks before the product was last known to be on the shelf, by a sale
   or a check. It leaves out time when the shelf turned out to be empty. A check that finds goods
   where the record had none at all is taken as their arrival, like a delivery.
-- A product that sold in fewer than three of those hours has no pace, and is never suspected, however
-  much it sold. That's an exception to rule 4. Nor is one whose shelf and back room add up to zero or
-  less.
-- Each unit is taken as one purchase, and the time of day doesn't matter.
+- A pace's baskets are those that its lines give, plus a figure for its other lines. If three or more
+  were given, the other lines' units are added up, converted at the units per basket of the lines that
+  gave them, and rounded up once. Otherwise each of those units is one basket.
+- A product has a pace if it sold in three of those hours, or its lines in them give three baskets.
+  Without one it's never suspected, however much it sold. That's an exception to rule 4. Nor is one whose
+  shelf and back room add up to zero or less.
+- A product is a suspect at five or more expected baskets, which also give its `chance_of_silence`. The
+  time of day doesn't matter.
 - A product that sold before any delivery or count is taken to have been there all along.
-- Products that tie are listed by SKU.
+- The list has the most expected baskets first, then the most expected units, and then goes by SKU.
+  Rounding for display decides none of that.
 - A product of the same family is named in a hint if its record is below zero, or if it sold three
-  standard deviations, and at least three units, above its pace in the silence. At most three are.
+  standard deviations, and at least three, above its pace in the silence, in both units and baskets. Its
+  lines there without baskets are converted as in its pace, and rounded up once. At most three are named,
+  and the advice gives units.
 - A hint doubts a delivery only once a whole open, uploaded hour with customers has followed it.
 
 Lost sales
-- A check that finds the shelf empty, when the record had stock, confirms the silence's expected units
-  as lost. They're valued at the price and pace of that moment, and reported on the check's day.
+- Losses are expected units, and not baskets. The suspected ones are those of the suspects.
+- A check that finds the shelf empty, when the product had a pace and recorded stock, confirms the
+  silence's expected units as lost, whether or not it was listed. They're valued at the price and pace
+  of that moment, and reported on the check's day.
 - Uploads and closures that are entered after a check still change its estimate. But it keeps its
   pace, and never starts earlier than the check saved, whatever is corrected.
 - Nothing is taken off for customers who bought something else, and nothing is counted while the
