@@ -188,5 +188,13 @@ pub Migrations is db.Schema {
     db.step("drop_movement_sightings", "drop index concurrently if exists movement_sightings"),
     // Deliveries and moves are now saved without the sighting that an older build would look for.
     db.step("arrivals_go_by_date", "select 1 as arrivals_go_by_date"),
+    // The rows that are already there have no baskets, so there's nothing to validate.
+    db.step(
+      "add_baskets",
+      """
+        alter table sale add column baskets integer,
+          add constraint baskets_fit_units check (baskets between 1 and units) not valid
+        """,
+    ),
   ]
 }

@@ -53,6 +53,14 @@ test "a check is refused if the product's movements don't add up to its stock" {
   expect refusal([slip, check_of(1, 10, -2, 0)]).contains("checked_stock_adds_up")
 }
 
+test "a sale is in at least one basket, and in no more than its units" {
+  (baskets, fits) = each((0, false), (1, true), (6, true), (7, false))
+  upload: Sql = "insert into upload values (1, '2027-03-01 11:00Z', 100)"
+  sale: Sql = "insert into sale values (1, 1, '2027-03-01 11:00Z', 6, {baskets})"
+  why = refusal([upload, sale])
+  expect if fits { why == "" } else { why.contains("baskets_fit_units") }
+}
+
 test "a movement can't be changed" {
   expect refusal(["update movement set shelf = 7 where id = 1"]).contains("movement_is_final")
 }

@@ -249,10 +249,18 @@ fn march(day: Int, hour: Int) -> Moment {
   (time.parse("2027-03-01T00:00:00Z") else panic("that's a time")) + 24h * (day - 1) + 1h * hour
 }
 
-data Sold is json.Json { sku: Text, units: Int }
+data Sold is json.Json { sku: Text, units: Int, baskets: Int? = none }
 
 fn upload(client: TestClient, hour: Moment, sold: [(Str, Int)], customers: Int = 100) -> Reply {
-  lines = sold.map(((sku, units)) => Sold { sku, units })
+  upload_lines(client, hour, sold.map(((sku, units)) => Sold { sku, units }), customers)
+}
+
+fn upload_lines(
+  client: TestClient,
+  hour: Moment,
+  lines: List<Sold>,
+  customers: Int = 100,
+) -> Reply {
   body = json.object().put("hour", hour).put("customers", customers).put("lines", lines)
   client.post("/sales", body.finish())
 }
@@ -758,18 +766,22 @@ test "all the sales of a count's hour are in the pace, and end a silence" {
   })
 }
 
+fn overdrawn_shop() -> Shop {
+  shop = counted_shop()
+  set_clock(march(1, 11))
+  sell(shop, 1, 10, 11, [("apricot", 6)])
+  edit_rows("""
+    with overdrawn as (update stock set shelf = -6 returning *)
+    insert into movement (store_id, product_id, kind, at, shelf, back)
+    select store_id, product_id, 'sale', {march(1, 11)}, -6, 0 from overdrawn
+    """)
+  shop
+}
+
 test "a count's hour that an older build took off in full is put right by a correction" {
   units = each(0, 4, 7)
   with_server(() => {
-    shop = counted_shop()
-    set_clock(march(1, 11))
-    sell(shop, 1, 10, 11, [("apricot", 6)])
-    edit_rows("""
-      with overdrawn as (update stock set shelf = -6 returning *)
-      insert into movement (store_id, product_id, kind, at, shelf, back)
-      select store_id, product_id, 'sale', {march(1, 11)}, -6, 0 from overdrawn
-      """)
-    expect stock_after_selling(shop, 10, units) == (0, 6)
+    expect stock_after_selling(overdrawn_shop(), 10, units) == (0, 6)
   })
 }
 
@@ -1288,6 +1300,69 @@ test "a report has the checks of its own days" {
   })
 }
 
+// ## Baskets
+
+// Each product costs 1, and had 200 delivered to its shelf as hour 0 began.
+fn basket_shop(skus: [Str], family: Str? = none) -> Shop {
+  shop = open_shop()
+  expect set_hours(shop.manager, march(-200, 0), daily(0, 24)).status() == 204
+  for sku in skus {
+    product = json.object().put("sku", sku).put("name", sku).put("family", family).put("price", 1)
+    expect shop.manager.post("/products", "\{\"products\":[{product.finish()}]}").status() == 204
+    expect deliver(shop, sku, sku, 200, "shelf", hour_number(0)).status() == 201
+  }
+
+  shop
+}
+
+fn line_of(sku: Str, units: Int, baskets: Int? = none) -> Sold { Sold { sku, units, baskets } }
+
+fn sell_lines(shop: Shop, first: Int, last: Int, lines: List<Sold>) {
+  for n in first..=last {
+    expect upload_lines(shop.feed, hour_number(n), lines).status() == 204
+  }
+}
+
+fn movement_count(shop: Shop, sku: Str) -> Int {
+  shop.clerk.get("/products/{sku}/movements").int_at("items.size")
+}
+
+test "an upload is refused whole if a line's baskets can't be right" {
+  with_server(() => {
+    shop = basket_shop(["tea", "yogurt"])
+    for (units, baskets, customers) in [(6, 7, 100), (6, 0, 100), (6, 6, 5), (6, 1, 0)] {
+      lines: List<Sold> = [line_of("tea", 1), line_of("yogurt", units, baskets)]
+      refused = upload_lines(shop.feed, hour_number(0), lines, customers)
+      expect refused.status() == 400 and refused.text_at("field") == "lines[1].baskets"
+    }
+
+    body =
+      `{"hour":"2027-03-01T08:00:00Z","customers":6,"lines":[{"sku":"tea","units":6,"baskets":N}]}`
+    for bad in ["1.5", `"1"`, "true", "99999999999999999999"] {
+      refused = shop.feed.post("/sales", body.replace("N", bad))
+      expect refused.status() == 400 and refused.text_at("field") == "lines[0].baskets"
+    }
+
+    expect stock_of(shop, "tea") == (200, 0) and stock_of(shop, "yogurt") == (200, 0)
+    expect shop.clerk.get("/checklist").json_at("judged_until") == "null"
+
+    for good in ["1", "6", "null"] {
+      expect shop.feed.post("/sales", body.replace("N", good)).status() == 204
+    }
+
+    expect stock_of(shop, "tea") == (194, 0) and movement_count(shop, "tea") == 2
+  })
+}
+
+test "new baskets don't mend a count's hour that an older build took off in full" {
+  with_server(() => {
+    shop = overdrawn_shop()
+    before = movement_count(shop, "apricot")
+    expect upload_lines(shop.feed, march(1, 10), [line_of("apricot", 6, 2)]).status() == 204
+    expect stock_of(shop, "apricot") == (-6, 6) and movement_count(shop, "apricot") == before
+  })
+}
+
 // ## Failures, and keeping stores apart
 
 test "an upload and a check that are retried through any failure each count once" {
@@ -1342,7 +1417,9 @@ fn set_up_store(name: Str) -> Customer {
 // This finds each route by itself, and fails if one store can see or change another's data.
 test "each route keeps stores apart, and each role to its work" {
   set_time_limit(10m)
-  access_test.run(with_server, set_up_store)
+
+  // `baskets` is a count. It looks like an id, since 1 is accepted and a large number isn't.
+  access_test.run(with_server, set_up_store, [:shared_input("POST /sales", "baskets")])
 }
 
 // The same rows are added in both worlds, since ids are shared by all stores (see NOTES.md).

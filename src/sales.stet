@@ -16,7 +16,8 @@ pub fn add_routes(edit router: http.Router<Text>) {
   router.with(catalog.long_lists, group => group.change("POST /sales", upload))
 }
 
-data Line is Json { sku: Sku, units: Units }
+// `baskets` is how many of the hour's customers bought the product.
+data Line is Json { sku: Sku, units: Units, baskets: Customers? = none }
 type Lines = List<Line> where it.size <= catalog.max_lines
 
 // An upload is the whole of its hour, so a product that it leaves out didn't sell.
@@ -26,6 +27,25 @@ fn bad_field(field: Str, take reason: error.Sentence) -> error.Error {
   error.with_field(error.bad_request(reason), field)
 }
 
+fn check_baskets(new: Upload) {
+  claim succeeds == every line in new.lines {
+    if line.baskets is some(baskets) {
+      baskets <= line.units and baskets <= new.customers and (baskets > 0 or line.units == 0)
+    }
+  }
+
+  for at, line in new.lines {
+    baskets = line.baskets else continue
+    if baskets > min(line.units, new.customers) {
+      fail bad_field("lines[{at}].baskets", "can't be more than the units or the hour's customers")
+    }
+
+    if baskets == 0 and line.units > 0 {
+      fail bad_field("lines[{at}].baskets", "can't be 0 on a line that has units")
+    }
+  }
+}
+
 fn check_upload(edit tx: Tx, feed: Feed, new: Upload) {
   clock = stores.zone_of(edit tx, feed.store).to_local(new.hour).time
   if clock.minute != 0 or new.hour != Moment.from_seconds(new.hour.seconds() - clock.second) {
@@ -33,6 +53,7 @@ fn check_upload(edit tx: Tx, feed: Feed, new: Upload) {
   }
 
   if new.hour + 1h > Clock.now() { fail bad_field("hour", "hasn't ended yet") }
+  check_baskets(new)
   if new.customers == 0 and new.lines.any(line => line.units > 0) {
     fail bad_field("customers", "can't be 0 in an hour that had sales")
   }
@@ -40,7 +61,7 @@ fn check_upload(edit tx: Tx, feed: Feed, new: Upload) {
   catalog.refuse_repeats("lines", new.lines.map(line => line.sku))
 }
 
-data Sale is Row { product_id: Int, hour: Moment, units: Int }
+data Sale is Row { product_id: Int, hour: Moment, units: Int, baskets: Int? }
 
 // A second upload for an hour replaces the first, and the stock changes only by what differs.
 fn upload(feed: Feed, edit tx: Tx, new: Upload) {
@@ -59,7 +80,7 @@ fn upload(feed: Feed, edit tx: Tx, new: Upload) {
   var sold = List<Sale>()
   for at, line in new.lines {
     if line.units > 0 {
-      sold.push(Sale { product_id: ids[at], hour, units: line.units })
+      sold.push(Sale { product_id: ids[at], hour, units: line.units, baskets: line.baskets })
     }
   }
 
