@@ -25,6 +25,7 @@ data Past is Row {
   id: Int,
   hours: List<Moment>,
   units: List<Int>,
+  baskets: List<Int?>,
   moved_at: List<Moment>,
   kinds: List<Kind>,
   to_shelf: List<Int>,
@@ -44,7 +45,11 @@ fn Past.history(self, recorded: Levels) -> History {
   // Postgres gives them in its index's order, since it would take longer to sort them.
   movements.sort_by(each => (each.at, each.kind is not :sale))
   History {
-    sales: List.filled_by(@hours.size, i => Sale { hour: @hours[i], units: @units[i] }),
+    sales: List.filled_by(@hours.size, i => Sale {
+      hour: @hours[i],
+      units: @units[i],
+      baskets: @baskets[i],
+    }),
     sightings: sightings.in_movements(recorded, movements),
   }
 }
@@ -63,6 +68,7 @@ pub fn each_history(
     pasts = tx.all<Past>("""
       select wanted.id,
         coalesce(sold.hours, '\{}') as hours, coalesce(sold.units, '\{}') as units,
+        coalesce(sold.baskets, '\{}') as baskets,
         coalesce(moved.times, '\{}') as moved_at, coalesce(moved.kinds, '\{}') as kinds,
         coalesce(moved.to_shelf, '\{}') as to_shelf, coalesce(moved.to_back, '\{}') as to_back,
         coalesce(moved.seen_as, '\{}') as seen_as
@@ -71,7 +77,8 @@ pub fn each_history(
           select least(max(hour), {earliest}) - {history.pace_period}::interval as start
           from {sales} where product_id = wanted.id) recent,
         lateral (
-          select array_agg(hour order by hour) as hours, array_agg(units order by hour) as units
+          select array_agg(hour order by hour) as hours, array_agg(units order by hour) as units,
+            array_agg(baskets order by hour) as baskets
           from {sales} where product_id = wanted.id and hour >= recent.start) sold,
         lateral (
           select array_agg(at) as times, array_agg(kind) as kinds, array_agg(shelf) as to_shelf,

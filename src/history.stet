@@ -1,9 +1,11 @@
 // What a product's past says: since when it has been silent, and how fast it sold before that.
 import sql { Row }
+import ./baskets { BasketSize, Tally }
 import ./stock { Count, Levels }
 import ./traffic { Traffic, Upload }
 
-pub data Sale { hour: Moment, units: Int }
+pub data Sale { hour: Moment, units: Int, baskets: Int? = none }
+  where units >= 1 and 1 <= (baskets else 1) <= units
 
 // What's known of the shelf until `at`, from a clerk's count or from goods arriving where the
 // record had none.
@@ -72,8 +74,13 @@ const min_selling_hours = 3
 // This is more than the largest uploads add up to in a period.
 pub type PeriodTotal = Int where 1 <= it <= 1_000_000_000
 
-// A product sold this many units while this many customers came.
-pub data Pace is Row { units: PeriodTotal, customers: PeriodTotal }
+// A product sold this many units, in this many baskets, while this many customers came.
+pub data Pace {
+  units: PeriodTotal,
+  baskets: PeriodTotal,
+  customers: PeriodTotal,
+  basket_size: BasketSize,  // What its lines without baskets were converted at.
+}
 
 spec fn History.has_sale(self, hour: Moment) -> Bool {
   opaque
@@ -83,6 +90,17 @@ spec fn History.has_sale(self, hour: Moment) -> Bool {
 spec fn History.sold_in_hour(self, hour: Moment) -> Int {
   opaque
   if @sales.find_where(sale => sale.hour == hour) is some(i) { @sales[i].units } else { 0 }
+}
+
+spec fn History.given_in_hour(self, hour: Moment) -> Int? {
+  opaque
+  if @sales.find_where(sale => sale.hour == hour) is some(i) { @sales[i].baskets } else { none }
+}
+
+spec fn History.baskets_given(self, hour: Moment) -> Int { @given_in_hour(hour) else 0 }
+
+spec fn History.units_given(self, hour: Moment) -> Int {
+  if @given_in_hour(hour) is none { 0 } else { @sold_in_hour(hour) }
 }
 
 // The next sighting was of an empty shelf, and nothing sold before it.
@@ -102,19 +120,40 @@ spec fn History.could_buy(self, upload: Upload) -> Int {
 // Returns the pace in the period that ends at `end`, or none if there's too little to go by.
 pub fn History.pace_until(self, end: Moment, traffic: Traffic) -> Pace? {
   spec four_weeks = traffic.between(end - 672h, end)
-  claim (result is none) == (four_weeks.count(upload => @has_sale(upload.hour)) < 3)
+  spec given = four_weeks.sum(upload => @baskets_given(upload.hour))
+  spec given_units = four_weeks.sum(upload => @units_given(upload.hour))
+
+  claim (result is none) == (four_weeks.count(upload => @has_sale(upload.hour)) < 3 and given < 3)
   claim if result is some(pace) {
     pace.units == four_weeks.sum(upload => @sold_in_hour(upload.hour))
       and pace.customers == four_weeks.sum(upload => @could_buy(upload))
   }
 
-  var units = 0, customers = 0, selling_hours = 0
+  // Its baskets are those that were given, and a figure for the other units.
+  claim if result is some(pace) {
+    spec other_units = pace.units - given_units
+    spec estimated = pace.baskets - given
+    if given < 3 {
+      estimated == other_units and pace.basket_size == baskets.one_unit_each
+    } else {
+      (estimated - 1) * given_units < other_units * given <= estimated * given_units
+        and pace.basket_size.units == given_units
+        and pace.basket_size.baskets == given
+    }
+  }
+
+  // Baskets never make a product look as if more customers bought it than its units allow.
+  claim if result is some(pace) { pace.baskets <= pace.units }
+
+  var tally = Tally {}, customers = 0, selling_hours = 0
   var next_sale = 0, next_sighting = 0
   hours = traffic.between(end - pace_period, end)
   for at, upload in hours {
     // Every sale counts, whatever was seen of the shelf.
     invariant selling_hours == hours[..at].count(each => @has_sale(each.hour))
-    invariant units == hours[..at].sum(each => @sold_in_hour(each.hour))
+    invariant tally.units == hours[..at].sum(each => @sold_in_hour(each.hour))
+    invariant tally.given_units == hours[..at].sum(each => @units_given(each.hour))
+    invariant tally.given_baskets == hours[..at].sum(each => @baskets_given(each.hour))
 
     // An hour's customers count unless the shelf turned out to be empty.
     invariant customers == hours[..at].sum(each => @could_buy(each))
@@ -131,7 +170,7 @@ pub fn History.pace_until(self, end: Moment, traffic: Traffic) -> Pace? {
     proof next_news(self, upload.hour, next_sale, next_sighting)
     sale = @sales.get(next_sale)
     if sale is some(sold) and sold.hour == upload.hour {
-      units += sold.units
+      tally.add(sold.units, sold.baskets)
       selling_hours += 1
     } else if was_empty(@sightings.get(next_sighting), sale) {
       continue
@@ -140,8 +179,11 @@ pub fn History.pace_until(self, end: Moment, traffic: Traffic) -> Pace? {
     customers += upload.customers
   }
 
+  if selling_hours < min_selling_hours and not tally.has_enough_baskets() { return none }
+
   // An hour with sales always has customers, since no other upload is accepted.
-  if selling_hours < min_selling_hours { none } else { Pace { units, customers } }
+  basket_size = tally.basket_size()
+  Pace { units: tally.units, baskets: tally.baskets_at(basket_size), customers, basket_size }
 }
 
 // An hour with no sale says nothing of the pace if the next news of the shelf is that it was empty.
@@ -164,6 +206,8 @@ proof fn next_news(history: History, hour: Moment, next_sale: Size, next_sightin
   claim history.has_sale(hour) == (next_sale < sales.size and sales[next_sale].hour == hour)
   claim history.sold_in_hour(hour)
     == if history.has_sale(hour) { sales[next_sale].units } else { 0 }
+  claim history.given_in_hour(hour)
+    == if history.has_sale(hour) { sales[next_sale].baskets } else { none }
   claim history.turned_out_empty(hour)
     == was_empty(sightings.get(next_sighting), sales.get(next_sale))
 }

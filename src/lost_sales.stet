@@ -9,10 +9,10 @@ import server/verbs { Verbs }
 import ./access { Clerk, Manager }
 import ./assess
 import ./catalog { Price, Product }
-import ./history { Pace }
+import ./history { PeriodTotal }
 import ./stores
-import ./suspicion { Evidence, to_hundredths }
-import ./traffic { Traffic }
+import ./suspicion { expected_in, to_hundredths }
+import ./traffic { Silence, Traffic }
 
 pub fn add_routes(edit router: http.Router<Text>) {
   router.with(assess.whole_store, group => group.query("GET /lost-sales", show_report))
@@ -20,11 +20,18 @@ pub fn add_routes(edit router: http.Router<Text>) {
 
 // A silence that ended with a clerk finding the shelf empty. Its customers aren't saved, since
 // uploads and closures for that time may still be entered.
-data Outage is Row { product_id: Int, starts_at: Moment, ends_at: Moment, pace: Pace, price: Price }
+data Outage is Row {
+  product_id: Int,
+  starts_at: Moment,
+  ends_at: Moment,
+  units: PeriodTotal,  // This and `customers` are the pace. A loss doesn't go by baskets.
+  customers: PeriodTotal,
+  price: Price,
+}
 
 // `last_sale` is the last hour with a sale that was over by the check.
-fn Outage.evidence(self, last_sale: Moment?, traffic: Traffic) -> Evidence {
-  spec since = result.silence.since
+fn Outage.silence(self, last_sale: Moment?, traffic: Traffic) -> Silence {
+  spec since = result.since
   spec silent = traffic.hours
     .filter(upload => upload.hour >= since)
     .filter(upload => upload.hour + 1h <= @ends_at)
@@ -33,10 +40,17 @@ fn Outage.evidence(self, last_sale: Moment?, traffic: Traffic) -> Evidence {
   claim since >= @starts_at
   claim if last_sale is some(hour) { since >= hour + 1h }
   claim since == @starts_at or (last_sale is some(hour) and since == hour + 1h)
-  claim result.pace == @pace and result.silence.customers == silent.sum(upload => upload.customers)
+  claim result.customers == silent.sum(upload => upload.customers)
 
   start = if last_sale is some(hour) { max(@starts_at, hour + 1h) } else { @starts_at }
-  Evidence { pace: @pace, silence: traffic.silence_between(start, @ends_at) }
+  traffic.silence_between(start, @ends_at)
+}
+
+fn Outage.lost_units(self, last_sale: Moment?, traffic: Traffic) -> F64 {
+  // It's at the pace that was saved.
+  claim identical(result, expected_in(@silence(last_sale, traffic), @units, @customers))
+
+  expected_in(@silence(last_sale, traffic), @units, @customers)
 }
 
 // Call this before the count is in the ledger, since that ends the silence.
@@ -46,7 +60,8 @@ pub fn record_outage(edit tx: Tx, clerk: Clerk, product: Product, now: Moment) {
     product_id: product.id,
     starts_at: evidence.silence.since,
     ends_at: now,
-    pace: evidence.pace,
+    units: evidence.pace.units,
+    customers: evidence.pace.customers,
     price: product.price,
   })
 }
@@ -54,8 +69,7 @@ pub fn record_outage(edit tx: Tx, clerk: Clerk, product: Product, now: Moment) {
 // These are estimates and not accounts, so they're floats.
 data Loss is Json { sku: Text, name: Text, units: F64, revenue: F64 }
 
-fn loss_of(sku: Str, name: Str, price: Price, evidence: Evidence) -> Loss {
-  units = evidence.expected_units()
+fn loss_of(sku: Str, name: Str, price: Price, units: F64) -> Loss {
   Loss { sku, name, units, revenue: units * F64(price.units) / 100.0 }
 }
 
@@ -79,7 +93,7 @@ fn confirmed_losses(
     """)
 
   rows.map(row => {
-    loss_of(row.sku, row.name, row.outage.price, row.outage.evidence(row.last_sale, traffic))
+    loss_of(row.sku, row.name, row.outage.price, row.outage.lost_units(row.last_sale, traffic))
   })
 }
 
@@ -132,7 +146,7 @@ fn show_report(manager: Manager, edit tx: Tx, period: Period) -> Report {
   confirmed = confirmed_losses(edit tx, manager, traffic, start, end)
   suspected = assess.suspects(edit tx, manager.store, traffic).map(suspect => {
     product = suspect.product
-    loss_of(product.sku, product.name, product.price, suspect.evidence)
+    loss_of(product.sku, product.name, product.price, suspect.evidence.expected_units())
   })
 
   Report { from, to, confirmed: summarize(confirmed), suspected: summarize(suspected) }

@@ -1363,6 +1363,21 @@ test "new baskets don't mend a count's hour that an older build took off in full
   })
 }
 
+test "three baskets in one hour are a pace, by which a check confirms a loss" {
+  (baskets, confirmed) = each((2, "0 for 0"), (3, "12 for 12"))
+  with_server(() => {
+    shop = basket_shop(["buns"])
+    sell_lines(shop, 0, 0, [line_of("buns", 12, baskets)])
+    sell_lines(shop, 1, 1, [])
+    expect report(shop.clerk, "buns", (188, 0), (0, 0)).status() == 201
+    expect lost(shop, "confirmed") == confirmed
+
+    // The saved check keeps its figures.
+    sell_lines(shop, 0, 0, [line_of("buns", 12, 5 - baskets)])
+    expect lost(shop, "confirmed") == confirmed
+  })
+}
+
 // ## Failures, and keeping stores apart
 
 test "an upload and a check that are retried through any failure each count once" {

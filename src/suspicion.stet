@@ -2,7 +2,7 @@
 // followed a Poisson distribution, whose mean is pace × customers. So that mean, the expected
 // units, ranks the products, and the chance of no sale at all is e to the minus that.
 import ./calendar { Calendar }
-import ./history { History, Pace }
+import ./history { History, Pace, PeriodTotal }
 import ./stock { Levels }
 import ./traffic { Silence, Traffic, Upload, is_in_order }
 
@@ -46,10 +46,13 @@ pub proof fn evidence_is_open_and_uploaded(
   }
 }
 
-// This is for showing. Decisions compare whole numbers, so that rounding can't tie two products.
-pub fn Evidence.expected_units(self) -> F64 {
-  F64(@pace.units) * F64(@silence.customers) / F64(@pace.customers)
+// Returns what a silence should have sold, at a pace of `sold` for every `customers`. This is for
+// showing. Decisions compare whole numbers, so that rounding can't tie two products.
+pub fn expected_in(silence: Silence, sold: PeriodTotal, customers: PeriodTotal) -> F64 {
+  F64(sold) * F64(silence.customers) / F64(customers)
 }
+
+pub fn Evidence.expected_units(self) -> F64 { expected_in(@silence, @pace.units, @pace.customers) }
 
 pub fn Evidence.chance_of_silence(self) -> F64 { (-@expected_units()).exp() }
 

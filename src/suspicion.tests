@@ -1,3 +1,4 @@
+import ./baskets { one_unit_each }
 import ./history { PeriodTotal }
 import ./traffic { Crowd }
 
@@ -8,7 +9,8 @@ fn candidate(
   silent_for: Crowd,
 ) -> Candidate {
   silence = Silence { since: Moment.epoch(), open_hours: 1, customers: silent_for }
-  Candidate { product_id, evidence: Evidence { pace: Pace { units, customers: among }, silence } }
+  pace = Pace { units, baskets: units, customers: among, basket_size: one_unit_each }
+  Candidate { product_id, evidence: Evidence { pace, silence } }
 }
 
 fn ids(candidates: [Candidate]) -> List<Int> { suspects(candidates).map(each => each.product_id) }
