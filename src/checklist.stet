@@ -26,6 +26,7 @@ data Item is Json {
   name: Text,
   recorded: Levels,
   silence: Silence,
+  expected_baskets: F64,
   expected_units: F64,
   chance_of_silence: F64,
   hints: List<Hint>,
@@ -45,6 +46,7 @@ fn show_checklist(clerk: Clerk, edit tx: Tx, wanted: Wanted) -> Checklist {
     name: suspect.product.name,
     recorded: suspect.product.stock,
     silence: suspect.evidence.silence,
+    expected_baskets: suspicion.to_hundredths(suspect.evidence.expected_baskets()),
     expected_units: suspicion.to_hundredths(suspect.evidence.expected_units()),
     chance_of_silence: suspect.evidence.chance_of_silence(),
     hints: hints.for_product(

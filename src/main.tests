@@ -1378,6 +1378,146 @@ test "three baskets in one hour are a pace, by which a check confirms a loss" {
   })
 }
 
+// Each item's SKU, expected baskets and expected units.
+fn listing(shop: Shop) -> Text {
+  list = shop.clerk.get("/checklist")
+  items = List.filled_by(list.int_at("items.size"), i => {
+    figures = ["baskets", "units"].map(kind => list.json_at("items.{i}.expected_{kind}"))
+    "{list.text_at("items.{i}.sku")} ({figures.join(", ")})"
+  })
+
+  items.join(", ")
+}
+
+// One customer took six yogurts in each of hours 0 to 2, and hours 3 to 6 were silent.
+fn yogurt_shop() -> Shop {
+  shop = basket_shop(["yogurt"])
+  sell_lines(shop, 0, 2, [line_of("yogurt", 6, 1)])
+  sell_lines(shop, 3, 6, [])
+  shop
+}
+
+fn expect_five_missed_baskets(shop: Shop) {
+  expect listing(shop) == "yogurt (5, 30)" and lost(shop, "suspected") == "30 for 30"
+  chance = shop.clerk.get("/checklist").json_at("items.0.chance_of_silence").to_float()
+  expect chance is some(odds) and 0.0067 < odds < 0.0068
+}
+
+test "a product that goes six at a time is suspected once five baskets were expected" {
+  with_server(() => {
+    shop = yogurt_shop()
+    expect listing(shop) == "" and lost(shop, "suspected") == "0 for 0"
+    sell_lines(shop, 7, 7, [])
+    expect_five_missed_baskets(shop)
+  })
+}
+
+test "the list goes by expected baskets, then by expected units, and then by SKU" {
+  with_server(() => {
+    shop = basket_shop(["yogurt", "jam", "beer", "tea"])
+    sell_lines(shop, 0, 2, [
+      line_of("beer", 12, 1),
+      line_of("yogurt", 12, 1),
+      line_of("jam", 2),
+      line_of("tea", 4, 2),
+    ])
+    sell_lines(shop, 3, 7, [])
+    expect listing(shop) == "tea (10, 20), jam (10, 10), beer (5, 60), yogurt (5, 60)"
+  })
+}
+
+test "rounding for display neither makes a suspect nor ties two" {
+  with_server(() => {
+    // The jam's pace has 10,001 customers, and the tea's has the last 10,000 of them.
+    shop = basket_shop(["jam"])
+    expect shop.manager.post("/products", jams).status() == 204
+    expect deliver(shop, "tea", "tea", 200, "shelf", hour_number(1)).status() == 201
+    expect upload_lines(shop.feed, hour_number(0), [], customers: 1).status() == 204
+    bought: List<Sold> = [line_of("jam", 150, 5), line_of("tea", 5, 5)]
+    expect upload_lines(shop.feed, hour_number(1), bought, customers: 10_000).status() == 204
+
+    for (customers, expected) in [
+      (9_999, ""),
+      (10_000, "tea (5, 5)"),
+      (10_001, "tea (5, 5), jam (5, 150)"),
+    ] {
+      expect upload_lines(shop.feed, hour_number(2), [], customers).status() == 204
+      expect listing(shop) == expected
+    }
+  })
+}
+
+test "lines without baskets are converted, and correcting baskets moves no stock" {
+  with_server(() => {
+    shop = basket_shop(["yogurt"])
+    sell_lines(shop, 0, 2, [line_of("yogurt", 7)])
+    sell_lines(shop, 3, 3, [line_of("yogurt", 12, 3)])
+    sell_lines(shop, 4, 7, [])
+    expect listing(shop) == "yogurt (9, 33)" and movement_count(shop, "yogurt") == 5
+
+    sell_lines(shop, 3, 3, [line_of("yogurt", 12, 2)])
+    expect listing(shop) == "yogurt (23, 33)"
+    sell_lines(shop, 3, 3, [line_of("yogurt", 12)])
+    expect listing(shop) == "yogurt (33, 33)"
+    expect stock_of(shop, "yogurt") == (167, 0) and movement_count(shop, "yogurt") == 5
+  })
+}
+
+test "two hours are a pace only if their lines give three baskets" {
+  with_server(() => {
+    shop = basket_shop(["buns"])
+    sell_lines(shop, 0, 1, [line_of("buns", 50, 40)])
+    sell_lines(shop, 2, 2, [])
+    expect listing(shop) == "buns (40, 50)"
+
+    sell_lines(shop, 0, 1, [line_of("buns", 50, 1)])
+    sell_lines(shop, 3, 9, [])
+    expect listing(shop) == ""
+    sell_lines(shop, 0, 1, [line_of("buns", 50)])
+    expect listing(shop) == ""
+  })
+}
+
+test "an empty shelf confirms a loss in units, though the product wasn't listed" {
+  with_server(() => {
+    shop = yogurt_shop()
+    expect listing(shop) == ""
+    expect report(shop.clerk, "yogurt", (182, 0), (0, 0)).int_at("difference.shelf") == -182
+    expect lost(shop, "confirmed") == "24 for 24"
+  })
+}
+
+test "refused baskets neither replace an hour nor add one, and 0 in 0 is silence" {
+  with_server(() => {
+    shop = yogurt_shop()
+    for (units, baskets) in [(6, 7), (6, 0), (0, 1), (150, 101), (6, -1)] {
+      for n in [2, 7] {
+        refused = upload_lines(shop.feed, hour_number(n), [line_of("yogurt", units, baskets)])
+        expect refused.status() == 400 and refused.text_at("field") == "lines[0].baskets"
+        expect stock_of(shop, "yogurt") == (182, 0) and listing(shop) == ""
+      }
+    }
+
+    sell_lines(shop, 7, 7, [line_of("yogurt", 0, 0)])
+    expect_five_missed_baskets(shop)
+  })
+}
+
+test "new baskets change the list even for an hour that a count had seen" {
+  with_server(() => {
+    shop = basket_shop(["yogurt"])
+    sell_lines(shop, 0, 2, [line_of("yogurt", 6)])
+    expect report(shop.clerk, "yogurt", (182, 0), (180, 0)).status() == 201
+    move_clock(2h)
+    sell_lines(shop, 41, 41, [])
+    expect listing(shop) == "yogurt (6, 6)"
+
+    sell_lines(shop, 0, 0, [line_of("yogurt", 6, 5)])
+    expect listing(shop) == "yogurt (5, 6)"
+    expect stock_of(shop, "yogurt") == (180, 0) and movement_count(shop, "yogurt") == 5
+  })
+}
+
 // ## Failures, and keeping stores apart
 
 test "an upload and a check that are retried through any failure each count once" {

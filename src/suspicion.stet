@@ -1,6 +1,6 @@
-// How unlikely a silence is. If a product had kept its pace, its sales in the silence would have
+// How unlikely a silence is. If a product had kept its pace, its baskets in the silence would have
 // followed a Poisson distribution, whose mean is pace × customers. So that mean, the expected
-// units, ranks the products, and the chance of no sale at all is e to the minus that.
+// baskets, ranks the products, and the chance of no sale at all is e to the minus that.
 import ./calendar { Calendar }
 import ./history { History, Pace, PeriodTotal }
 import ./stock { Levels }
@@ -54,47 +54,69 @@ pub fn expected_in(silence: Silence, sold: PeriodTotal, customers: PeriodTotal) 
 
 pub fn Evidence.expected_units(self) -> F64 { expected_in(@silence, @pace.units, @pace.customers) }
 
-pub fn Evidence.chance_of_silence(self) -> F64 { (-@expected_units()).exp() }
+pub fn Evidence.expected_baskets(self) -> F64 {
+  expected_in(@silence, @pace.baskets, @pace.customers)
+}
+
+pub fn Evidence.chance_of_silence(self) -> F64 { (-@expected_baskets()).exp() }
 
 pub fn to_hundredths(estimate: F64) -> F64 { (estimate * 100.0).round() / 100.0 }
 
-// When five units were expected, luck gives no sale less than once in a hundred times.
-const suspicious_units = 5
+// When five baskets were expected, luck gives no sale less than once in a hundred times.
+const suspicious_baskets = 5
 
-// The expected units, times the pace's customers.
-fn Evidence.weight(self) -> i128 { i128(@pace.units) * @silence.customers }
+// These are the expected baskets and units, times the pace's customers.
+fn Evidence.weight(self) -> i128 { i128(@pace.baskets) * @silence.customers }
+fn Evidence.unit_weight(self) -> i128 { i128(@pace.units) * @silence.customers }
 
 pub fn Evidence.is_suspicious(self) -> Bool {
   claim if @silence.customers == 0 { not result }
-  claim result == (@pace.units * @silence.customers / @pace.customers >= 5)
+  claim result == (@pace.baskets * @silence.customers / @pace.customers >= 5)
 
-  @weight() >= suspicious_units * @pace.customers
+  @weight() >= suspicious_baskets * @pace.customers
 }
 
 pub fn Evidence.outweighs(self, other: Evidence) -> Bool {
-  @weight() * other.pace.customers > other.weight() * @pace.customers
+  (ours, theirs) = (@weight() * other.pace.customers, other.weight() * @pace.customers)
+  if ours != theirs { return ours > theirs }
+  @unit_weight() * other.pace.customers > other.unit_weight() * @pace.customers
 }
 
-// The order is that of the expected units, with both sides multiplied by the paces' customers.
-pub proof fn more_expected_units_come_first(a: Evidence, b: Evidence) {
+// The order is that of the expected baskets, and then of the expected units. Both sides are
+// multiplied by the paces' customers.
+pub proof fn more_expected_baskets_come_first(a: Evidence, b: Evidence) {
+  spec baskets_of_a = a.pace.baskets * a.silence.customers * b.pace.customers
+  spec baskets_of_b = b.pace.baskets * b.silence.customers * a.pace.customers
+  spec units_of_a = a.pace.units * a.silence.customers * b.pace.customers
+  spec units_of_b = b.pace.units * b.silence.customers * a.pace.customers
+
+  claim a.outweighs(b)
+    == (baskets_of_a > baskets_of_b or (baskets_of_a == baskets_of_b and units_of_a > units_of_b))
+}
+
+// Where each unit is a basket, as in a store that sends none, units alone decide.
+pub proof fn without_baskets_units_decide(a: Evidence, b: Evidence) {
+  require a.pace.baskets == a.pace.units and b.pace.baskets == b.pace.units
+
   spec of_a = a.pace.units * a.silence.customers * b.pace.customers
   spec of_b = b.pace.units * b.silence.customers * a.pace.customers
 
+  claim a.is_suspicious() == (a.pace.units * a.silence.customers / a.pace.customers >= 5)
   claim a.outweighs(b) == (of_a > of_b)
+  claim identical(a.expected_baskets(), a.expected_units())
 }
 
 // Sorting needs this.
 proof fn weights_are_ordered(a: Evidence, b: Evidence, c: Evidence) {
   claim not a.outweighs(c) or a.outweighs(b) or b.outweighs(c)
 
-  ratios_are_ordered(
-    a.weight(),
-    a.pace.customers,
-    b.weight(),
-    b.pace.customers,
-    c.weight(),
-    c.pace.customers,
-  )
+  spec per_a = a.pace.customers
+  spec per_b = b.pace.customers
+  spec per_c = c.pace.customers
+  ratios_are_ordered(a.weight(), per_a, b.weight(), per_b, c.weight(), per_c)
+  ratios_are_ordered(b.weight(), per_b, c.weight(), per_c, a.weight(), per_a)
+  ratios_are_ordered(c.weight(), per_c, a.weight(), per_a, b.weight(), per_b)
+  ratios_are_ordered(a.unit_weight(), per_a, b.unit_weight(), per_b, c.unit_weight(), per_c)
 }
 
 proof fn ratios_are_ordered(a: Int, per_a: Int, b: Int, per_b: Int, c: Int, per_c: Int) {
@@ -104,9 +126,15 @@ proof fn ratios_are_ordered(a: Int, per_a: Int, b: Int, per_b: Int, c: Int, per_
 
 pub data Candidate { product_id: Int, evidence: Evidence }
 
+// It's in more baskets per customer, or in as many with more units.
+spec fn sells_faster(a: Pace, b: Pace) -> Bool {
+  a.baskets * b.customers > b.baskets * a.customers
+    or (a.baskets * b.customers == b.baskets * a.customers
+      and a.units * b.customers > b.units * a.customers)
+}
+
 spec fn sells_faster_in_equal_silence(a: Evidence, b: Evidence) -> Bool {
-  a.silence.customers == b.silence.customers
-    and a.pace.units * b.pace.customers > b.pace.units * a.pace.customers
+  a.silence.customers == b.silence.customers and sells_faster(a.pace, b.pace)
 }
 
 // Returns the suspicious candidates, with the most suspicious first. Any that tie keep their order.
