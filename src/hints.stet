@@ -13,6 +13,14 @@ pub data Hint is Json { cause: Cause, advice: Text, similar_sku: Text? = none }
 pub data Overseller { sku: Text, name: Text, extra_units: Int, sign: Sign }
 type Sign = above_pace | beyond_record
 
+// Returns how far `sold` is above what was `usual` among the pace's customers, of whom the silence
+// had this `share`. It has to be three standard deviations over, allowing for luck in the pace too.
+fn excess(sold: Int, usual: Int, share: F64) -> F64? {
+  expected = F64(usual) * share
+  extra = F64(sold) - expected
+  if extra < max(3.0, 3.0 * (expected * (1.0 + share)).sqrt()) { none } else { extra }
+}
+
 pub fn overseller(
   similar: Product,
   past: History,
@@ -26,11 +34,11 @@ pub fn overseller(
 
   pace = try past.pace_until(silence.since, traffic)
   share = F64(silence.customers) / F64(pace.customers)
-  expected = F64(pace.units) * share
-  extra = F64(past.units_in(traffic.since(silence.since))) - expected
+  sold = past.sold_in(traffic.since(silence.since))
+  extra = try excess(sold.units, pace.units, share)
 
-  // It has to be three standard deviations over, allowing for luck in the pace as well.
-  if extra < max(3.0, 3.0 * (expected * (1.0 + share)).sqrt()) { return none }
+  // One customer who clears a shelf doesn't show a mix-up.
+  if excess(sold.baskets_at(pace.basket_size), pace.baskets, share) is none { return none }
   extra_units = extra.round().to_int() else panic("it's no more than the units sold")
   Overseller { sku, name, extra_units, sign: :above_pace }
 }

@@ -54,15 +54,17 @@ pub fn History.last_on_shelf(self) -> Moment? {
   later_of(@end_of_last_sale(), @sightings.last_where(each => each.shelf is :stocked)?.at)
 }
 
-// Returns the units sold in these hours, which are in order.
-pub fn History.units_in(self, hours: [Upload]) -> Int {
-  var units = 0, next = 0
+// Returns what was sold in these hours, which are in order.
+pub fn History.sold_in(self, hours: [Upload]) -> Tally {
+  var tally = Tally {}, next = 0
   for upload in hours {
     while next < @sales.size and @sales[next].hour < upload.hour { next += 1 }
-    if @sales.get(next) is some(sale) and sale.hour == upload.hour { units += sale.units }
+    if @sales.get(next) is some(sale) and sale.hour == upload.hour {
+      tally.add(sale.units, sale.baskets)
+    }
   }
 
-  units
+  tally
 }
 
 // Four whole weeks, so that each day of the week weighs the same.

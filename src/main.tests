@@ -1518,6 +1518,59 @@ test "new baskets change the list even for an hour that a count had seen" {
   })
 }
 
+// The apricot has been silent in hours 3 to 5. The plum sold `usual` in each of hours 0 to 2.
+fn jam_shop(usual: Sold) -> Shop {
+  shop = basket_shop(["apricot", "plum"], family: "jam")
+  sell_lines(shop, 0, 2, [line_of("apricot", 2, 2), usual])
+  sell_lines(shop, 3, 5, [])
+  shop
+}
+
+test "one customer who clears a similar flavor's shelf doesn't get it named" {
+  with_server(() => {
+    shop = jam_shop(line_of("plum", 1, 1))
+    sell_lines(shop, 3, 4, [line_of("plum", 1, 1)])
+    sell_lines(shop, 5, 5, [line_of("plum", 24, 1)])
+    expect listing(shop) == "apricot (6, 6)" and hints_for(shop, "apricot") == ["missing"]
+
+    sell_lines(shop, 5, 5, [line_of("plum", 24, 20)])
+    expect hints_for(shop, "apricot") == ["similar_overselling"]
+    list = shop.clerk.get("/checklist")
+    expect list.text_at("items.0.hints.0.similar_sku") == "plum"
+    expect list.text_at("items.0.hints.0.advice").starts_with("plum has sold 23 more than usual.")
+  })
+}
+
+test "a similar flavor's silence is converted at its pace's basket size, and rounded up once" {
+  with_server(() => {
+    // Three baskets are expected, so it takes eleven. Six units make one.
+    shop = jam_shop(line_of("plum", 6, 1))
+    sell_lines(shop, 3, 3, [line_of("plum", 3, 3)])
+    sell_lines(shop, 4, 5, [line_of("plum", 21)])
+    expect hints_for(shop, "apricot") == ["missing"]
+
+    sell_lines(shop, 5, 5, [line_of("plum", 22)])
+    expect hints_for(shop, "apricot") == ["similar_overselling"]
+  })
+}
+
+test "more baskets don't name a similar flavor without more units" {
+  with_server(() => {
+    shop = jam_shop(line_of("plum", 6, 1))
+    sell_lines(shop, 3, 5, [line_of("plum", 7, 7)])
+    expect hints_for(shop, "apricot") == ["missing"]
+  })
+}
+
+test "one basket still names a similar flavor whose record it takes below zero" {
+  with_server(() => {
+    shop = jam_shop(line_of("plum", 1, 1))
+    sell_lines(shop, 5, 5, [line_of("plum", 199, 1)])
+    advice = shop.clerk.get("/checklist").text_at("items.0.hints.0.advice")
+    expect advice.starts_with("plum has sold 2 more than the record had.")
+  })
+}
+
 // ## Failures, and keeping stores apart
 
 test "an upload and a check that are retried through any failure each count once" {
