@@ -797,6 +797,7 @@ type Step =
   | delivery(good: Good, reference: Few, units: Few, to: Place, ago: HalfHoursAgo?)
   | move(good: Good, units: Few, to: Place, ago: HalfHoursAgo?)
   | upload(ago: HoursAgo, tea: Few, peach: Few)
+  | baskets(ago: HoursAgo, good: Good, baskets: Few?)  // The hour is sent again, with these.
   | count(good: Good, shelf: Few, back: Few)
   | stale_count(good: Good)
   | next_hour
@@ -811,6 +812,7 @@ data Diary {
   arrivals: List<Change> = [],
   sold: Map<(Good, Moment), Int> = Map(),
   sold_unseen: Map<(Good, Moment), Int> = Map(),  // Without the uploads that came after a count.
+  baskets: Map<(Good, Moment), Int?> = Map(),
   references: Set<Int> = Set(),
   differences: List<Levels> = [],
 }
@@ -864,24 +866,46 @@ fn Diary.news(self, good: Good) -> List<News> {
   news.sorted_by(each => each.at)
 }
 
-// Returns the start of a suspect's silence, and its expected units. Every hour is open, has as many
-// customers as the others, and is within the four weeks.
-fn Diary.suspicion(self, good: Good) -> (Moment, Text)? {
+fn shown(estimate: F64) -> Text { json.encode((estimate * 100.0).round() / 100.0) }
+
+// Returns the baskets of a pace's lines.
+fn model_baskets(lines: [Sold]) -> Int {
+  given = lines.sum(line => line.baskets else 0)
+  other_units = lines.filter(line => line.baskets is none).sum(line => line.units)
+  if given < 3 { return given + other_units }
+
+  given_units = lines.sum(line => line.units) - other_units
+  var filled = 0
+  while filled * given_units < other_units * given { filled += 1 }
+  given + filled
+}
+
+fn model_has_pace(lines: [Sold]) -> Bool {
+  lines.count(line => line.units > 0) >= 3 or lines.sum(line => line.baskets else 0) >= 3
+}
+
+// Returns the start of a suspect's silence, and its expected baskets and units. Every hour is open,
+// has as many customers as the others, and is within the four weeks.
+fn Diary.suspicion(self, good: Good) -> (Moment, Text, Text)? {
   news = @news(good)
   since = (try news.last()).at
   last_on_shelf = (try news.last_where(each => not each.was_empty)).at
-  var pace = List<Int>(), silent_hours = 0
+  var pace = List<Sold>(), silent_hours = 0
   for (sold, hour), units in @sold {
     if sold != good { continue }
     was_empty = news.first_where(each => each.at > hour)?.was_empty == true
-    if hour + 1h <= last_on_shelf and (units > 0 or not was_empty) { pace.push(units) }
+    if hour + 1h <= last_on_shelf and (units > 0 or not was_empty) {
+      pace.push(Sold { sku: good.name, units, baskets: @baskets.get((good, hour)) else none })
+    }
+
     if hour >= since { silent_hours += 1 }
   }
 
   (shelf, back) = @stock(good)
-  if shelf + back <= 0 or pace.count(units => units > 0) < 3 { return none }
-  expected = F64(pace.sum() * silent_hours) / F64(pace.size)
-  if expected < 5.0 { none } else { (since, json.encode((expected * 100.0).round() / 100.0)) }
+  if shelf + back <= 0 or not model_has_pace(pace) { return none }
+  baskets = F64(model_baskets(pace) * silent_hours) / F64(pace.size)
+  units = F64(pace.sum(line => line.units) * silent_hours) / F64(pace.size)
+  if baskets < 5.0 { none } else { (since, shown(baskets), shown(units)) }
 }
 
 fn Diary.compare(self, shop: Shop) {
@@ -891,7 +915,7 @@ fn Diary.compare(self, shop: Shop) {
     expect stock_of(shop, good.name) == @stock(good)
     expect @suspicion(good) == skus.find(good.name).map(i => {
       since = time.parse(list.text_at("items.{i}.silence.since")) else panic("that's a time")
-      (since, list.json_at("items.{i}.expected_units"))
+      (since, list.json_at("items.{i}.expected_baskets"), list.json_at("items.{i}.expected_units"))
     })
   }
 }
@@ -901,8 +925,24 @@ fn Diary.upload(edit self, shop: Shop, hour: Moment, tea: Int, peach: Int) {
   expect upload(shop.feed, hour, sold.filter(line => line.1 > 0)).status() == 204
   for (good, units) in [(Good.tea, tea), (Good.peach, peach)] {
     @sold[(good, hour)] = units
+    @baskets[(good, hour)] = none
     if @is_after_count(good, hour + 1h) { @sold_unseen[(good, hour)] = units }
   }
+}
+
+// Sends an hour again, with the same units and new baskets for one good. That makes no movement.
+fn Diary.send_baskets(edit self, shop: Shop, hour: Moment, good: Good, few: Int?) {
+  units = @sold.get((good, hour)) else return
+  @baskets[(good, hour)] = few.map(baskets => min(baskets + 1, units))
+  lines = Good.all.map(each => Sold {
+    sku: each.name,
+    units: @sold.get((each, hour)) else panic("an hour has both goods"),
+    baskets: @baskets.get((each, hour)) else none,
+  })
+
+  before = Good.all.map(each => movement_count(shop, each.name))
+  expect upload_lines(shop.feed, hour, lines).status() == 204
+  expect Good.all.map(each => movement_count(shop, each.name)) == before
 }
 
 // Returns the time that the server gave the entry which has just been made without one.
@@ -941,6 +981,7 @@ fn Diary.take_step(edit self, shop: Shop, step: Step) {
       @add_arrival(Change { good, at: at else stamp(shop, good, now), levels: levels(shifted) })
     }
     :upload(ago, tea, peach) => @upload(shop, this_hour - 1h * (ago + 1), tea, peach)
+    :baskets(ago, good, few) => @send_baskets(shop, this_hour - 1h * (ago + 1), good, few)
     :count(good, shelf, back) => {
       was = @stock(good)
       expect report(shop.clerk, good.name, was, (shelf, back)).status() == 201
@@ -1048,6 +1089,18 @@ test "the sales and restocking around a count's hour agree with a diary in every
   compare_with_diary(start + each_order([:upload(0, 3, 3), restocking, other]))
 }
 
+test "baskets, a correction and a count agree with a diary in every order" {
+  set_time_limit(5m)
+  start: List<Step> = [:upload(2, 3, 3), :upload(1, 3, 2)]
+  steps: List<Step> = [
+    :baskets(2, :tea, 0),
+    :baskets(1, :tea, 1),
+    :upload(1, 2, 2),
+    :count(:tea, 1, 1),
+  ]
+  compare_with_diary(start + each_order(steps))
+}
+
 // ## How much history is read
 
 fn expected_units(shop: Shop, sku: Str) -> Text {
@@ -1100,20 +1153,24 @@ test "a similar flavor's pace is from the four weeks before the silence, even if
 const trading_hours = [0, 1, 2, 3, 4, 300, 671, 672, 673, 674, 675]
 
 type Coverage = open | closed | missing
-data TradingHour { coverage: Coverage, units: Few, found_at_half_past: Bool? }
+data TradingHour { coverage: Coverage, units: Few, baskets: Few?, found_at_half_past: Bool? }
+
+fn TradingHour.line(self) -> Sold {
+  line_of("tea", @units, @baskets.map(few => min(few + 1, @units)))
+}
 
 fn TradingHour.has_sold(self) -> Bool { @coverage is not :missing and @units > 0 }
 
 // Each hour has its own number of customers, so that one which is left out or let in shows.
 fn customers_in(at: Int) -> Int { 10 + at }
 
-// Returns the units that should have sold since the last news of the shelf, with a crowd at the
-// end.
-fn model_units(hours: [TradingHour], crowd: Int) -> F64? {
+// Returns the baskets and units that should have sold since the last news of the shelf, with a
+// crowd at the end.
+fn model_expected(hours: [TradingHour], crowd: Int) -> (F64, F64)? {
   last_news =
     try hours.find_last_where(hour => hour.has_sold() or hour.found_at_half_past is not none)
   last_seen = try hours.find_last_where(hour => hour.has_sold() or hour.found_at_half_past == true)
-  var units = 0, customers = 0, selling_hours = 0, silent = crowd, is_empty = false
+  var lines = List<Sold>(), customers = 0, silent = crowd, is_empty = false
   for at, hour in reverse hours {
     if hour.has_sold() { is_empty = false }
     if hour.found_at_half_past is some(is_found) { is_empty = not is_found }
@@ -1123,20 +1180,24 @@ fn model_units(hours: [TradingHour], crowd: Int) -> F64? {
     is_over = at < last_seen or (at == last_seen and hour.has_sold())
     is_recent = trading_hours[last_seen] - trading_hours[at] < 28 * 24
     if is_over and is_recent and (hour.has_sold() or not is_empty) {
-      units += hour.units
+      lines.push(hour.line())
       customers += customers_in(at)
-      if hour.has_sold() { selling_hours += 1 }
     }
   }
 
-  if selling_hours < 3 { none } else { F64(units * silent) / F64(customers) }
+  if not model_has_pace(lines) { return none }
+  (baskets, units) = (model_baskets(lines), lines.sum(line => line.units))
+  (F64(baskets * silent) / F64(customers), F64(units * silent) / F64(customers))
 }
 
 test "the checklist agrees with a plain model, over more than four weeks" (
-  hours: [TradingHour; 11],
+  drawn: [TradingHour; 11],
+  sends_baskets: Bool,
   weeks_later: Few,
 ) {
   set_time_limit(5m)
+  hours =
+    drawn.map(hour => if sends_baskets { hour } else { TradingHour { ..hour, baskets: none } })
   with_server(() => {
     (shop, start) = (shop_with_products(), march(1, 10))
     expect set_hours(shop.manager, start, daily(0, 24)).status() == 204
@@ -1152,16 +1213,16 @@ test "the checklist agrees with a plain model, over more than four weeks" (
       move_clock(31m)
       if hour.coverage is :closed { _ = add_closure(shop.manager, begins + 59m, begins + 1h) }
       if hour.coverage is not :missing {
-        expect upload(shop.feed, begins, [("tea", hour.units)], customers_in(at)).status() == 204
+        expect upload_lines(shop.feed, begins, [hour.line()], customers_in(at)).status() == 204
       }
     }
 
     (rush, crowd) = (start + 676h + 168h * weeks_later, 100_000)
     move_clock(rush + 61m - Clock.now())
     expect upload(shop.feed, rush, [], crowd).status() == 204
-    expect expected_units(shop, "tea") == match model_units(hours, crowd) {
-      some(units) => json.encode((units * 100.0).round() / 100.0)
-      none => "not listed"
+    expect listing(shop) == match model_expected(hours, crowd) {
+      some((baskets, units)) => "tea ({shown(baskets)}, {shown(units)})"
+      none => ""
     }
   })
 }
@@ -1594,7 +1655,10 @@ test "an upload and a check that are retried through any failure each count once
 
 fn set_up_store(name: Str) -> Customer {
   shop = trading_shop(name)
-  _ = shop.manager.post("/products", jams.replace(" jam", " jam of {name}"))
+  _ = shop.manager.post(
+    "/products",
+    jams.replace(" jam", " jam of {name}").replace(" tea", " tea of {name}"),
+  )
   sell(shop, -1, 11, 14, [])
   _ = move(shop.clerk, "peach", 1, "back")
   _ = report(shop.clerk, "apricot", (6, 0), (0, 0))
