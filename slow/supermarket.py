@@ -1,6 +1,6 @@
 #!/usr/bin/env python3
 """Times a store of 30,000 products, with four weeks of sales, which come to half a million lines.
-Every product also has a delivery each week.
+Every product also has a delivery each week, and the last two weeks' lines have baskets.
 
 It needs PROGRAM, PORT, URL and the DATABASE_URL of an empty database.
 """
@@ -27,7 +27,8 @@ with store(opens=0, closes=24) as manager:
         sold = {skus[int(len(skus) * rng.random() ** 2)] for _ in range(800)}
         if ago <= 48:
             sold.discard("p0")
-        upload = {"hour": hours_ago(ago), "customers": 200, "lines": [{"sku": sku, "units": 1} for sku in sold]}
+        bought = {"units": 2, "baskets": 1} if ago <= 336 else {"units": 2}
+        upload = {"hour": hours_ago(ago), "customers": 200, "lines": [{"sku": sku, **bought} for sku in sold]}
         (manager.timed if ago % 100 == 1 else manager.call)("POST", "/sales", upload)
 
     first = manager.timed("GET", "/checklist")["items"][0]

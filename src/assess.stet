@@ -77,9 +77,11 @@ pub fn each_history(
           select least(max(hour), {earliest}) - {history.pace_period}::interval as start
           from {sales} where product_id = wanted.id) recent,
         lateral (
-          select array_agg(hour order by hour) as hours, array_agg(units order by hour) as units,
-            array_agg(baskets order by hour) as baskets
-          from {sales} where product_id = wanted.id and hour >= recent.start) sold,
+          select array_agg(hour) as hours, array_agg(units) as units, array_agg(baskets) as baskets
+          from (
+            select hour, units, baskets from {sales}
+            where product_id = wanted.id and hour >= recent.start
+            order by hour) by_hour) sold,
         lateral (
           select array_agg(at) as times, array_agg(kind) as kinds, array_agg(shelf) as to_shelf,
             array_agg(back) as to_back, array_agg(sighting) as seen_as

@@ -196,5 +196,17 @@ pub Migrations is db.Schema {
           add constraint baskets_fit_units check (baskets between 1 and units) not valid
         """,
     ),
+    // The checklist reads a product's sales from the key's index alone, so that needs baskets too.
+    db.step(
+      "index_sale_with_baskets",
+      """
+        create unique index concurrently if not exists sale_with_baskets
+          on sale (store_id, product_id, hour) include (units, baskets)
+        """,
+    ),
+    db.step(
+      "key_sale_with_baskets",
+      "alter table sale drop constraint sale_pkey, add primary key using index sale_with_baskets",
+    ),
   ]
 }
