@@ -32,6 +32,7 @@ pub fn Tally.baskets_at(self, size: BasketSize) -> Int {
   spec other_units = @units - @given_units
   spec estimated = result - @given_baskets
   claim (estimated - 1) * size.units < other_units * size.baskets <= estimated * size.units
+  claim if other_units >= 0 { 0 <= estimated <= other_units }
 
   // Years of silence at the largest figures would overflow an Int here.
   scaled = i128(@units - @given_units) * size.baskets

@@ -136,7 +136,7 @@ pub fn History.pace_until(self, end: Moment, traffic: Traffic) -> Pace? {
     spec other_units = pace.units - given_units
     spec estimated = pace.baskets - given
     if given < 3 {
-      estimated == other_units and pace.basket_size == baskets.one_unit_each
+      estimated == other_units and pace.basket_size.units == pace.basket_size.baskets
     } else {
       (estimated - 1) * given_units < other_units * given <= estimated * given_units
         and pace.basket_size.units == given_units
@@ -156,6 +156,7 @@ pub fn History.pace_until(self, end: Moment, traffic: Traffic) -> Pace? {
     invariant tally.units == hours[..at].sum(each => @sold_in_hour(each.hour))
     invariant tally.given_units == hours[..at].sum(each => @units_given(each.hour))
     invariant tally.given_baskets == hours[..at].sum(each => @baskets_given(each.hour))
+    invariant tally.given_baskets <= tally.given_units <= tally.units
 
     // An hour's customers count unless the shelf turned out to be empty.
     invariant customers == hours[..at].sum(each => @could_buy(each))
