@@ -22,21 +22,18 @@ with store(opens=0, closes=24) as manager:
     assert checklist["suspects"] == len(skus)
     assert [item["sku"] for item in checklist["items"]] == skus[:50]
 
-    # The same hours again, in baskets, with the first product in fewer of them than the others.
-    for ago in (4, 3, 2):
-        sold = lines(MOST // 4, baskets=MOST // 4)
-        sold[0]["baskets"] = 1
-        manager.timed("POST", "/sales", {"hour": hours_ago(ago), "customers": MOST, "lines": sold})
-    by_baskets = manager.timed("GET", "/checklist?limit=50")
-    assert by_baskets["suspects"] == len(skus) - 1
-    assert [item["sku"] for item in by_baskets["items"]] == skus[1:51]
-    assert by_baskets["items"][0]["expected_baskets"] == MOST // 4
-    for ago in (4, 3, 2):
-        manager.call("POST", "/sales", {"hour": hours_ago(ago), "customers": 1, "lines": lines(MOST // 4, baskets=1)})
-
     finding = {"sku": skus[0], "recorded": checklist["items"][0]["recorded"], "found": {"shelf": 0, "back": MOST}}
     assert manager.timed("POST", "/checks", finding)["stock"] == finding["found"]
 
     report = manager.timed("GET", "/lost-sales")
     assert report["confirmed"]["units"] == MOST // 4 * MOST
     assert len(report["suspected"]["products"]) == 100
+
+    # The last hour with sales is sent again with baskets, and one product's are far fewer.
+    sold = lines(MOST // 4, baskets=MOST // 4)
+    sold[1]["baskets"] = 3
+    manager.timed("POST", "/sales", {"hour": hours_ago(2), "customers": MOST, "lines": sold})
+    checklist = manager.timed("GET", "/checklist?limit=50")
+    assert checklist["suspects"] == len(skus) - 1
+    assert [item["sku"] for item in checklist["items"]] == skus[2:52]
+    assert checklist["items"][0]["expected_baskets"] == checklist["items"][0]["expected_units"]
