@@ -4,9 +4,19 @@ An HTTP service on Postgres that spots products a store believes it has, but has
 takes deliveries, back-room moves and hourly sales, and gives clerks a short list of shelves to
 check, with the likely cause. Their counts correct the stock, and managers see the lost sales.
 
-A product's *pace* is its units per customer over four weeks. Its pace times the customers who have
-come since it last sold is the *expected units*. That ranks the list, and at five or more, luck
-explains the silence less than once in a hundred times. NOTES.md has the finer rules.
+A silence is judged by *baskets*: how many customers bought the product, however many units each
+took. So one missing customer who takes six yogurts is one missed purchase, and not six. A product's
+*pace* is its baskets and units per customer over four weeks. Its pace times the customers who have
+come since it last sold gives the *expected baskets* and *expected units*. The baskets rank the list,
+and at five or more, luck explains the silence less than once in a hundred times. The units break
+ties, and are what's counted as lost. NOTES.md has the finer rules.
+
+A line of sales may give its `baskets`, which never change the stock. If a pace's lines give three or
+more in all, its other lines are converted at their units per basket. Otherwise each of those units is
+a basket, so a store that sends none is judged by units alone.
+
+The time of day still isn't considered. A product that sells only in the morning is expected to sell
+to the evening's customers too, and may be listed then with a full shelf.
 
 Give a delivery or a move that's entered late its true `at`, since silence and pace go by dates. A
 product that sold before any delivery or count is taken to have been there all along, which makes a
@@ -70,8 +80,8 @@ or a feed may. Fields with a `?` are optional, and times are RFC 3339.
 | `GET /products/:sku/movements` | clerk | Every change to its stock, with the latest entered first |
 | `POST /deliveries` | clerk | `reference`, `at?`, `lines: [{sku, units, to?}]`, to the `back` unless it says `shelf` |
 | `POST /moves` | clerk | `sku`, `units`, `to`, `at?` |
-| `POST /sales` | feed | `hour` (its start), `customers`, `lines: [{sku, units}]`, once the hour is over |
-| `GET /checklist?limit=` | clerk | The 10 most suspicious products (up to 50), with their odds and hints |
+| `POST /sales` | feed | `hour` (its start), `customers`, `lines: [{sku, units, baskets?}]`, once the hour is over |
+| `GET /checklist?limit=` | clerk | The 10 most suspicious products (up to 50), with their `expected_baskets`, `expected_units`, odds and hints |
 | `POST /checks` | clerk | `sku`, `recorded` (as shown) and `found` (before restocking), each `{shelf, back}`, and `note?` |
 | `GET /checks` | manager | Past checks, with the differences that they found |
 | `GET /lost-sales?from=&to=` | manager | Losses that checks confirmed on those days (the last 28), and those suspected now |
@@ -100,14 +110,20 @@ rows that were read, and stops at the rows that are handed over to be saved.
   that moment or later, or the sales of hours that ended later. Reading all of those is only tested.
 - **A product's pace is its units over its customers,** in the open, uploaded hours of the four weeks
   before it was last on the shelf, leaving out time when the shelf turned out to be empty. It has a pace
-  exactly when it sold in three or more of those hours. That the query reads all four weeks is only
-  tested.
-- **It's suspected exactly when its record has stock, it has a pace, and five or more units were
+  exactly when it sold in three or more of those hours, or their lines give three or more baskets. That
+  the query reads all four weeks is only tested.
+- **A pace's baskets are those that its lines give, plus its other units,** converted at the given lines'
+  units per basket and rounded up once, or one for one if fewer than three were given. They're never
+  more than its units.
+- **It's suspected exactly when its record has stock, it has a pace, and five or more baskets were
   expected** in that silence. The ranking has all the suspects it's given, with the most expected
-  units first. So **with equal silence and traffic, a faster seller comes before a slower one.**
-  Passing each product to those rules, and turning the ranking into a reply, are only tested.
+  baskets first, and then the most expected units. So **with equal silence and traffic, a faster seller
+  comes before a slower one, and is a suspect if that one is,** provided that it has a pace and stock.
+  Where each unit is a basket, units alone decide. Passing each product to those rules, breaking the
+  last ties by SKU, and turning the ranking into a reply, are only tested.
 - **A confirmed loss is estimated from just the open, uploaded hours** between the start of its
-  silence, or a later sale, and the check. Saving that start and finding that sale are only tested.
+  silence, or a later sale, and the check, at the saved pace in units. Saving that start and that pace,
+  and finding that sale, are only tested.
 - **A check changes the stock by exactly the difference found,** and the clerk is told that change. It
   posts only the count that was sent, and only if the record is what the clerk was shown.
 - **By the rule for stock, a delivery adds its units, a sale takes its own, and a move keeps the
@@ -121,8 +137,12 @@ rows that were read, and stops at the rows that are handed over to be saved.
 - **Every change of stock first takes its store's lock,** in the same transaction. That the lock makes
   writes take turns is only tested.
 - **The movements that are saved add up to the change in each product's stock.**
-- **An upload hands the ledger just the difference between the hour's old and new sales,** once for
-  each product, dated at the hour's end. Gathering those old and new sales is only tested.
+- **An upload hands the ledger just the difference between the hour's old and new units,** once for
+  each product, dated at the hour's end. So **baskets alone hand it nothing.** Gathering those old and
+  new sales is only tested.
+- **An upload's baskets pass their check exactly when** each line's are no more than its units or the
+  hour's customers, and 0 only if its units are. That a failure refuses the whole upload, and names the
+  field, is only tested.
 
 The compiler checks that the checklist and the report can't save anything, that only deliveries,
 moves, uploads and checks reach the ledger, and that only the ledger asks to write stock or movements.
@@ -134,6 +154,7 @@ A request that would break one of these gets a 500, and saves nothing.
 
 - Postgres refuses a check unless its saved difference is the change that its count made, and the
   product's movements add up to its saved stock. That sum is taken at each check, not at every write.
+- Postgres refuses a sale in no baskets, or in more baskets than units.
 - Postgres refuses to change or delete a movement, or to change a check.
 - The proofs need timetables, uploads, sales, movements and sightings in order of time. That's checked
   whenever they're read.
@@ -141,8 +162,8 @@ A request that would break one of these gets a 500, and saves nothing.
 ### Only tested
 
 - The whole path through the routes and the SQL. Generated tests compare the stock, silence and pace
-  with a diary of deliveries, moves, uploads, corrections and counts in any order, and the checklist
-  with a plain model over more than four weeks.
+  with a diary of deliveries, moves, uploads, baskets, corrections and counts in any order, and the
+  checklist with a plain model over more than four weeks, with and without baskets.
 - That the order of entries between two counts doesn't matter. The proofs cover only its parts.
 - Repeated deliveries, calls that race, and retries through crashes. A run of the tests tries only some
   of the possible orders and faults.
