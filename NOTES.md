@@ -1,9 +1,9 @@
 # Notes
 
 ## Open questions about the spec
-- **At what rate are a similar product's lines without baskets converted, in a silence?** "As in its
-  pace" is taken to mean at the pace's own rate, whatever the silence's other lines give. So if its pace
-  has fewer than three given baskets, one customer's 24 units on a line without `baskets` still name it.
+- **What does a late delivery or move change, if it's dated before a check of the shelf alone?** That
+  check saw only the shelf, so the back room's part is taken to still apply. Otherwise the check would
+  lose a delivery to the back room, or leave goods that were shelved in both figures.
 
 ## Rules that must always hold
 1. Closed hours and missing sales uploads never count as silence.
@@ -24,6 +24,9 @@
 10. Baskets never change a stock figure or make a movement.
 11. A store that never sends baskets is judged by its units alone: `expected_baskets` equals
     `expected_units`, and every other answer is what it was before there were baskets.
+12. A check of the shelf alone never changes the back room's figure.
+13. A store whose checks all give both figures gets the answers that it got before a shelf could be
+    checked alone, apart from `back_counted`.
 
 ## Other rules
 Stock
@@ -35,11 +38,18 @@ Stock
 - Nothing mends an old record unprompted. If a count's own hour came off in full, before rule 9, the
   record stays too low until the next count, a correction of the product's units in that hour, or a late
   entry of goods shelved in it. Repeating the upload, even with other baskets, doesn't mend it.
-- A move of more than the record now has there gets 409 `not_enough`, whatever its `at`.
+- A move of more than the record now has there gets 409 `not_enough`, whatever its `at`, unless that
+  place has been counted since.
 - A delivery's reference can be used once in a store, and then gets 409 `already_delivered`.
-- A delivery, a move or an hour's sales that was over by the product's last count changes nothing.
-  It's listed among the movements with a change of zero.
-- A check gets 409 `record_changed` if the stock is no longer what the clerk was shown.
+- A delivery, a move or an hour's sales doesn't change the figure of a place that was counted after it
+  was over. It's listed among the movements with a change of zero there. So a move that's dated before a
+  check of the shelf alone, and after the last count of both, changes only the back room's figure.
+- A check that leaves out `found.back`, or gives it as null, is of the shelf alone. Its outcome is
+  `on_shelf`, and it's a count like any other for silence, pace and the sales of its own hour.
+- Such a check of an empty shelf gets 400 for `found.back`, before its SKU or its record is looked at.
+- `back_counted` is false for a check of the shelf alone, and true for every other, however old.
+- A check gets 409 `record_changed` if either figure is no longer what the clerk was shown, even if
+  it's of the shelf alone.
 - A check gets 500 if the product's movements don't add up to its stock, as after an edit by hand in
   the database. It doesn't repair that.
 - Any product may be checked, listed or not. That's also how to enter opening stock, or to write off
@@ -67,6 +77,8 @@ Suspicion
   hour that had ended by then, as now corrected. Entries with the same `at` don't see each other.
 - An entry that a count had already seen is left out of that record, and starts no silence. That goes
   for a corrected upload too. A saved check keeps what it showed about the shelf.
+- If only the shelf was counted, the entry's change to the back room is in that record, at its own date.
+  A delivery there can then be an arrival, but a move there never is.
 - So an upload after a count shows no earlier sell-out, and those sold-out hours slow the pace, for up
   to four weeks.
 - The pace comes from the four weeks before the product was last known to be on the shelf, by a sale
@@ -84,9 +96,11 @@ Suspicion
 - The list has the most expected baskets first, then the most expected units, and then goes by SKU.
   Rounding for display decides none of that.
 - A product of the same family is named in a hint if its record is below zero, or if it sold three
-  standard deviations, and at least three, above its pace in the silence, in both units and baskets. Its
-  lines there without baskets are converted as in its pace, and rounded up once. At most three are named,
-  and the advice gives units.
+  standard deviations, and at least three, above its pace in the silence, in both units and baskets. The
+  advice gives units, and at most three are named.
+- A similar product's lines without baskets, in a silence, are converted at its pace's own rate, whatever
+  the silence's other lines give, and rounded up once. So if its pace has fewer than three given baskets,
+  one customer's 24 units on a line without `baskets` still name it.
 - A hint doubts a delivery only once a whole open, uploaded hour with customers has followed it.
 
 Lost sales
