@@ -1,4 +1,4 @@
-// What a clerk found on the shelf and in the back room.
+// What a clerk found on the shelf, and in the back room if they counted there too.
 import error
 import json { Json }
 import sql { Row }
@@ -26,7 +26,11 @@ Outcome is Json
 Outcome is Row
 
 fn outcome_of(found: Count) -> Outcome {
-  if found.shelf > 0 { :on_shelf } else if found.back > 0 { :in_back } else { :gone }
+  if found.shelf > 0 { return :on_shelf }
+
+  unsearched = error.bad_request("the shelf is empty, so count the back room too")
+  back = found.back else fail error.with_field(unsearched, "found.back")
+  if back > 0 { :in_back } else { :gone }
 }
 
 type Note = Text where 1 <= it.char_count() <= 1000
@@ -35,7 +39,13 @@ type Note = Text where 1 <= it.char_count() <= 1000
 // than that change, and saving it would undo a delivery or a move.
 data Finding is Json { sku: Sku, recorded: Levels, found: Count, note: Note? = none }
 
-data Correction is Json { id: Int, outcome: Outcome, difference: Levels, stock: Levels }
+data Correction is Json {
+  id: Int,
+  outcome: Outcome,
+  back_counted: Bool,
+  difference: Levels,
+  stock: Levels,
+}
 
 fn add_check(clerk: Clerk, edit tx: Tx, new: Finding) -> Created<Correction> {
   // All that it posts is the count that was sent, and only if the record is what the clerk saw.
@@ -54,26 +64,27 @@ fn add_check(clerk: Clerk, edit tx: Tx, new: Finding) -> Created<Correction> {
     any ledger.post(_, _, _, _) returned changes { changes == [result.value.difference] }
   }
 
+  outcome = outcome_of(new.found)
   product = catalog.find(edit tx, clerk.store, new.sku)
   if product.stock != new.recorded {
     fail error.conflict("the record has changed, so look again", code: "record_changed")
   }
 
-  (now, outcome) = (Clock.now(), outcome_of(new.found))
+  (now, back_counted) = (Clock.now(), new.found.back is not none)
   if outcome is not :on_shelf { lost_sales.record_outage(edit tx, clerk, product, now) }
 
   entry = Entry { product_id: product.id, event: :count(new.found) }
   difference = ledger.post(edit tx, clerk.store, :now(now), [entry])[0]
   added = row.required(tx.execute_one<Added>("""
     insert into {access.writable_checks(clerk)}
-      (product_id, account_id, at, outcome, shelf, back, note)
-    values ({product.id}, {clerk.account_id}, {now}, {outcome}, {difference.shelf},
+      (product_id, account_id, at, outcome, back_counted, shelf, back, note)
+    values ({product.id}, {clerk.account_id}, {now}, {outcome}, {back_counted}, {difference.shelf},
       {difference.back}, {new.note})
     returning *
     """))
 
   stock = ledger.stock_of(edit tx, clerk.store, product.id).levels
-  Created(Correction { id: added.id, outcome, difference, stock })
+  Created(Correction { id: added.id, outcome, back_counted, difference, stock })
 }
 
 data Check is Json, Row {
@@ -82,13 +93,14 @@ data Check is Json, Row {
   at: Moment,
   account_id: Int,
   outcome: Outcome,
+  back_counted: Bool,
   difference: Levels,
   note: Text?,
 }
 
 fn list_checks(manager: Manager, edit tx: Tx, paging: owned.Wanted<100>) -> Page<Check> {
   rows: sql.Rows<Check> = """
-    select shelf_check.id, sku, at, account_id, outcome, shelf, back, note
+    select shelf_check.id, sku, at, account_id, outcome, back_counted, shelf, back, note
     from {access.checks(manager)} join {access.products(manager.store)} on product.id = product_id
     """
   tx.page<Check>(rows, "id desc", paging.page())

@@ -208,5 +208,13 @@ pub Migrations is db.Schema {
       "key_sale_with_baskets",
       "alter table sale drop constraint sale_pkey, add primary key using index sale_with_baskets",
     ),
+    // The checks that are already there all counted the back room, so there's nothing to validate.
+    db.step(
+      "add_back_counted",
+      """
+        alter table shelf_check add column back_counted boolean not null default true,
+          add constraint uncounted_back_is_kept check (back_counted or back = 0) not valid
+        """,
+    ),
   ]
 }

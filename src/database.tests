@@ -53,6 +53,19 @@ test "a check is refused if the product's movements don't add up to its stock" {
   expect refusal([slip, check_of(1, 10, -2, 0)]).contains("checked_stock_adds_up")
 }
 
+test "a check of the shelf alone is refused if its count changed the back room's figure" {
+  back = each(0, 1)
+  why = refusal([
+    "update stock set back = {back}",
+    "insert into movement values (3, 1, 1, 'count', '2027-03-01 11:00Z', 0, {back}, 'stocked')",
+    """
+      insert into shelf_check
+      values (1, 1, 1, 1, '2027-03-01 11:00Z', 'on_shelf', 0, {back}, null, false)
+      """,
+  ])
+  expect if back == 0 { why == "" } else { why.contains("uncounted_back_is_kept") }
+}
+
 test "a sale is in at least one basket, and in no more than its units" {
   (baskets, fits) = each((0, false), (1, true), (6, true), (7, false))
   upload: Sql = "insert into upload values (1, '2027-03-01 11:00Z', 100)"

@@ -209,7 +209,8 @@ fn apply_all(
     succeeds
       and result.size == 1
       and levels_in(stocks, entry.product_id).shelf == found.shelf
-      and levels_in(stocks, entry.product_id).back == found.back
+      and levels_in(stocks, entry.product_id).back
+        == (found.back else levels_in(old stocks, entry.product_id).back)
   }
 
   // However many entries are late for a product's last count, its stock is left as it was.
@@ -259,9 +260,10 @@ pub fn post(edit tx: Tx, store: Store, when: When, entries: [Entry]) -> List<Lev
   // A count's change is the difference between what was found and what was read.
   claim if succeeds and when is :now(_) and entries is [entry] and entry.event is :count(found) {
     any load(_, _, _) returned loaded {
+      spec was = levels_in(loaded, entry.product_id)
       result is [change]
-        and change.shelf == found.shelf - levels_in(loaded, entry.product_id).shelf
-        and change.back == found.back - levels_in(loaded, entry.product_id).back
+        and change.shelf == found.shelf - was.shelf
+        and change.back == (if found.back is some(back) { back - was.back } else { 0 })
     }
   }
 

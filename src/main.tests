@@ -1632,6 +1632,137 @@ test "one basket still names a similar flavor whose record it takes below zero" 
   })
 }
 
+// ## Checks of the shelf alone
+
+fn report_found(client: TestClient, sku: Str, recorded: (Int, Int), found: Str) -> Reply {
+  body = json.object().put("sku", sku).put("recorded", levels(recorded)).finish()
+  client.post("/checks", body.trim_suffix("}") + ",\"found\":{found}}")
+}
+
+fn report_shelf(client: TestClient, sku: Str, recorded: (Int, Int), shelf: Int) -> Reply {
+  report_found(client, sku, recorded, json.object().put("shelf", shelf).finish())
+}
+
+// The jam costs 1, and is listed with 6 expected units and a record of (6, 6).
+fn silent_jam_shop() -> Shop {
+  shop = basket_shop([])
+  jam = `{"products": [{"sku": "jam", "name": "Jam", "price": 1}]}`
+  expect shop.manager.post("/products", jam).status() == 204
+  for (units, to) in [(12, "shelf"), (6, "back")] {
+    expect deliver(shop, to, "jam", units, to, hour_number(0)).status() == 201
+  }
+
+  sell_lines(shop, 0, 2, [line_of("jam", 2)])
+  sell_lines(shop, 3, 5, [])
+  expect listing(shop) == "jam (6, 6)" and stock_of(shop, "jam") == (6, 6)
+  shop
+}
+
+fn pair_at(reply: Reply, path: Str) -> (Int, Int) {
+  (reply.int_at("{path}.shelf"), reply.int_at("{path}.back"))
+}
+
+test "a check of the shelf alone corrects the shelf, and leaves the back room to be moved from" {
+  with_server(() => {
+    shop = silent_jam_shop()
+    reply = report_shelf(shop.clerk, "jam", (6, 6), 4)
+    expect reply.status() == 201 and reply.text_at("outcome") == "on_shelf"
+    expect pair_at(reply, "difference") == (-2, 0) and pair_at(reply, "stock") == (4, 6)
+    expect reply.json_at("back_counted") == "false"
+    expect listing(shop) == ""
+    expect lost(shop, "confirmed") == "0 for 0" and lost(shop, "suspected") == "0 for 0"
+
+    expect move(shop.clerk, "jam", 6, "shelf").status() == 200
+    expect stock_of(shop, "jam") == (10, 0)
+  })
+}
+
+test "a null back room isn't counted, and managers see which checks counted it" {
+  with_server(() => {
+    shop = silent_jam_shop()
+    first = report_found(shop.clerk, "jam", (6, 6), `{"shelf": 6, "back": null}`)
+    expect pair_at(first, "difference") == (0, 0) and listing(shop) == ""
+    expect pair_at(report(shop.clerk, "jam", (6, 6), (6, 5)), "difference") == (0, -1)
+
+    checks = shop.manager.get("/checks")
+    expect checks.int_at("items.size") == 2 and checks.int_at("items.1.id") == first.int_at("id")
+    expect checks.json_at("items.0.back_counted") == "true"
+    expect checks.json_at("items.1.back_counted") == "false"
+  })
+}
+
+test "an empty shelf calls for a look in the back, and the shelf is always counted" {
+  with_server(() => {
+    shop = silent_jam_shop()
+    for (found, field) in [
+      (`{"shelf": 0}`, "found.back"),
+      (`{"shelf": 0, "back": null}`, "found.back"),
+      (`{"shelf": 4, "back": -1}`, "found.back"),
+      (`{"back": 6}`, "found.shelf"),
+      (`{"shelf": null, "back": 6}`, "found.shelf"),
+    ] {
+      for recorded in [(6, 6), (5, 6)] {
+        refused = report_found(shop.clerk, "jam", recorded, found)
+        expect refused.status() == 400 and refused.text_at("field") == field
+      }
+    }
+
+    expect shop.manager.get("/checks").int_at("items.size") == 0
+    expect listing(shop) == "jam (6, 6)" and stock_of(shop, "jam") == (6, 6)
+
+    reply = report(shop.clerk, "jam", (6, 6), (0, 6))
+    expect reply.text_at("outcome") == "in_back" and reply.json_at("back_counted") == "true"
+    expect lost(shop, "confirmed") == "6 for 6"
+  })
+}
+
+test "a check of the shelf alone still needs both recorded figures to be current" {
+  with_server(() => {
+    shop = silent_jam_shop()
+    expect deliver(shop, "D2", "jam", 12, "back").status() == 201
+    for stale in [(6, 6), (5, 18)] {
+      refused = report_shelf(shop.clerk, "jam", stale, 9)
+      expect refused.status() == 409 and refused.text_at("code") == "record_changed"
+    }
+
+    half = `{"sku": "jam", "recorded": {"shelf": 6}, "found": {"shelf": 9}}`
+    expect shop.clerk.post("/checks", half).text_at("field") == "recorded.back"
+
+    reply = report_shelf(shop.clerk, "jam", (6, 18), 9)
+    expect pair_at(reply, "difference") == (3, 0) and pair_at(reply, "stock") == (9, 18)
+  })
+}
+
+test "a check of the shelf alone limits its own hour's sales, and starts the silence again" {
+  with_server(() => {
+    shop = silent_jam_shop()
+    expect report_shelf(shop.clerk, "jam", (6, 6), 4).status() == 201
+    set_clock(march(1, 16))
+    sell_lines(shop, 41, 46, [])
+    expect listing(shop) == "jam (6, 6)"  // The pace is now 6 in 6 hours.
+
+    sell_lines(shop, 39, 40, [line_of("jam", 5)])
+    expect stock_of(shop, "jam") == (0, 6)
+  })
+}
+
+test "a check that was saved before there was a choice counted the back room" {
+  with_server(() => {
+    shop = silent_jam_shop()
+    edit_rows("""
+      with counted as (
+        insert into movement (store_id, product_id, kind, at, shelf, back, sighting)
+        select store_id, product_id, 'count', {march(1, 8)}, 0, 0, 'stocked' from stock)
+      update stock set counted_at = {march(1, 8)}
+      """)
+    edit_rows("""
+      insert into shelf_check (store_id, product_id, account_id, at, outcome, shelf, back)
+      select store_id, product_id, 1, counted_at, 'on_shelf', 0, 0 from stock
+      """)
+    expect shop.manager.get("/checks").json_at("items.0.back_counted") == "true"
+  })
+}
+
 // ## Failures, and keeping stores apart
 
 test "an upload and a check that are retried through any failure each count once" {

@@ -12,8 +12,8 @@ pub data Levels is Json, Row { shelf: Int, back: Int }
 
 pub fn Levels.total(self) -> Int { @shelf + @back }
 
-// What a clerk found.
-pub data Count is Json { shelf: Units, back: Units }
+// What a clerk found. Without `back`, it's a count of the shelf alone.
+pub data Count is Json { shelf: Units, back: Units? = none }
 
 pub type Event =
   | delivery(to: Place, units: Units)
@@ -59,8 +59,11 @@ pub fn Stock.apply(edit self, event: Event, when: When) -> Levels {
     succeeds
       and @counted_at == some(max(when.moment(), (old @counted_at) else when.moment()))
       and result.shelf == found.shelf - was.shelf
-      and result.back == found.back - was.back
+      and result.back == (if found.back is some(back) { back - was.back } else { 0 })
   }
+
+  // Whenever it's made, a count of the shelf alone leaves the back room's figure as it was.
+  claim if event is :count(found) and found.back is none { @levels.back == was.back }
 
   // What a count has already seen isn't applied again.
   claim if is_seen { succeeds and @levels == was }
@@ -103,7 +106,10 @@ pub fn Stock.apply(edit self, event: Event, when: When) -> Levels {
     :move(:back, units) if units <= @levels.shelf => Levels { shelf: -units, back: units }
     :move(_, _) => fail NotEnough {}
     :sale(units) => Levels { shelf: -units, back: 0 }
-    :count(found) => Levels { shelf: found.shelf - @levels.shelf, back: found.back - @levels.back }
+    :count(found) => Levels {
+      shelf: found.shelf - @levels.shelf,
+      back: if found.back is some(back) { back - @levels.back } else { 0 },
+    }
   }
 
   @levels = Levels { shelf: @levels.shelf + change.shelf, back: @levels.back + change.back }
