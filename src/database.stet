@@ -216,5 +216,6 @@ pub Migrations is db.Schema {
           add constraint uncounted_back_is_kept check (back_counted or back = 0) not valid
         """,
     ),
+    db.step("add_shelf_counted_at", "alter table stock add column shelf_counted_at timestamptz"),
   ]
 }

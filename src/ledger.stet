@@ -52,7 +52,10 @@ type CountedHours = Map<Int, CountedHour>  // By the product's id.
 
 // Returns those that are uploaded, and that an entry dated `at` could change.
 fn load_counted_hours(edit tx: Tx, store: Store, stocks: Stocks, at: Moment) -> CountedHours {
-  ids = stocks.filter_map((id, stock) => if (try stock.counted_at) >= at - 1h { id } else { none })
+  ids = stocks.filter_map((id, stock) => {
+    if stock.has_counted(:shelf, :earlier(at - 1h)) { id } else { none }
+  })
+
   if ids.is_empty() { return Map() }
 
   // The movements up to a count add up to what it found.
@@ -62,7 +65,8 @@ fn load_counted_hours(edit tx: Tx, store: Store, stocks: Stocks, at: Moment) -> 
       coalesce(available, 0)::bigint as available, coalesce(taken, 0)::bigint as taken
     from {access.stocks(store)}
       join (select hour, hour + interval '1 hour' as ends_at from {access.uploads(store)}) uploaded
-        on uploaded.hour <= counted_at and counted_at < ends_at
+        on uploaded.hour <= greatest(counted_at, shelf_counted_at)
+          and greatest(counted_at, shelf_counted_at) < ends_at
       left join {access.sales(store)}
         on sale.product_id = stock.product_id and sale.hour = uploaded.hour,
       lateral (
@@ -108,7 +112,7 @@ fn apply_one(edit stock: Stock, when: When, entry: Entry) -> Movement {
     if (old stock).levels.total() <= 0 < stock.levels.total() { result.sighting is some(:empty) }
   }
 
-  sighting: Shelf? = if entry.event is :count(found) and not stock.has_counted(when) {
+  sighting: Shelf? = if entry.event is :count(found) and not stock.has_counted(:shelf, when) {
     history.shelf_shown_by(found, stock.levels)
   } else {
     none
@@ -162,13 +166,13 @@ fn apply_in_counted_hour(
 
   // Whichever of its upload and its restocking is entered last, its sales have then taken off no
   // more than was there, no more than was sold, and all that those two allow.
-  claim if succeeds and not (old stock).has_counted(:earlier(was.ends_at)) {
+  claim if succeeds and not (old stock).has_counted(:shelf, :earlier(was.ends_at)) {
     if hour != was or (entry.event is :sale(_) and when.moment() == was.ends_at) {
       hour.taken == min(hour.sold, hour.available)
     }
   }
 
-  if stock.has_counted(when) or not hour.is_changed_by(entry.event, when.moment()) {
+  if stock.has_counted(:shelf, when) or not hour.is_changed_by(entry.event, when.moment()) {
     return [apply_one(edit stock, when, entry)]
   }
 
@@ -213,10 +217,18 @@ fn apply_all(
         == (found.back else levels_in(old stocks, entry.product_id).back)
   }
 
-  // However many entries are late for a product's last count, its stock is left as it was.
+  // However many entries are late for a product's last count, what it counted is left as it was.
   claim every id: Int {
-    if succeeds and (old stocks).get(id) is some(stock) and stock.has_counted(when) {
+    if succeeds and (old stocks).get(id) is some(stock) and stock.has_counted(:back, when) {
       stocks.get(id) == some(stock)
+    }
+  }
+
+  claim every id: Int {
+    if succeeds and (old stocks).get(id) is some(stock) and stock.has_counted(:shelf, when) {
+      stocks.get(id) is some(after)
+        and after.levels.shelf == stock.levels.shelf
+        and after.has_counted(:shelf, when)
     }
   }
 
@@ -237,7 +249,8 @@ fn save(edit tx: Tx, store: Store, stocks: Stocks, movements: [Movement]) {
   rows = stocks.map((product_id, stock) => ProductStock { product_id, stock })
   _ = tx.insert_all(access.writable_stocks(store), rows, on_conflict: """
     (product_id) do update
-    set shelf = excluded.shelf, back = excluded.back, counted_at = excluded.counted_at
+    set shelf = excluded.shelf, back = excluded.back, counted_at = excluded.counted_at,
+      shelf_counted_at = excluded.shelf_counted_at
     """)
   _ = tx.insert_all(access.writable_movements(store), movements)
 }

@@ -1746,6 +1746,48 @@ test "a check of the shelf alone limits its own hour's sales, and starts the sil
   })
 }
 
+test "the back room ends up the same, whether its news is entered before a shelf's check or after" {
+  is_late = each(false, true)
+  (kind, units, to, back) = each(
+    ("delivery", 12, "back", 18),
+    ("delivery", 12, "shelf", 6),
+    ("move", 6, "shelf", 0),
+    ("move", 5, "back", 11),
+  )
+  with_server(() => {
+    shop = silent_jam_shop()
+    if is_late {
+      expect report_shelf(shop.clerk, "jam", (6, 6), 1).status() == 201
+    }
+
+    if kind == "move" {
+      expect move(shop.clerk, "jam", units, to, hour_number(39)).status() == 200
+    } else {
+      expect deliver(shop, "D2", "jam", units, to, hour_number(39)).status() == 201
+    }
+
+    if not is_late {
+      expect report_shelf(shop.clerk, "jam", stock_of(shop, "jam"), 1).status() == 201
+    }
+
+    expect stock_of(shop, "jam") == (1, back)
+  })
+}
+
+test "a late move can't overdraw an uncounted back room, and a counted one takes no late news" {
+  with_server(() => {
+    shop = silent_jam_shop()
+    expect report_shelf(shop.clerk, "jam", (6, 6), 4).status() == 201
+    expect move(shop.clerk, "jam", 7, "shelf", hour_number(39)).text_at("code") == "not_enough"
+
+    expect report(shop.clerk, "jam", (4, 6), (4, 2)).status() == 201
+    expect report_shelf(shop.clerk, "jam", (4, 2), 3).status() == 201
+    expect move(shop.clerk, "jam", 7, "shelf", hour_number(39)).status() == 200
+    expect deliver(shop, "D2", "jam", 12, "back", hour_number(39)).status() == 201
+    expect stock_of(shop, "jam") == (3, 2)
+  })
+}
+
 test "a check that was saved before there was a choice counted the back room" {
   with_server(() => {
     shop = silent_jam_shop()

@@ -15,14 +15,15 @@ pub type ByDate = List<Movement>
     precedes(it[i - 1], it[i].at) or (it[i - 1].at == it[i].at and it[i].kind is not :sale)
   }
 
-// One that a count had already seen changed nothing, so it brought no goods.
+// What a count had already seen changed nothing, so it brought no goods. A move brings none to the
+// store, even if a count of the shelf alone has left it only its change to the back room.
 fn shelf_shown_by(movement: Movement, before: Levels) -> Shelf? {
   change = movement.change
   match movement.kind {
     :count => movement.sighting
     :sale => none
-    :delivery | :move if before.shelf <= 0 < change.shelf or before.total() <= 0 < change.total() =>
-      :empty
+    :delivery | :move if before.shelf <= 0 < change.shelf => :empty
+    :delivery if before.total() <= 0 < change.total() => :empty
     :delivery | :move => none
   }
 }
@@ -45,7 +46,7 @@ spec fn sighting_of(movement: Movement, now: Levels, movements: [Movement]) -> S
 
   (shelf, back) = (shelf_before(at, now, movements), back_before(at, now, movements))
   fills_shelf = change.shelf > 0 and shelf <= 0
-  fills_store = change.shelf + change.back > 0 and shelf + back <= 0
+  fills_store = movement.kind is :delivery and change.shelf + change.back > 0 and shelf + back <= 0
   if movement.kind is not :sale and (fills_shelf or fills_store) {
     Sighting { at, shelf: :empty }
   } else {

@@ -21,11 +21,16 @@ pub type Event =
   | sale(units: Int)  // It's negative if a corrected upload takes some back.
   | count(Count)
 
-pub type Stock { pub readonly levels: Levels, pub readonly counted_at: Moment? }
+pub type Stock {
+  pub readonly levels: Levels,
+  pub readonly counted_at: Moment?,        // The last count of both places.
+  pub readonly shelf_counted_at: Moment?,  // The last count of the shelf alone.
+}
+
 pub Stock is Row
 
 pub fn Stock.empty() -> Stock {
-  Stock { levels: Levels { shelf: 0, back: 0 }, counted_at: none }
+  Stock { levels: Levels { shelf: 0, back: 0 }, counted_at: none, shelf_counted_at: none }
 }
 
 // A move would take more from a place than the record has there.
@@ -40,14 +45,21 @@ pub fn When.moment(self) -> Moment {
   }
 }
 
-pub fn Stock.has_counted(self, when: When) -> Bool {
-  when is :earlier(at) and @counted_at is some(counted_at) and at <= counted_at
+// Whether a count of that place has seen an event. Every count sees the shelf.
+pub fn Stock.has_counted(self, place: Place, when: When) -> Bool {
+  is_by(when, @counted_at) or (place is :shelf and is_by(when, @shelf_counted_at))
+}
+
+fn is_by(when: When, count: Moment?) -> Bool {
+  when is :earlier(at) and count is some(counted_at) and at <= counted_at
 }
 
 // Returns how much each figure changed.
 pub fn Stock.apply(edit self, event: Event, when: When) -> Levels {
   spec was = (old @levels)
-  spec is_seen = when is :earlier(at) and (old @counted_at) is some(counted_at) and at <= counted_at
+  spec all_seen = when is :earlier(at) and (old @counted_at) is some(last) and at <= last
+  spec shelf_seen =
+    all_seen or (when is :earlier(at) and (old @shelf_counted_at) is some(last) and at <= last)
 
   // The change that's returned, and so written in the ledger, is the whole change.
   claim if succeeds {
@@ -55,55 +67,80 @@ pub fn Stock.apply(edit self, event: Event, when: When) -> Levels {
   }
 
   // A count changes the record by exactly the difference found.
-  claim if event is :count(found) and not is_seen {
+  claim if event is :count(found) and not shelf_seen {
     succeeds
-      and @counted_at == some(max(when.moment(), (old @counted_at) else when.moment()))
       and result.shelf == found.shelf - was.shelf
       and result.back == (if found.back is some(back) { back - was.back } else { 0 })
   }
 
-  // Whenever it's made, a count of the shelf alone leaves the back room's figure as it was.
-  claim if event is :count(found) and found.back is none { @levels.back == was.back }
-
-  // What a count has already seen isn't applied again.
-  claim if is_seen { succeeds and @levels == was }
-
-  // Nor is it ever forgotten, whatever the clock says.
-  claim every late: When {
-    if (old self).has_counted(late) { @has_counted(late) }
-  }
-
-  claim if event is :delivery(to, units) and not is_seen {
-    succeeds
-      and result.shelf + result.back == units
-      and (if to is :shelf { result.shelf } else { result.back }) == units
-  }
-
-  claim if event is :sale(units) and not is_seen {
-    succeeds and result.shelf == -units and result.back == 0
-  }
-
-  // A move makes and loses nothing.
-  claim if event is :move(to, units) and not is_seen {
-    if units > (if to is :shelf { was.back } else { was.shelf }) {
-      fails
+  claim if event is :count(found) and not shelf_seen {
+    spec at = when.moment()
+    if found.back is none {
+      @shelf_counted_at == some(max(at, (old @shelf_counted_at) else at))
     } else {
-      succeeds
-        and result.shelf + result.back == 0
-        and (if to is :shelf { result.shelf } else { result.back }) == units
+      @counted_at == some(max(at, (old @counted_at) else at))
+        and @shelf_counted_at == old @shelf_counted_at
     }
   }
 
-  claim if event is not :count(_) { @counted_at == old @counted_at }
+  // A count of the shelf alone leaves the back room's figure as it was, and hides no news of it.
+  claim if event is :count(found) and found.back is none {
+    @levels.back == was.back and @counted_at == old @counted_at
+  }
+
+  // What a count has already seen isn't applied again.
+  claim if all_seen { succeeds and @levels == was }
+  claim if shelf_seen { @levels.shelf == was.shelf }
+
+  // Nor is it ever forgotten, whatever the clock says.
+  claim every place: Place {
+    every late: When {
+      if (old self).has_counted(place, late) { @has_counted(place, late) }
+    }
+  }
+
+  claim if event is :delivery(to, units) and not all_seen {
+    succeeds
+      and result.shelf == (if to is :shelf and not shelf_seen { units } else { 0 })
+      and result.back == (if to is :back { units } else { 0 })
+  }
+
+  claim if event is :sale(units) {
+    succeeds and result.shelf == (if shelf_seen { 0 } else { -units }) and result.back == 0
+  }
+
+  // A move makes and loses nothing, unless a count already has its change to the shelf.
+  claim if event is :move(to, units) and not all_seen {
+    if (to is :shelf and units > was.back)
+        or (to is :back and units > was.shelf and not shelf_seen) {
+      fails
+    } else {
+      succeeds
+        and result.back == (if to is :back { units } else { -units })
+        and (shelf_seen or result.shelf + result.back == 0)
+    }
+  }
+
+  // However late an entry is, the back room never ends up with less than nothing.
+  claim if was.back >= 0 { @levels.back >= 0 }
+
+  claim if event is not :count(_) {
+    @counted_at == old @counted_at and @shelf_counted_at == old @shelf_counted_at
+  }
+
   claim if fails { self == old self }
 
-  if @has_counted(when) { return Levels { shelf: 0, back: 0 } }
+  if @has_counted(:back, when) { return Levels { shelf: 0, back: 0 } }
 
-  change = match event {
+  is_shelf_counted = @has_counted(:shelf, when)
+  var change = match event {
     :delivery(:shelf, units) => Levels { shelf: units, back: 0 }
     :delivery(:back, units) => Levels { shelf: 0, back: units }
     :move(:shelf, units) if units <= @levels.back => Levels { shelf: units, back: -units }
-    :move(:back, units) if units <= @levels.shelf => Levels { shelf: -units, back: units }
+    :move(:back, units) if units <= @levels.shelf or is_shelf_counted => Levels {
+      shelf: -units,
+      back: units,
+    }
     :move(_, _) => fail NotEnough {}
     :sale(units) => Levels { shelf: -units, back: 0 }
     :count(found) => Levels {
@@ -112,9 +149,12 @@ pub fn Stock.apply(edit self, event: Event, when: When) -> Levels {
     }
   }
 
+  if is_shelf_counted { change.shelf = 0 }
+
   @levels = Levels { shelf: @levels.shelf + change.shelf, back: @levels.back + change.back }
-  if event is :count(_) and not @has_counted(:earlier(when.moment())) {
-    @counted_at = when.moment()
+  if event is :count(found) {
+    edit latest = if found.back is none { @shelf_counted_at } else { @counted_at }
+    latest = max(when.moment(), latest else when.moment())
   }
 
   change

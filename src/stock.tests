@@ -1,7 +1,7 @@
 fn hour(n: Int) -> Moment { Moment.epoch() + 1h * n }
 
 fn stock_of(shelf: Int, back: Int) -> Stock {
-  Stock { levels: Levels { shelf, back }, counted_at: none }
+  Stock { levels: Levels { shelf, back }, counted_at: none, shelf_counted_at: none }
 }
 
 test "a count replaces the record, and reports the difference" {
@@ -37,4 +37,19 @@ test "a recount on a slower clock doesn't let in sales that both counts saw" {
 
   _ = stock.apply(:sale(2), :earlier(hour(10)))
   expect stock.levels == Levels { shelf: 4, back: 0 }
+}
+
+test "after a count of the shelf alone, a late report changes just the back room" {
+  (event, back) = each(
+    (Event.delivery(:back, 3), 3),
+    (:delivery(:shelf, 3), 0),
+    (:move(:shelf, 6), -6),
+    (:move(:back, 5), 5),  // The shelf has fewer now, since the count saw them gone.
+    (:sale(2), 0),
+  )
+  var stock = stock_of(0, 0)
+  _ = stock.apply(:count(Count { shelf: 6, back: 6 }), :now(hour(8)))
+  _ = stock.apply(:count(Count { shelf: 1 }), :now(hour(10)))
+  expect stock.apply(event, :earlier(hour(8))) == Levels { shelf: 0, back: 0 }
+  expect stock.apply(event, :earlier(hour(each(9, 10)))) == Levels { shelf: 0, back }
 }
