@@ -799,16 +799,18 @@ type Step =
   | upload(ago: HoursAgo, tea: Few, peach: Few)
   | baskets(ago: HoursAgo, good: Good, baskets: Few?)  // The hour is sent again, with these.
   | count(good: Good, shelf: Few, back: Few)
+  | shelf_count(good: Good, shelf: Few)
   | stale_count(good: Good)
   | next_hour
 
 type Steps = List<Step> where it.size <= 24
 
-data Change { good: Good, at: Moment, levels: Levels }
+data Change { good: Good, at: Moment, levels: Levels, is_move: Bool = false }
+data Counted { good: Good, at: Moment, shelf: Int, back: Int?, was_empty: Bool }
 
 // It keeps no running figures, and has only the last version of each upload.
 data Diary {
-  counts: List<Change> = [],
+  counts: List<Counted> = [],
   arrivals: List<Change> = [],
   sold: Map<(Good, Moment), Int> = Map(),
   sold_unseen: Map<(Good, Moment), Int> = Map(),  // Without the uploads that came after a count.
@@ -817,27 +819,49 @@ data Diary {
   differences: List<Levels> = [],
 }
 
-fn Diary.is_after_count(self, good: Good, at: Moment) -> Bool {
-  @counts.all(count => count.good != good or count.at < at)
+fn Diary.counts_of(self, good: Good, place: Place) -> List<Counted> {
+  @counts.filter(count => count.good == good and (place is :shelf or count.back is not none))
 }
 
+fn Diary.is_after_count(self, good: Good, place: Place, at: Moment) -> Bool {
+  @counts_of(good, place).all(count => count.at < at)
+}
+
+// What a count has seen is left out, for each place that it counted.
 fn Diary.add_arrival(edit self, arrival: Change) {
-  if @is_after_count(arrival.good, arrival.at) { @arrivals.push(arrival) }
+  (good, at) = (arrival.good, arrival.at)
+  shelf = if @is_after_count(good, :shelf, at) { arrival.levels.shelf } else { 0 }
+  back = if @is_after_count(good, :back, at) { arrival.levels.back } else { 0 }
+  @arrivals.push(Change { ..arrival, levels: levels((shelf, back)) })
 }
 
-// The record is the last count before `at`, and whatever is dated between the two.
+fn Diary.last_count(self, good: Good, place: Place, before: Moment) -> Counted {
+  @counts_of(good, place).last_where(count => count.at < before)
+    else Counted { good, at: Moment.epoch(), shelf: 0, back: 0, was_empty: true }
+}
+
+// A place's figure is its last count before `at`, and whatever is dated between the two.
 fn Diary.record_before(self, good: Good, at: Moment) -> (Int, Int) {
-  count = @counts.last_where(each => each.good == good and each.at < at)
-    else Change { good, at: Moment.epoch(), levels: levels((0, 0)) }
+  (@shelf_before(good, at), @back_before(good, at))
+}
+
+fn Diary.back_before(self, good: Good, at: Moment) -> Int {
+  count = @last_count(good, :back, at)
   since = @arrivals.filter(each => each.good == good and count.at < each.at < at)
-  var shelf = count.levels.shelf + since.sum(each => each.levels.shelf)
+  (count.back else panic("it counted the back room")) + since.sum(each => each.levels.back)
+}
+
+fn Diary.shelf_before(self, good: Good, at: Moment) -> Int {
+  count = @last_count(good, :shelf, at)
+  since = @arrivals.filter(each => each.good == good and count.at < each.at < at)
+  var shelf = count.shelf + since.sum(each => each.levels.shelf)
   for (sold, hour), units in @sold_unseen {
     if sold != good or not (count.at < hour + 1h <= at) { continue }
     shelved = since.filter(each => each.at < hour + 1h).sum(each => max(each.levels.shelf, 0))
-    shelf -= if hour <= count.at { min(units, count.levels.shelf + shelved) } else { units }
+    shelf -= if hour <= count.at { min(units, count.shelf + shelved) } else { units }
   }
 
-  (shelf, count.levels.back + since.sum(each => each.levels.back))
+  shelf
 }
 
 fn Diary.stock(self, good: Good) -> (Int, Int) { @record_before(good, Clock.now() + 1s) }
@@ -851,14 +875,14 @@ fn Diary.news(self, good: Good) -> List<News> {
     if sold == good and units > 0 { news.push(News { at: hour + 1h, was_empty: false }) }
   }
 
-  for count in @counts.filter(each => each.good == good) {
-    (shelf, back) = @record_before(good, count.at)
-    news.push(News { at: count.at, was_empty: count.levels.shelf == 0 or shelf + back <= 0 })
+  for count in @counts_of(good, :shelf) {
+    news.push(News { at: count.at, was_empty: count.was_empty })
   }
 
   for arrival in @arrivals.filter(each => each.good == good) {
     (shelf, back) = @record_before(good, arrival.at)
-    if shelf <= 0 < arrival.levels.shelf or shelf + back <= 0 < arrival.levels.total() {
+    delivered = if arrival.is_move { 0 } else { arrival.levels.total() }
+    if shelf <= 0 < arrival.levels.shelf or shelf + back <= 0 < delivered {
       news.push(News { at: arrival.at, was_empty: true })
     }
   }
@@ -926,7 +950,7 @@ fn Diary.upload(edit self, shop: Shop, hour: Moment, tea: Int, peach: Int) {
   for (good, units) in [(Good.tea, tea), (Good.peach, peach)] {
     @sold[(good, hour)] = units
     @baskets[(good, hour)] = none
-    if @is_after_count(good, hour + 1h) { @sold_unseen[(good, hour)] = units }
+    if @is_after_count(good, :shelf, hour + 1h) { @sold_unseen[(good, hour)] = units }
   }
 }
 
@@ -953,6 +977,22 @@ fn stamp(shop: Shop, good: Good, sent_at: Moment) -> Moment {
   at
 }
 
+fn Diary.count(edit self, shop: Shop, good: Good, shelf: Int, back: Int?) {
+  (now, was) = (Clock.now(), @stock(good))
+  reply = match back {
+    some(units) => report(shop.clerk, good.name, was, (shelf, units))
+    none => report_shelf(shop.clerk, good.name, was, shelf)
+  }
+
+  is_refused = shelf == 0 and back is none
+  expect reply.status() == if is_refused { 400 } else { 201 }
+  if is_refused { return }
+
+  was_empty = shelf == 0 or was.0 + was.1 <= 0
+  @counts.push(Counted { good, at: stamp(shop, good, now), shelf, back, was_empty })
+  @differences.push(levels((shelf - was.0, (back else was.1) - was.1)))
+}
+
 fn Diary.take_step(edit self, shop: Shop, step: Step) {
   wait(1s)  // No two steps are at the same moment.
   now = Clock.now()
@@ -971,23 +1011,20 @@ fn Diary.take_step(edit self, shop: Shop, step: Step) {
     :move(good, few, to, ago) => {
       (units, at) = (few + 1, ago.map(halves => this_hour - 30m * halves))
       (shelf, back) = @stock(good)
-      there = if to is :shelf { back } else { shelf }
-      is_refused = @is_after_count(good, at else now) and units > there
+      (from, there) = if to is :shelf { (Place.back, back) } else { (Place.shelf, shelf) }
+      is_refused = @is_after_count(good, from, at else now) and units > there
       expect move(shop.clerk, good.name, units, to.name, at).status()
         == if is_refused { 409 } else { 200 }
       if is_refused { return }
 
       shifted = if to is :shelf { (units, -units) } else { (-units, units) }
-      @add_arrival(Change { good, at: at else stamp(shop, good, now), levels: levels(shifted) })
+      moved_at = at else stamp(shop, good, now)
+      @add_arrival(Change { good, at: moved_at, levels: levels(shifted), is_move: true })
     }
     :upload(ago, tea, peach) => @upload(shop, this_hour - 1h * (ago + 1), tea, peach)
     :baskets(ago, good, few) => @send_baskets(shop, this_hour - 1h * (ago + 1), good, few)
-    :count(good, shelf, back) => {
-      was = @stock(good)
-      expect report(shop.clerk, good.name, was, (shelf, back)).status() == 201
-      @counts.push(Change { good, at: stamp(shop, good, now), levels: levels((shelf, back)) })
-      @differences.push(levels((shelf - was.0, back - was.1)))
-    }
+    :count(good, shelf, back) => @count(shop, good, shelf, back)
+    :shelf_count(good, shelf) => @count(shop, good, shelf, none)
     :stale_count(good) => {
       (shelf, back) = @stock(good)
       expect report(shop.clerk, good.name, (shelf + 1, back - 1), (0, 0)).status() == 409
@@ -1014,6 +1051,9 @@ test "the stock agrees with a diary, whatever order things are reported in" (ste
     checks = shop.manager.get("/checks")
     expect List.filled_by(checks.int_at("items.size"), i => checks.json_at("items.{i}.difference"))
       == diary.differences.reversed().map(each => json.encode(each))
+    for i, count in diary.counts.reversed() {
+      expect checks.json_at("items.{i}.back_counted") == json.encode(count.back is not none)
+    }
   })
 }
 
@@ -1087,6 +1127,32 @@ test "the sales and restocking around a count's hour agree with a diary in every
   other: Step = each(:move(:tea, 0, :back, 1), :upload(0, 1, 0))
   start: List<Step> = [:count(:tea, 1, 3), :next_hour]
   compare_with_diary(start + each_order([:upload(0, 3, 3), restocking, other]))
+}
+
+// The peach jam has one on the shelf and none in the back, until an upload sells it out.
+test "a check of the shelf alone and late entries agree with a diary in every order" {
+  set_time_limit(5m)
+  (good, entry) = each(
+    (Good.tea, Step.move(:tea, 1, :shelf, 1)),
+    (:peach, :move(:peach, 0, :back, 1)),
+    (:peach, :delivery(:peach, 0, 1, :back, 1)),
+    (:peach, :delivery(:peach, 0, 1, :shelf, 1)),
+  )
+  compare_with_diary(each_order([:upload(2, 1, 1), entry, :shelf_count(good, 2)]))
+}
+
+// Both places are counted just after 09:00, and the shelf alone just after 10:00.
+test "entries between a count of both places and one of the shelf agree with a diary" {
+  set_time_limit(5m)
+  entry: Step = each(
+    :move(:tea, 0, :shelf, 3),
+    :move(:tea, 2, :back, 3),
+    :delivery(:tea, 0, 0, :back, 3),
+    :delivery(:tea, 0, 0, :back, 4),  // The first count saw it.
+    :move(:tea, 0, :shelf, 1),        // It's in the second count's own hour.
+  )
+  start: List<Step> = [:count(:tea, 1, 3), :next_hour, :shelf_count(:tea, 1), :next_hour]
+  compare_with_diary(start + each_order([:upload(0, 3, 3), :upload(1, 2, 2), entry]))
 }
 
 test "baskets, a correction and a count agree with a diary in every order" {
@@ -1785,6 +1851,21 @@ test "a late move can't overdraw an uncounted back room, and a counted one takes
     expect move(shop.clerk, "jam", 7, "shelf", hour_number(39)).status() == 200
     expect deliver(shop, "D2", "jam", 12, "back", hour_number(39)).status() == 201
     expect stock_of(shop, "jam") == (3, 2)
+  })
+}
+
+test "checks of both kinds and a late delivery that race each leave the back room right" {
+  with_server(() => {
+    shop = silent_jam_shop()
+    statuses = simulate(only: [], () => tasks.map_index(3, i => match i {
+      0 => report_shelf(shop.clerk, "jam", (6, 6), 4).status()
+      1 => report(shop.clerk, "jam", (6, 6), (5, 2)).status()
+      else => deliver(shop, "D2", "jam", 12, "back", hour_number(39)).status()
+    }))
+
+    expect [([201, 409, 201], (4, 18)), ([409, 201, 201], (5, 2)), ([409, 409, 201], (6, 18))].any(
+      ((expected, stock)) => statuses == expected and stock_of(shop, "jam") == stock
+    )
   })
 }
 
