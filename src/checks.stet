@@ -64,6 +64,19 @@ fn add_check(clerk: Clerk, edit tx: Tx, new: Finding) -> Created<Correction> {
     any ledger.post(_, _, _, _) returned changes { changes == [result.value.difference] }
   }
 
+  claim if succeeds { result.value.back_counted == (new.found.back is not none) }
+
+  // The back room may be left out only if the shelf has goods, and then its figure doesn't change.
+  claim if new.found.back is none {
+    if new.found.shelf == 0 {
+      fails and ledger.post never called and lost_sales.record_outage never called
+    } else if succeeds {
+      result.value.outcome is :on_shelf
+        and result.value.difference.back == 0
+        and lost_sales.record_outage never called
+    }
+  }
+
   outcome = outcome_of(new.found)
   product = catalog.find(edit tx, clerk.store, new.sku)
   if product.stock != new.recorded {

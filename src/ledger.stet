@@ -112,7 +112,7 @@ fn apply_one(edit stock: Stock, when: When, entry: Entry) -> Movement {
     if (old stock).levels.total() <= 0 < stock.levels.total() { result.sighting is some(:empty) }
   }
 
-  sighting: Shelf? = if entry.event is :count(found) and not stock.has_counted(:shelf, when) {
+  sighting: Shelf? = if entry.event is :count(found) and not stock.has_counted(:back, when) {
     history.shelf_shown_by(found, stock.levels)
   } else {
     none
