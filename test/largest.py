@@ -37,3 +37,7 @@ with store(opens=0, closes=24) as manager:
     assert checklist["suspects"] == len(skus) - 1
     assert [item["sku"] for item in checklist["items"]] == skus[2:52]
     assert checklist["items"][0]["expected_baskets"] == checklist["items"][0]["expected_units"]
+
+    finding = {"sku": skus[2], "recorded": checklist["items"][0]["recorded"], "found": {"shelf": MOST}}
+    assert manager.timed("POST", "/checks", finding)["stock"] == {"shelf": MOST, "back": MOST}
+    assert [check["back_counted"] for check in manager.timed("GET", "/checks")["items"]] == [False, True]

@@ -1,5 +1,5 @@
 #!/usr/bin/env python3
-"""Sends the longest upload and late delivery for an hour in which every product was counted."""
+"""Sends the longest upload and late deliveries for an hour in which every product was counted."""
 import os
 import subprocess
 from datetime import timedelta
@@ -10,13 +10,22 @@ MOST = 1_000_000
 skus = [f"p{n}" for n in range(50_000)]
 hour = hours_ago(1)
 
-# Each count found one on the shelf. They go straight into the database, to save many minutes.
+# Each count found one on the shelf, and every other one was of the shelf alone. They go straight into
+# the database, to save many minutes.
 COUNTS = f"""
-    insert into stock (store_id, product_id, shelf, back, counted_at)
-    select store_id, id, 1, 0, '{hour + timedelta(minutes=40)}' from product;
+    insert into stock (store_id, product_id, shelf, back, counted_at, shelf_counted_at)
+    select store_id, id, 1, 0, case when sku ~ '[02468]$' then at end, case when sku ~ '[13579]$' then at end
+    from product, (select timestamptz '{hour + timedelta(minutes=40)}' as at) counted;
     insert into movement (store_id, product_id, kind, at, shelf, back, sighting)
-    select store_id, product_id, 'count', counted_at, shelf, back, 'empty' from stock
+    select store_id, product_id, 'count', coalesce(counted_at, shelf_counted_at), shelf, back, 'empty' from stock
 """
+
+
+def last_two_stocks(manager):
+    """Gives the shelf and back room of a product that had both counted, and of one that didn't."""
+    stocks = [manager.call("GET", f"/products/{sku}")["stock"] for sku in skus[-2:]]
+    return [(stock["shelf"], stock["back"]) for stock in stocks]
+
 
 with store(opens=0, closes=24) as manager:
     manager.call("POST", "/products", {"products": [{"sku": sku, "name": sku, "price": 2} for sku in skus]})
@@ -24,8 +33,11 @@ with store(opens=0, closes=24) as manager:
 
     sold = [{"sku": sku, "units": MOST} for sku in skus]
     manager.timed("POST", "/sales", {"hour": hour, "customers": 1, "lines": sold})
-    assert manager.call("GET", f"/products/{skus[-1]}")["stock"] == {"shelf": 0, "back": 0}
+    assert last_two_stocks(manager) == [(0, 0), (0, 0)]
 
     shelved = [line | {"to": "shelf"} for line in sold]
     manager.timed("POST", "/deliveries", {"reference": "1", "at": hour + timedelta(minutes=50), "lines": shelved})
-    assert manager.call("GET", f"/products/{skus[-1]}")["stock"] == {"shelf": 1, "back": 0}
+    assert last_two_stocks(manager) == [(1, 0), (1, 0)]
+
+    manager.timed("POST", "/deliveries", {"reference": "2", "at": hour + timedelta(minutes=30), "lines": sold})
+    assert last_two_stocks(manager) == [(1, 0), (1, MOST)]
