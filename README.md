@@ -15,6 +15,11 @@ A line of sales may give its `baskets`, which never change the stock. If a pace'
 more in all, its other lines are converted at their units per basket. Otherwise each of those units is
 a basket, so a store that sends none is judged by units alone.
 
+A clerk who finds goods on the shelf needn't count the back room. That check corrects the shelf's figure,
+starts the silence again, and leaves the back room's figure alone. An empty shelf still calls for a look
+in the back. A delivery or a move from before such a check, if it's entered afterward, still changes the
+back room's figure, but not the shelf's.
+
 The time of day still isn't considered. A product that sells only in the morning is expected to sell
 to the evening's customers too, and may be listed then with a full shelf.
 
@@ -59,6 +64,9 @@ api /checklist   # The jam should have sold 6, and there's a case in the back.
 api /checks '{"sku": "jam", "recorded": {"shelf": 6, "back": 6}, "found": {"shelf": 0, "back": 6}}'
 api /moves '{"sku": "jam", "units": 6, "to": "shelf"}'
 api /lost-sales  # 6 units and 21 in revenue are confirmed.
+
+# With goods on the shelf, the back room can be left out. The reply has "back_counted": false.
+api /checks '{"sku": "jam", "recorded": {"shelf": 6, "back": 0}, "found": {"shelf": 5}}'
 ```
 
 ## Routes
@@ -82,8 +90,8 @@ or a feed may. Fields with a `?` are optional, and times are RFC 3339.
 | `POST /moves` | clerk | `sku`, `units`, `to`, `at?` |
 | `POST /sales` | feed | `hour` (its start), `customers`, `lines: [{sku, units, baskets?}]`, once the hour is over |
 | `GET /checklist?limit=` | clerk | The 10 most suspicious products (up to 50), with their `expected_baskets`, `expected_units`, odds and hints |
-| `POST /checks` | clerk | `sku`, `recorded` (as shown) and `found` (before restocking), each `{shelf, back}`, and `note?` |
-| `GET /checks` | manager | Past checks, with the differences that they found |
+| `POST /checks` | clerk | `sku`, `recorded: {shelf, back}` (as shown), `found: {shelf, back?}` (before restocking), `note?`. An empty shelf needs `back` |
+| `GET /checks` | manager | Past checks, with the differences that they found, and `back_counted`, which is false for the shelf alone |
 | `GET /lost-sales?from=&to=` | manager | Losses that checks confirmed on those days (the last 28), and those suspected now |
 | `GET /healthz` | anyone | Whether it's up |
 
@@ -105,9 +113,10 @@ rows that were read, and stops at the rows that are handed over to be saved.
 - **A product's silence is every open, uploaded hour since its last sale or sighting, and no other.**
   A sighting is a check, or goods arriving where the record had none. A count that brings stock to a
   record with none is always one of an empty shelf. What other counts show is only tested.
-- **A delivery or a move is a sighting exactly when it brought goods to a shelf or a store whose record
-  had none just before its date.** That record is today's, without the deliveries, moves and counts of
-  that moment or later, or the sales of hours that ended later. Reading all of those is only tested.
+- **A delivery or a move is a sighting exactly when it brought goods to a shelf whose record had none
+  just before its date,** or it's a delivery to a store whose record had none. That record is today's,
+  without the deliveries, moves and counts of that moment or later, or the sales of hours that ended
+  later. Reading all of those is only tested.
 - **A product's pace is its units over its customers,** in the open, uploaded hours of the four weeks
   before it was last on the shelf, leaving out time when the shelf turned out to be empty. It has a pace
   exactly when it sold in three or more of those hours, or their lines give three or more baskets. That
@@ -126,10 +135,14 @@ rows that were read, and stops at the rows that are handed over to be saved.
   and finding that sale, are only tested.
 - **A check changes the stock by exactly the difference found,** and the clerk is told that change. It
   posts only the count that was sent, and only if the record is what the clerk was shown.
-- **By the rule for stock, a delivery adds its units, a sale takes its own, and a move keeps the
-  total.** None is applied if it's dated at or before the last count, whose time never moves back.
-  Sales in a count's own hour are limited first, as below. Carrying those three from the request to
-  that rule is only tested.
+- **A check of the shelf alone never changes the back room's figure.** Its reply has the outcome
+  `on_shelf` and `back_counted` false, and it confirms no loss. If its shelf is empty, it's refused
+  before it reaches the ledger. That refusal's status and field, and `GET /checks`, are only tested.
+- **By the rule for stock, a delivery adds its units, a sale takes its own, and a move takes from one
+  place what it gives the other.** But none changes a place's figure if it's dated at or before the last
+  count of that place, whose time never moves back. A count of the shelf alone isn't one of the back
+  room, and no entry takes the back room below zero. Sales in a count's own hour are limited first, as
+  below. Carrying those three from the request to that rule is only tested.
 - **Whenever the sales of a count's own hour change, or goods are shelved in it, those sales end up
   taking off the lesser of what was sold and what was available.** Goods shelved before the hour's end
   add to what was available, and nothing lowers it. Finding that hour, reading its figures so far, and
@@ -154,6 +167,7 @@ A request that would break one of these gets a 500, and saves nothing.
 
 - Postgres refuses a check unless its saved difference is the change that its count made, and the
   product's movements add up to its saved stock. That sum is taken at each check, not at every write.
+- Postgres refuses a check of the shelf alone that has a difference for the back room.
 - Postgres refuses a sale in no baskets, or in more baskets than units.
 - Postgres refuses to change or delete a movement, or to change a check.
 - The proofs need timetables, uploads, sales, movements and sightings in order of time. That's checked
@@ -162,8 +176,8 @@ A request that would break one of these gets a 500, and saves nothing.
 ### Only tested
 
 - The whole path through the routes and the SQL. Generated tests compare the stock, silence and pace
-  with a diary of deliveries, moves, uploads, baskets, corrections and counts in any order, and the
-  checklist with a plain model over more than four weeks, with and without baskets.
+  with a diary of deliveries, moves, uploads, baskets, corrections and both kinds of count in any order,
+  and the checklist with a plain model over more than four weeks, with and without baskets.
 - That the order of entries between two counts doesn't matter. The proofs cover only its parts.
 - Repeated deliveries, calls that race, and retries through crashes. A run of the tests tries only some
   of the possible orders and faults.
