@@ -105,18 +105,22 @@ three seconds on four cores (slow/supermarket.py).
 ### Proved
 
 These hold for every input, if the call returns. No proof covers the SQL, so each starts from the
-rows that were read, and stops at the rows that are handed over to be saved.
+rows that were read, and stops at the rows that are handed over to be saved. That a valid request is
+accepted at all is only tested. The *record* is a product's two stock figures, and the *ledger* is the
+code that changes them.
 
 - **An hour is open exactly when the calendar says so:** the weekly hours in force at every moment of
   it include it, and no closure touches it. Its day and hour are those of its start, and finding them
   in the store's time zone is only tested.
 - **A product's silence is every open, uploaded hour since its last sale or sighting, and no other.**
-  A sighting is a check, or goods arriving where the record had none. A count that brings stock to a
-  record with none is always one of an empty shelf. What other counts show is only tested.
+  A sighting is a check, or goods arriving where the record had none. A check that finds goods where the
+  record had none is taken as their arrival, with the shelf empty until then. That other checks are
+  sightings, and whether they show an empty shelf, is only tested.
 - **A delivery or a move is a sighting exactly when it brought goods to a shelf whose record had none
-  just before its date,** or it's a delivery to a store whose record had none. That record is today's,
-  without the deliveries, moves and counts of that moment or later, or the sales of hours that ended
-  later. Reading all of those is only tested.
+  just before its date,** or it's a delivery to a store whose record had none. That record is worked
+  back from today's, by undoing the deliveries, moves and counts of that moment or later, and the sales
+  of hours that ended later. It leaves out any change that was entered after a count had seen it, so it
+  can differ from what was really there.
 - **A product's pace is its units over its customers,** in the open, uploaded hours of the four weeks
   before it was last on the shelf, leaving out time when the shelf turned out to be empty. It has a pace
   exactly when it sold in three or more of those hours, or their lines give three or more baskets. That
@@ -130,23 +134,26 @@ rows that were read, and stops at the rows that are handed over to be saved.
   comes before a slower one, and is a suspect if that one is,** provided that it has a pace and stock.
   Where each unit is a basket, units alone decide. Passing each product to those rules, breaking the
   last ties by SKU, and turning the ranking into a reply, are only tested.
-- **A confirmed loss is estimated from just the open, uploaded hours** between the start of its
-  silence, or a later sale, and the check, at the saved pace in units. Saving that start and that pace,
-  and finding that sale, are only tested.
+- **A confirmed loss counts the customers of just the open, uploaded hours** from the start of its
+  silence to the check, at the pace in units that the check saved. If a later upload shows a sale in that
+  time, it starts after that sale. A sale in the check's own hour is missed, which can leave a false loss
+  (see REVIEWS.md). Which checks confirm a loss, saving its start and pace, finding that sale, and the
+  arithmetic are only tested.
 - **A check changes the stock by exactly the difference found,** and the clerk is told that change. It
-  posts only the count that was sent, and only if the record is what the clerk was shown.
+  applies only the count that was sent, and only if the record is what the clerk says they were shown.
 - **A check of the shelf alone never changes the back room's figure.** Its reply has the outcome
   `on_shelf` and `back_counted` false, and it confirms no loss. If its shelf is empty, it's refused
   before it reaches the ledger. That refusal's status and field, and `GET /checks`, are only tested.
-- **By the rule for stock, a delivery adds its units, a sale takes its own, and a move takes from one
-  place what it gives the other.** But none changes a place's figure if it's dated at or before the last
-  count of that place, whose time never moves back. A count of the shelf alone isn't one of the back
-  room, and no entry takes the back room below zero. Sales in a count's own hour are limited first, as
-  below. Carrying those three from the request to that rule is only tested.
-- **Whenever the sales of a count's own hour change, or goods are shelved in it, those sales end up
-  taking off the lesser of what was sold and what was available.** Goods shelved before the hour's end
-  add to what was available, and nothing lowers it. Finding that hour, reading its figures so far, and
-  passing each entry to this rule are only tested.
+- **A delivery adds its units, a sale takes off its units, and a move takes from one place what it gives
+  the other.** The back room never goes below zero. Sales in a count's own hour are limited first, as
+  below. Passing each request's figures to this rule, and to the next, is only tested.
+- **None of those changes a place's figure if it's dated at or before that place's last count.** So a
+  late move from before a check of the shelf alone changes just the back room, and with it the total. If
+  that move is to the back room, it isn't limited by what the shelf had.
+- **The sales of the last count's own hour take off what was sold or what was available, whichever is
+  less.** That's worked out again whenever those sales change, or goods are shelved in that hour. Such
+  goods add to what was available, and nothing lowers it. Starting from what the count found on the
+  shelf, finding its hour, and passing each entry to this rule are only tested.
 - **Every change of stock first takes its store's lock,** in the same transaction. That the lock makes
   writes take turns is only tested.
 - **The movements that are saved add up to the change in each product's stock.**
