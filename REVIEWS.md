@@ -58,3 +58,64 @@ README.md or NOTES.md allows each of these, but they could mislead a store.
 - 30,000 products with 2.5 million lines of sales got a checklist in 4 to 6 seconds, or 10 for the top
   50 with all in one family. Eight 50,000-line uploads at once were all saved, in 48 seconds. Moves that
   waited behind them got 503 after 30 seconds, and changed nothing.
+
+## 2027-01-07, second review, at 267f778
+
+One more bug was found, in how long a new store waits for its lists. The first review's bug is still open.
+
+### Bug: a store that joins a large database gets 504 for its checklist and its report
+
+**Input.** The built server, on four cores and Postgres 15 with its default settings. All of the data was
+sent through the routes.
+1. Other stores already have 8.4 million lines of sales. The largest has 50,000 products and 5.6 million
+   lines, and the next has 521 products and 2.5 million. Postgres has just analyzed them, unprompted.
+2. A new store is added, of the size that README.md times: 30,000 products, one delivery, and 672 hourly
+   uploads of about 770 lines each, which come to 519,000.
+3. The server is started afresh. That store calls `GET /checklist` and `GET /lost-sales`, one at a time,
+   with nothing else going on.
+
+**Right answer.** Both come in a few seconds. README.md gives two to three for a store of this size, and
+the other stores' sales are no part of its answer.
+
+**What it did.** Five of seven calls ran for 60 seconds and got 504, "the request took too long". The
+other two took 3 and 4 seconds. Before the fresh start, two of eight calls took over 30 seconds. A new store
+of just 4,000 products and 100,000 lines took 39, 0.4, 40 and 0.3 seconds for the same checklist.
+
+**To see it again.** It was still so 17 minutes after the last upload. After `analyze sale` by hand, six of
+six calls to a fresh server took about 3 seconds. Postgres does that itself only once a tenth of the table
+has changed, so load less than that in step 2. It didn't happen where the other stores had only 130,000 or
+519,000 lines.
+
+### For the owner to decide
+
+README.md or NOTES.md allows each of these, or doesn't say.
+
+- **A mistaken check leaves its loss in the report for good.** Jam has a record of (6, 6) and 37 silent
+  hours. A clerk enters (0, 6), and at once puts it right with (6, 6). The stock is mended, but 74 units stay
+  confirmed as lost, and no route takes them back.
+- **A handheld with a slow clock loses the restocking that follows a check.** A check finds (0, 6). A move
+  of 6 to the shelf is sent next, with an `at` that's 30 seconds slow. It gets 200, and the stock stays (0, 6).
+- **A product that's back after a month away stops being watched if it sells a little.** Jam sold 20 an
+  hour, and was sold out for 31 days. Then 200 are delivered. If none sell in 40 hours, it's listed. If 40
+  sell in the first two hours, without `baskets`, and none in the other 38, it isn't, and an empty shelf
+  confirms no loss.
+- **One store can hold up the others.** While the 50,000-product store had 20 checklists asked for at once,
+  six of them got 504, and so did another store's `GET /products/:sku`, after 30 seconds. Twelve at once all
+  came, in 36 to 50 seconds. Twenty moves that waited for a long delivery held up the other store for 6.
+- **A closed account's checks lose their author's name.** `GET /checks` gives only `account_id`, and
+  `GET /accounts` no longer lists that account.
+
+### Tried, and found right
+
+- A separate model, which this time had both kinds of check, the hints and the lost sales, agreed with all
+  17,707 replies for 11 simulated stores over 40 days each. They had theft, substitutes, late and corrected
+  entries, missing uploads, closures, and changes of price and of the clocks. That ran on a test's clock, and
+  everything else on the built server. The model follows README.md on a sale in a check's own hour.
+- An upgrade from the first finished build (1b1be9b), killed during each of its two index builds. It then
+  finished, and gave the same checklist, report, checks and stock as before.
+- Two copies of the server on one database, with 800 racing and repeated writes. Also 600 moves, retried under
+  their keys while the database's connections were cut eight times. Each counted once.
+- One `Idempotency-Key` used by two accounts and two stores, misspelled and repeated fields, odd forms of
+  time, empty opening hours, and the example in README.md as it's written.
+- 50,000 products with 5.6 million lines got a checklist in 15 seconds. A suspect that was silent for 200
+  days, in a family of 520 that each sold in every hour, got one in 6.5.
