@@ -48,15 +48,68 @@ def wait_until_up(server):
 
 
 @contextlib.contextmanager
-def store(opens, closes):
-    """Gives the manager of a new store, which keeps these hours every day, in UTC."""
+def server():
+    """Gives the admin of a freshly started server."""
     admin = Client(secrets.token_hex(16))
-    server = subprocess.Popen([os.environ["PROGRAM"]], env={**os.environ, "ADMIN_TOKEN": admin.token})
+    process = subprocess.Popen([os.environ["PROGRAM"]], env={**os.environ, "ADMIN_TOKEN": admin.token})
     try:
-        wait_until_up(server)
-        week = [{"days": DAYS, "opens": opens, "closes": closes}]
-        added = admin.call("POST", "/stores", {"name": "Test", "time_zone": "UTC", "week": week})
-        yield Client(admin.call("POST", f"/stores/{added['id']}/managers", {"name": "Mo"})["token"])
+        wait_until_up(process)
+        yield admin
     finally:
-        server.terminate()
-        server.wait()
+        process.terminate()
+        process.wait()
+
+
+def add_store(admin, opens=0, closes=24):
+    """Gives the id and the manager of a new store, which keeps these hours every day, in UTC."""
+    week = [{"days": DAYS, "opens": opens, "closes": closes}]
+    store_id = admin.call("POST", "/stores", {"name": "Test", "time_zone": "UTC", "week": week})["id"]
+    return store_id, Client(admin.call("POST", f"/stores/{store_id}/managers", {"name": "Mo"})["token"])
+
+
+@contextlib.contextmanager
+def store(opens, closes):
+    """Gives the manager of the only store on a new server."""
+    with server() as admin:
+        yield add_store(admin, opens, closes)[1]
+
+
+def psql(statements):
+    command = ["psql", "-qAtc", statements, os.environ["DATABASE_URL"]]
+    return subprocess.run(command, check=True, stdout=subprocess.PIPE, text=True).stdout
+
+
+def tables():
+    return psql("select tablename from pg_tables where schemaname = current_schema()").split()
+
+
+def freeze_statistics():
+    """Has Postgres look at the tables now and not again, as it wouldn't until they had grown by a tenth."""
+    psql(";".join(f"alter table {table} set (autovacuum_enabled = false)" for table in tables()))
+    psql(f"vacuum analyze {', '.join(tables())}")
+
+
+def add_trading_store(admin, products, hours, one_in=1):
+    """Gives the manager of a store whose products p0, p1… each sold 1 in one of every `one_in` hours,
+    until an hour ago. Its rows go straight into the database, to save time."""
+    store_id, manager = add_store(admin)
+    psql(f"""
+        insert into product (store_id, sku, name, family, price, case_size)
+        select {store_id}, 'p' || n, 'Jam', 'f' || n / 8, 1, 1 from generate_series(0, {products - 1}) n;
+        insert into upload (store_id, hour, customers)
+        select {store_id}, hour, 100
+        from generate_series(timestamptz '{hours_ago(hours + 1)}', '{hours_ago(2)}', '1 hour') hour;
+        insert into movement (store_id, product_id, kind, at, shelf, back)
+        select store_id, id, 'delivery', '{hours_ago(hours + 1)}', {hours + 1}, 0
+        from product where store_id = {store_id};
+        with sold as (
+          insert into sale (store_id, product_id, hour, units)
+          select store_id, id, hour, 1 from upload join product using (store_id)
+          where store_id = {store_id} and (id + extract(epoch from hour)::bigint / 3600) % {one_in} = 0
+          order by hour, id returning *)
+        insert into movement (store_id, product_id, kind, at, shelf, back)
+        select store_id, product_id, 'sale', hour + interval '1 hour', -1, 0 from sold;
+        insert into stock (store_id, product_id, shelf, back)
+        select store_id, product_id, sum(shelf), 0 from movement where store_id = {store_id} group by 1, 2
+    """)
+    return manager
