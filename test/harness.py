@@ -7,6 +7,7 @@ import secrets
 import subprocess
 import time
 import urllib.error
+import urllib.parse
 import urllib.request
 
 DAYS = ["monday", "tuesday", "wednesday", "thursday", "friday", "saturday", "sunday"]
@@ -48,10 +49,14 @@ def wait_until_up(server):
 
 
 @contextlib.contextmanager
-def server():
-    """Gives the admin of a freshly started server."""
+def server(**url_options):
+    """Gives the admin of a freshly started server. Any options are added to its database's URL."""
     admin = Client(secrets.token_hex(16))
-    process = subprocess.Popen([os.environ["PROGRAM"]], env={**os.environ, "ADMIN_TOKEN": admin.token})
+    url = os.environ["DATABASE_URL"]
+    for name, value in url_options.items():
+        url += f"{'&' if '?' in url else '?'}{name}={urllib.parse.quote(value)}"
+    settings = {**os.environ, "ADMIN_TOKEN": admin.token, "DATABASE_URL": url}
+    process = subprocess.Popen([os.environ["PROGRAM"]], env=settings)
     try:
         wait_until_up(process)
         yield admin
