@@ -27,6 +27,8 @@
 12. A check of the shelf alone never changes the back room's figure.
 13. A store whose checks all give both figures gets the answers that it got before a shelf could be
     checked alone, apart from `back_counted`.
+14. A store's checklist and report take about as long as if it were alone in the database, from its first
+    day, with no upkeep by hand.
 
 ## Other rules
 Stock

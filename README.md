@@ -193,4 +193,5 @@ A request that would break one of these gets a 500, and saves nothing.
 
 The scripts in test/ run the built server on a simulated store with three emptied shelves, on the
 longest requests, on a long upload while clerks restock, on an hour in which 50,000 products were
-counted, and on ten years of uploads.
+counted, and on ten years of uploads. Two more give a new store neighbors of several shapes, and time its
+lists and count the rows that its requests read.

@@ -47,11 +47,21 @@ pub StoreKind is auth.TenantKind { name = "store" }
 // Gives access to one store's rows. It only ever comes from the caller's own account.
 pub type Store = owned.TenantOf<StoreKind>
 
+// Postgres's statistics may know nothing of a store, or be from when its tables were tiny. Reading
+// a whole table for each product can then look cheap, so that's ruled out for the transaction. The
+// penalty that does so would set off the JIT compiler, so that's turned off too.
+fn keep_to_indexes(edit tx: Tx) {
+  _ = tx.one<Text>(
+    "select set_config('enable_seqscan', 'off', true) || set_config('jit', 'off', true)"
+  )
+}
+
 // A write waits here for the store's earlier writes, so what its handler reads is still true when
 // it commits. A read doesn't wait. The account is then read again, since it may have just been
 // closed.
 fn admit_as(roles: [Role], caller: SignedIn<Text>, edit tx: Tx) -> (Store, Int) {
   id = caller.id.to_int() else fail error.forbidden("this needs an account in a store")
+  keep_to_indexes(edit tx)
   store = owned.owner_by_row_in(edit tx, Accounts.whole(), "id", id) else fail error.new(401)
   tx.lock(store)
   account = tx.find<Account>(Accounts.readable(store), id) else fail error.new(401)

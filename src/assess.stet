@@ -107,9 +107,8 @@ pub fn evidence_of(edit tx: Tx, store: Store, product: Product) -> Evidence? {
 
 pub data Suspect { product: Product, evidence: Evidence }
 
-// Returns all of the store's suspects, with the most suspicious first.
-pub fn suspects(edit tx: Tx, store: Store, traffic: Traffic) -> List<Suspect> {
-  products = tx.all<Product>("select * from {catalog.products(store)} order by sku")
+// Returns the suspects among these products, with the most suspicious first.
+pub fn suspects(edit tx: Tx, store: Store, products: [Product], traffic: Traffic) -> List<Suspect> {
   var candidates = List<Candidate>()
   each_history(edit tx, store, products, Clock.now(), (product, past) => {
     if suspicion.evidence_of(product.stock, past, traffic) is some(evidence) {

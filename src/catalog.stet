@@ -49,12 +49,19 @@ pub data Product is Json, Row {
   stock: Levels,
 }
 
+// The `limit` makes Postgres look up each product's stock by its key, as a plain join might not.
 pub fn products(store: Store) -> sql.Rows<Product> {
   """
     select product.id, sku, name, family, price, case_size,
       coalesce(shelf, 0) as shelf, coalesce(back, 0) as back
-    from {access.products(store)} left join {access.stocks(store)} on product_id = product.id
+    from {access.products(store)} left join lateral (
+      select shelf, back from {access.stocks(store)} where product_id = product.id limit 1) levels
+      on true
     """
+}
+
+pub fn all(edit tx: Tx, store: Store) -> List<Product> {
+  tx.all<Product>("select * from {products(store)} order by sku")
 }
 
 pub fn find(edit tx: Tx, store: Store, sku: Str) -> Product {

@@ -38,7 +38,8 @@ Checklist is Json { writes_null = true }
 
 fn show_checklist(clerk: Clerk, edit tx: Tx, wanted: Wanted) -> Checklist {
   traffic = assess.traffic_of(edit tx, clerk.store)
-  suspects = assess.suspects(edit tx, clerk.store, traffic)
+  products = catalog.all(edit tx, clerk.store)
+  suspects = assess.suspects(edit tx, clerk.store, products, traffic)
   listed = suspects.first_items(wanted.limit)
   oversellers = find_oversellers(edit tx, clerk.store, listed, traffic)
   items = listed.map(suspect => Item {

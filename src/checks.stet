@@ -113,8 +113,10 @@ data Check is Json, Row {
 
 fn list_checks(manager: Manager, edit tx: Tx, paging: owned.Wanted<100>) -> Page<Check> {
   rows: sql.Rows<Check> = """
-    select shelf_check.id, sku, at, account_id, outcome, back_counted, shelf, back, note
-    from {access.checks(manager)} join {access.products(manager.store)} on product.id = product_id
+    select id, at, account_id, outcome, back_counted, shelf, back, note,
+      (select sku from {access.products(manager.store)}
+        where product.id = shelf_check.product_id) as sku
+    from {access.checks(manager)}
     """
   tx.page<Check>(rows, "id desc", paging.page())
 }

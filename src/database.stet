@@ -217,5 +217,15 @@ pub Migrations is db.Schema {
         """,
     ),
     db.step("add_shelf_counted_at", "alter table stock add column shelf_counted_at timestamptz"),
+    // Every sale has units, but only a statement that says so can use this index. Otherwise
+    // Postgres may search it for each product of a store that's too new to be in its statistics.
+    db.step(
+      "index_sale_by_upload",
+      """
+        create index concurrently if not exists sale_by_upload on sale (store_id, hour)
+          where units > 0
+        """,
+    ),
+    db.step("drop_sale_by_hour", "drop index concurrently if exists sale_by_hour"),
   ]
 }

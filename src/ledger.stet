@@ -61,14 +61,15 @@ fn load_counted_hours(edit tx: Tx, store: Store, stocks: Stocks, at: Moment) -> 
   // The movements up to a count add up to what it found.
   movements = access.movements(store)
   rows = tx.all<ProductHour>("""
-    select stock.product_id, ends_at, coalesce(sale.units, 0) as sold,
+    select stock.product_id, ends_at,
+      coalesce((
+        select units from {access.sales(store)}
+        where sale.product_id = stock.product_id and sale.hour = uploaded.hour), 0) as sold,
       coalesce(available, 0)::bigint as available, coalesce(taken, 0)::bigint as taken
     from {access.stocks(store)}
       join (select hour, hour + interval '1 hour' as ends_at from {access.uploads(store)}) uploaded
         on uploaded.hour <= greatest(counted_at, shelf_counted_at)
-          and greatest(counted_at, shelf_counted_at) < ends_at
-      left join {access.sales(store)}
-        on sale.product_id = stock.product_id and sale.hour = uploaded.hour,
+          and greatest(counted_at, shelf_counted_at) < ends_at,
       lateral (
         select max(id) as count_id from {movements}
         where product_id = stock.product_id and kind = {Kind.count}) counted,

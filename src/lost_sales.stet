@@ -73,28 +73,36 @@ fn loss_of(sku: Str, name: Str, price: Price, units: F64) -> Loss {
   Loss { sku, name, units, revenue: units * F64(price.units) / 100.0 }
 }
 
-data Confirmed is Row { sku: Text, name: Text, outage: Outage, last_sale: Moment? }
+data Confirmed is Row { outage: Outage, last_sale: Moment? }
 
 fn confirmed_losses(
   edit tx: Tx,
   manager: Manager,
+  products: [Product],
   traffic: Traffic,
   start: Moment,
   end: Moment,
 ) -> List<Loss> {
   // An upload that came after the check may show that the product was still selling for a while.
   rows = tx.all<Confirmed>("""
-    select sku, name, product_id, starts_at, ends_at, units, customers, outage.price,
+    select product_id, starts_at, ends_at, units, customers, price,
       (select max(sale.hour) from {access.sales(manager.store)}
         where sale.product_id = outage.product_id
           and sale.hour <= outage.ends_at - interval '1 hour') as last_sale
-    from {access.outages(manager)} join {access.products(manager.store)} on product.id = product_id
-    where ends_at >= {start} and ends_at < {end} order by sku, ends_at
+    from {access.outages(manager)}
+    where ends_at >= {start} and ends_at < {end} order by ends_at
     """)
 
-  rows.map(row => {
-    loss_of(row.sku, row.name, row.outage.price, row.outage.lost_units(row.last_sale, traffic))
-  })
+  by_product = rows.group_by(row => row.outage.product_id)
+  var losses = List<Loss>()
+  for product in products {
+    for row in by_product.get(product.id) else continue {
+      units = row.outage.lost_units(row.last_sale, traffic)
+      losses.push(loss_of(product.sku, product.name, row.outage.price, units))
+    }
+  }
+
+  losses
 }
 
 const max_products = 100
@@ -143,8 +151,9 @@ fn show_report(manager: Manager, edit tx: Tx, period: Period) -> Report {
 
   (start, end) = (zone.start_of_day(from), zone.start_of_day(shifted(to, 1)))
   traffic = assess.traffic_of(edit tx, manager.store)
-  confirmed = confirmed_losses(edit tx, manager, traffic, start, end)
-  suspected = assess.suspects(edit tx, manager.store, traffic).map(suspect => {
+  products = catalog.all(edit tx, manager.store)
+  confirmed = confirmed_losses(edit tx, manager, products, traffic, start, end)
+  suspected = assess.suspects(edit tx, manager.store, products, traffic).map(suspect => {
     product = suspect.product
     loss_of(product.sku, product.name, product.price, suspect.evidence.expected_units())
   })

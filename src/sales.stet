@@ -90,8 +90,10 @@ fn upload(feed: Feed, edit tx: Tx, new: Upload) {
     on conflict (hour) do update set customers = excluded.customers
     """)
 
+  // The test of `units` lets this use the index sale_by_upload.
   sales = access.writable_sales(feed)
-  replaced = tx.execute_all<Sale>("delete from {sales} where hour = {hour} returning *")
+  replaced =
+    tx.execute_all<Sale>("delete from {sales} where hour = {hour} and units > 0 returning *")
   _ = tx.insert_all(sales, sold)
   _ = ledger.post(edit tx, feed.store, :earlier(hour + 1h), differences(replaced, sold))
 }

@@ -99,6 +99,7 @@ def add_trading_store(admin, products, hours, one_in=1):
     until an hour ago. Its rows go straight into the database, to save time."""
     store_id, manager = add_store(admin)
     psql(f"""
+        set enable_seqscan = off; set jit = off;
         insert into product (store_id, sku, name, family, price, case_size)
         select {store_id}, 'p' || n, 'Jam', 'f' || n / 8, 1, 1 from generate_series(0, {products - 1}) n;
         insert into upload (store_id, hour, customers)

@@ -50,8 +50,8 @@ def work(manager, products):
 
 
 def rows_read():
-    """Postgres adds a connection's figures when it closes, so call this once the server has stopped."""
-    time.sleep(1)
+    """Postgres adds a connection's figures when it closes, so a server's are all in once it has stopped."""
+    time.sleep(0.6)
     return int(psql("""
         select (select sum(idx_tup_read) from pg_stat_user_indexes) + sum(seq_tup_read) from pg_stat_user_tables
     """))
@@ -92,10 +92,11 @@ for name, others in OTHERS.items():
 with empty_server() as admin:
     first = add_checked_store(admin, products=4, hours=20)
     freeze_statistics()
-    before = rows_read()
     for _ in range(3):
         work(first, products=4)
-    work(add_checked_store(admin, PRODUCTS, hours=81, one_in=27), PRODUCTS)
+    manager = add_checked_store(admin, PRODUCTS, hours=81, one_in=27)
+    before = rows_read()
+    work(manager, PRODUCTS)
 costs["a tiny store, with its plans"] = rows_read() - before
 
 for name, cost in costs.items():
