@@ -1886,6 +1886,62 @@ test "a check that was saved before there was a choice counted the back room" {
   })
 }
 
+// ## Losses that later uploads disprove
+
+// The jam costs 1. It's delivered as hour `first` begins, and sells 2 in each of three hours.
+fn selling_jam_shop(shelf: Int, back: Int, first: Int = 0) -> Shop {
+  shop = basket_shop([])
+  jam = `{"products": [{"sku": "jam", "name": "Jam", "price": 1}]}`
+  expect shop.manager.post("/products", jam).status() == 204
+  for (units, to) in [(shelf, "shelf"), (back, "back")] {
+    if units > 0 {
+      expect deliver(shop, to, "jam", units, to, hour_number(first)).status() == 201
+    }
+  }
+
+  sell_lines(shop, first, first + 2, [line_of("jam", 2)])
+  shop
+}
+
+fn confirmed_after_selling(shop: Shop, hour: Int, units: Int) -> Text {
+  sell_lines(shop, hour, hour, [line_of("jam", units)])
+  lost(shop, "confirmed")
+}
+
+// All that's saved about the jam's stock, apart from the movements that changed nothing.
+fn books(shop: Shop) -> Text {
+  movements = shop.clerk.get("/products/jam/movements")
+  all = List.filled_by(movements.int_at("items.size"), i => movements.json_at("items.{i}"))
+  changes = all.filter(each => not each.contains(`{"shelf":0,"back":0}`))
+  "{stock_of(shop, "jam")} {changes} {shop.manager.get("/checks").body}"
+}
+
+test "a check confirms no loss while late uploads show that its whole record had sold" {
+  with_server(() => {
+    shop = selling_jam_shop(12, 0)
+    expect pair_at(report(shop.clerk, "jam", (6, 0), (0, 0)), "difference") == (-6, 0)
+    before = books(shop)
+    sell_lines(shop, 4, 39, [])
+    for (units, confirmed) in [(6, "0 for 0"), (5, "72 for 72"), (6, "0 for 0"), (7, "0 for 0")] {
+      expect confirmed_after_selling(shop, 3, units) == confirmed
+      expect stock_of(shop, "jam") == (0, 0) and books(shop) == before
+    }
+
+    // Corrections of hours that the record already had count too.
+    expect confirmed_after_selling(shop, 0, units: 0) == "72 for 72"
+    expect confirmed_after_selling(shop, 1, units: 3) == "0 for 0"
+  })
+}
+
+test "a shelf that sold out still lost sales if the record had more in the back" {
+  with_server(() => {
+    shop = selling_jam_shop(12, 6)
+    expect report(shop.clerk, "jam", (6, 6), (0, 6)).status() == 201
+    sell_lines(shop, 4, 39, [])
+    expect confirmed_after_selling(shop, 3, units: 6) == "72 for 72"
+  })
+}
+
 // ## Failures, and keeping stores apart
 
 test "an upload and a check that are retried through any failure each count once" {
