@@ -808,6 +808,15 @@ type Steps = List<Step> where it.size <= 24
 data Change { good: Good, at: Moment, levels: Levels, is_move: Bool = false }
 data Counted { good: Good, at: Moment, shelf: Int, back: Int?, was_empty: Bool }
 
+// A check that found the shelf empty, of a product that had a pace and stock on its record.
+data EmptyShelf {
+  count: Counted,
+  shown: Int,                      // The record's total.
+  sold: Map<(Good, Moment), Int>,  // The uploads as they then were.
+  since: Moment,
+  pace: List<Sold>,
+}
+
 // It keeps no running figures, and has only the last version of each upload.
 data Diary {
   counts: List<Counted> = [],
@@ -817,6 +826,7 @@ data Diary {
   baskets: Map<(Good, Moment), Int?> = Map(),
   references: Set<Int> = Set(),
   differences: List<Levels> = [],
+  empty_shelves: List<EmptyShelf> = [],
 }
 
 fn Diary.counts_of(self, good: Good, place: Place) -> List<Counted> {
@@ -908,31 +918,72 @@ fn model_has_pace(lines: [Sold]) -> Bool {
   lines.count(line => line.units > 0) >= 3 or lines.sum(line => line.baskets else 0) >= 3
 }
 
-// Returns the start of a suspect's silence, and its expected baskets and units. Every hour is open,
-// has as many customers as the others, and is within the four weeks.
-fn Diary.suspicion(self, good: Good) -> (Moment, Text, Text)? {
+fn Diary.uploaded_hours(self) -> List<Moment> { Set.of(@sold.keys().map(key => key.1)).keys() }
+
+// Returns the start of a product's silence, and a line for each hour of its pace. Every hour is
+// open, has as many customers as the others, and is within the four weeks.
+fn Diary.evidence(self, good: Good) -> (Moment, List<Sold>)? {
   news = @news(good)
   since = (try news.last()).at
   last_on_shelf = (try news.last_where(each => not each.was_empty)).at
-  var pace = List<Sold>(), silent_hours = 0
+  var pace = List<Sold>()
   for (sold, hour), units in @sold {
     if sold != good { continue }
     was_empty = news.first_where(each => each.at > hour)?.was_empty == true
     if hour + 1h <= last_on_shelf and (units > 0 or not was_empty) {
       pace.push(Sold { sku: good.name, units, baskets: @baskets.get((good, hour)) else none })
     }
-
-    if hour >= since { silent_hours += 1 }
   }
 
   (shelf, back) = @stock(good)
-  if shelf + back <= 0 or not model_has_pace(pace) { return none }
+  if shelf + back <= 0 or not model_has_pace(pace) { none } else { (since, pace) }
+}
+
+// Returns the start of a suspect's silence, and its expected baskets and units.
+fn Diary.suspicion(self, good: Good) -> (Moment, Text, Text)? {
+  (since, pace) = try @evidence(good)
+  silent_hours = @uploaded_hours().count(hour => hour >= since)
   baskets = F64(model_baskets(pace) * silent_hours) / F64(pace.size)
   units = F64(pace.sum(line => line.units) * silent_hours) / F64(pace.size)
   if baskets < 5.0 { none } else { (since, shown(baskets), shown(units)) }
 }
 
+fn Diary.had_sold_out(self, check: EmptyShelf) -> Bool {
+  (good, at) = (check.count.good, check.count.at)
+  previous = @last_count(good, :shelf, at).at
+  between = @uploaded_hours().filter(hour => previous < hour and hour + 1h <= at)
+  sold_now = between.sum(hour => @sold.get((good, hour)) else 0)
+  sold_then = between.sum(hour => check.sold.get((good, hour)) else 0)
+  check.shown - (sold_now - sold_then) <= 0
+}
+
+fn Diary.lost_units(self, check: EmptyShelf) -> F64 {
+  if @had_sold_out(check) { return 0.0 }
+  over = @uploaded_hours().filter(hour => hour + 1h <= check.count.at)
+  selling = over.filter(hour => @sold.get((check.count.good, hour)) != 0)
+  silent_hours = over.count(hour => hour >= check.since and selling.all(each => each < hour))
+  F64(check.pace.sum(line => line.units) * silent_hours) / F64(check.pace.size)
+}
+
+fn Diary.compare_losses(self, shop: Shop) {
+  losses = shop.manager.get("/lost-sales")
+  skus = List.filled_by(losses.int_at("confirmed.products.size"), i => {
+    losses.text_at("confirmed.products.{i}.sku")
+  })
+
+  for good in Good.all {
+    var units = 0.0
+    for check in @empty_shelves {
+      if check.count.good == good { units += @lost_units(check) }
+    }
+
+    listed = skus.find(good.name).map(i => losses.json_at("confirmed.products.{i}.units"))
+    expect (listed else "0") == shown(units)
+  }
+}
+
 fn Diary.compare(self, shop: Shop) {
+  @compare_losses(shop)
   list = shop.clerk.get("/checklist")
   skus = List.filled_by(list.int_at("items.size"), i => list.text_at("items.{i}.sku"))
   for good in Good.all {
@@ -978,7 +1029,7 @@ fn stamp(shop: Shop, good: Good, sent_at: Moment) -> Moment {
 }
 
 fn Diary.count(edit self, shop: Shop, good: Good, shelf: Int, back: Int?) {
-  (now, was) = (Clock.now(), @stock(good))
+  (now, was, evidence) = (Clock.now(), @stock(good), @evidence(good))
   reply = match back {
     some(units) => report(shop.clerk, good.name, was, (shelf, units))
     none => report_shelf(shop.clerk, good.name, was, shelf)
@@ -989,7 +1040,12 @@ fn Diary.count(edit self, shop: Shop, good: Good, shelf: Int, back: Int?) {
   if is_refused { return }
 
   was_empty = shelf == 0 or was.0 + was.1 <= 0
-  @counts.push(Counted { good, at: stamp(shop, good, now), shelf, back, was_empty })
+  count = Counted { good, at: stamp(shop, good, now), shelf, back, was_empty }
+  if shelf == 0 and evidence is some((since, pace)) {
+    @empty_shelves.push(EmptyShelf { count, shown: was.0 + was.1, sold: @sold, since, pace })
+  }
+
+  @counts.push(count)
   @differences.push(levels((shelf - was.0, (back else was.1) - was.1)))
 }
 
@@ -1092,7 +1148,9 @@ fn compare_with_diary(steps: [Step]) {
   })
 }
 
-test "silence and pace agree with a diary, whatever order things are reported in" (steps: Steps) {
+test "silence, pace and losses agree with a diary, whatever order things are reported in" (
+  steps: Steps,
+) {
   set_time_limit(5m)
   compare_with_diary(steps)
 }
@@ -1153,6 +1211,27 @@ test "entries between a count of both places and one of the shelf agree with a d
   )
   start: List<Step> = [:count(:tea, 1, 3), :next_hour, :shelf_count(:tea, 1), :next_hour]
   compare_with_diary(start + each_order([:upload(0, 3, 3), :upload(1, 2, 2), entry]))
+}
+
+// The record has one peach jam. The first upload sells it, and the other steps may undo that.
+test "an empty shelf and the uploads before it confirm what a diary does, in every order" {
+  set_time_limit(5m)
+  other: Step = each(
+    :upload(2, 0, 0),
+    :upload(1, 0, 1),
+    :delivery(:peach, 0, 0, :back, 5),
+    :move(:peach, 0, :back, 5),
+  )
+  compare_with_diary(each_order([:upload(2, 0, 1), other, :count(:peach, 0, 0)]))
+}
+
+// One is counted just after 09:00, and none just after 12:00. Only the hours from 10:00 are
+// between.
+test "an empty shelf after an earlier count confirms what a diary does" {
+  set_time_limit(5m)
+  earlier: Step = each(:count(:peach, 1, 0), :shelf_count(:peach, 1))
+  start: List<Step> = [earlier, :next_hour, :next_hour, :next_hour, :upload(0, 0, 0)]
+  compare_with_diary(start + each_order([:upload(2, 0, 1), :upload(1, 0, 1), :count(:peach, 0, 0)]))
 }
 
 test "baskets, a correction and a count agree with a diary in every order" {
