@@ -23,12 +23,14 @@
    there later in that hour, nor more than was sold.
 10. Baskets never change a stock figure or make a movement.
 11. A store that never sends baskets is judged by its units alone: `expected_baskets` equals
-    `expected_units`, and every other answer is what it was before there were baskets.
+    `expected_units`, and each unit is a basket in every other answer.
 12. A check of the shelf alone never changes the back room's figure.
-13. A store whose checks all give both figures gets the answers that it got before a shelf could be
-    checked alone, apart from `back_counted`.
+13. The rules for a check of the shelf alone change no answer to a store whose checks all give both
+    figures, apart from `back_counted`.
 14. A store's checklist and report take about as long as if it were alone in the database, from its first
     day, with no upkeep by hand.
+15. A check confirms no loss once later uploads show that its whole record had sold.
+16. Withdrawing a loss never changes a stock figure, a movement or a saved check.
 
 ## Other rules
 Stock
@@ -112,5 +114,10 @@ Lost sales
   of that moment, and reported on the check's day.
 - Uploads and closures that are entered after a check still change its estimate. But it keeps its
   pace, and never starts earlier than the check saved, whatever is corrected.
+- A check confirms no loss while the total of the record that it was shown, less the sales entered after
+  it for whole hours between the product's previous count and it, is zero or less. Corrections count, up
+  or down, and late deliveries and moves don't. The previous count may be of either kind, and its own
+  hour isn't one of those hours.
+- A check that was shown no stock never confirms a loss, even if a correction later takes sales back.
 - Nothing is taken off for customers who bought something else, and nothing is counted while the
   record has no stock. A report's totals cover every product, and its lists have the 100 costliest.

@@ -32,6 +32,10 @@ sales take off no more than the count found on the shelf, plus what deliveries a
 later in the hour. The record can still be off by some of that hour's sales, and is too high if goods
 were shelved in it and never entered.
 
+A check's loss is withdrawn while uploads that came after it show that its whole record had sold, in the
+whole hours since the product's previous count. That's worked out for each report, so it covers old checks,
+and a correction can bring the loss back.
+
 ## Running it
 
 Postgres 14 or later has to be installed.

@@ -227,5 +227,14 @@ pub Migrations is db.Schema {
         """,
     ),
     db.step("drop_sale_by_hour", "drop index concurrently if exists sale_by_hour"),
+    // Most movements are sales, which the report skips to find what each check had been shown.
+    db.step(
+      "index_movement_by_staff",
+      """
+        create index concurrently if not exists movement_by_staff
+          on movement (store_id, product_id, id) include (kind, at, shelf, back)
+          where kind <> 'sale'
+        """,
+    ),
   ]
 }

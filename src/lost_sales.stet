@@ -46,11 +46,33 @@ fn Outage.silence(self, last_sale: Moment?, traffic: Traffic) -> Silence {
   traffic.silence_between(start, @ends_at)
 }
 
-fn Outage.lost_units(self, last_sale: Moment?, traffic: Traffic) -> F64 {
-  // It's at the pace that was saved.
-  claim identical(result, expected_in(@silence(last_sale, traffic), @units, @customers))
+// An outage, with what's now known of its product. Uploads that came after its check may show that
+// the product was still selling for a while, or that the shelf had simply sold out.
+data Checked is Row {
+  outage: Outage,
+  last_sale: Moment?,
+  recorded: Int,  // The total of the record that the check was shown.
+  // The sales of the whole hours between the previous count and the check.
+  sold_then: Int,
+  sold_now: Int,
+}
 
-  expected_in(@silence(last_sale, traffic), @units, @customers)
+fn Checked.lost_units(self, traffic: Traffic) -> F64 {
+  spec outage = @outage
+  spec sold_out = @recorded + @sold_then <= @sold_now
+
+  // Nothing is lost once the whole record has sold. Any other loss is at the pace that was saved.
+  claim if sold_out {
+    result == 0.0
+  } else {
+    identical(
+      result,
+      expected_in(outage.silence(@last_sale, traffic), outage.units, outage.customers),
+    )
+  }
+
+  if @recorded - (@sold_now - @sold_then) <= 0 { return 0.0 }
+  expected_in(@outage.silence(@last_sale, traffic), @outage.units, @outage.customers)
 }
 
 // Call this before the count is in the ledger, since that ends the silence.
@@ -73,7 +95,36 @@ fn loss_of(sku: Str, name: Str, price: Price, units: F64) -> Loss {
   Loss { sku, name, units, revenue: units * F64(price.units) / 100.0 }
 }
 
-data Confirmed is Row { outage: Outage, last_sale: Moment? }
+// An outage's check is the count of the same moment. It found nothing on the shelf, so its change
+// there undid the figure that it was shown. Sales never touch the back room's figure, and those
+// that were entered after the check changed nothing.
+fn load_checked(edit tx: Tx, manager: Manager, start: Moment, end: Moment) -> List<Checked> {
+  (sales, movements) = (access.sales(manager.store), access.movements(manager.store))
+  tx.all<Checked>("""
+    select product_id, starts_at, ends_at, units, customers, price,
+      (select max(hour) from {sales}
+        where product_id = outage.product_id
+          and hour <= outage.ends_at - interval '1 hour') as last_sale,
+      (earlier.back - counted.shelf)::bigint as recorded,
+      (select coalesce(-sum(shelf), 0)::bigint from {movements}
+        where product_id = outage.product_id and kind = 'sale'
+          and at > earlier.counted_at + interval '1 hour' and at <= outage.ends_at) as sold_then,
+      (select coalesce(sum(sale.units), 0) from {sales}
+        where product_id = outage.product_id
+          and hour > earlier.counted_at and hour <= outage.ends_at - interval '1 hour') as sold_now
+    from {access.outages(manager)},
+      lateral (
+        select id, shelf, back from {movements}
+        where product_id = outage.product_id and kind = 'count' and at = outage.ends_at
+        order by id limit 1) counted,
+      lateral (
+        select coalesce(sum(back), 0) as back,
+          coalesce(max(at) filter (where kind = 'count'), '-infinity') as counted_at
+        from {movements}
+        where product_id = outage.product_id and kind <> 'sale' and id < counted.id) earlier
+    where ends_at >= {start} and ends_at < {end} order by ends_at
+    """)
+}
 
 fn confirmed_losses(
   edit tx: Tx,
@@ -83,22 +134,11 @@ fn confirmed_losses(
   start: Moment,
   end: Moment,
 ) -> List<Loss> {
-  // An upload that came after the check may show that the product was still selling for a while.
-  rows = tx.all<Confirmed>("""
-    select product_id, starts_at, ends_at, units, customers, price,
-      (select max(sale.hour) from {access.sales(manager.store)}
-        where sale.product_id = outage.product_id
-          and sale.hour <= outage.ends_at - interval '1 hour') as last_sale
-    from {access.outages(manager)}
-    where ends_at >= {start} and ends_at < {end} order by ends_at
-    """)
-
-  by_product = rows.group_by(row => row.outage.product_id)
+  by_product = load_checked(edit tx, manager, start, end).group_by(each => each.outage.product_id)
   var losses = List<Loss>()
   for product in products {
-    for row in by_product.get(product.id) else continue {
-      units = row.outage.lost_units(row.last_sale, traffic)
-      losses.push(loss_of(product.sku, product.name, row.outage.price, units))
+    for each in by_product.get(product.id) else continue {
+      losses.push(loss_of(product.sku, product.name, each.outage.price, each.lost_units(traffic)))
     }
   }
 
