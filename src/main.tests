@@ -2021,6 +2021,59 @@ test "a shelf that sold out still lost sales if the record had more in the back"
   })
 }
 
+// The record has 2 on the shelf. After six silent hours, a check in hour 40 finds none there.
+fn emptied_shop(back: Int) -> Shop {
+  shop = selling_jam_shop(8, back, first: 31)
+  sell_lines(shop, 34, 39, [])
+  expect report(shop.clerk, "jam", (2, back), (0, back)).status() == 201
+  expect lost(shop, "confirmed") == "12 for 12"
+  shop
+}
+
+test "a check confirms no loss while its own hour sold more than could have sold after it" {
+  with_server(() => {
+    shop = emptied_shop(back: 0)
+    before = books(shop)
+    set_clock(hour_number(41))
+    for (units, confirmed) in [(2, "0 for 0"), (0, "12 for 12")] {
+      expect confirmed_after_selling(shop, 40, units) == confirmed and books(shop) == before
+    }
+
+    expect deliver(shop, "D2", "jam", 6, "shelf", hour_number(40) + 30m).status() == 201
+    expect confirmed_after_selling(shop, 40, units: 6) == "12 for 12"
+    expect confirmed_after_selling(shop, 40, units: 7) == "0 for 0"
+  })
+}
+
+test "what a check found in the back could have sold in its own hour, moved or not" {
+  is_moved = each(false, true)
+  with_server(() => {
+    shop = emptied_shop(back: 6)
+    if is_moved { expect move(shop.clerk, "jam", 6, "shelf").status() == 200 }
+    set_clock(hour_number(41))
+    expect confirmed_after_selling(shop, 40, units: 6) == "12 for 12"
+    expect confirmed_after_selling(shop, 40, units: 7) == "0 for 0"
+  })
+}
+
+test "a check's own hour goes by the store's clock" {
+  with_server(() => {
+    shop = shop_with_products(time_zone: "Asia/Kolkata")
+    _ = deliver(shop, "D1", "tea", 8, "shelf", march(1, 4))
+    for hour in 4..8 {
+      _ = upload(shop.feed, march(1, hour) + 30m, [("tea", if hour < 7 { 2 } else { 0 })])
+    }
+
+    expect report(shop.clerk, "tea", (2, 0), (0, 0)).status() == 201
+    set_clock(march(1, 11))
+    _ = deliver(shop, "D2", "tea", 6, "shelf", march(1, 9) + 30m)
+    _ = upload(shop.feed, march(1, 9) + 30m, [("tea", 9)])
+    expect lost(shop, "confirmed") == "2 for 4"
+    _ = upload(shop.feed, march(1, 8) + 30m, [("tea", 1)])
+    expect lost(shop, "confirmed") == "0 for 0"
+  })
+}
+
 // ## Failures, and keeping stores apart
 
 test "an upload and a check that are retried through any failure each count once" {
