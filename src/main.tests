@@ -957,8 +957,26 @@ fn Diary.had_sold_out(self, check: EmptyShelf) -> Bool {
   check.shown - (sold_now - sold_then) <= 0
 }
 
+// Whether the check's own hour sold more than the store had after it.
+fn Diary.sold_just_before(self, check: EmptyShelf) -> Bool {
+  (good, at) = (check.count.good, check.count.at)
+  hour = Moment.from_seconds(at.seconds() / 3600 * 3600)
+  var had = check.count.back else panic("an empty shelf's back room is counted")
+  for each in @arrivals {
+    if each.good == good and not each.is_move and at < each.at < hour + 1h {
+      had += each.levels.total()
+    }
+  }
+
+  for i, each in @counts {
+    if each.good == good and at < each.at < hour + 1h { had += max(@differences[i].total(), 0) }
+  }
+
+  (@sold.get((good, hour)) else 0) > had
+}
+
 fn Diary.lost_units(self, check: EmptyShelf) -> F64 {
-  if @had_sold_out(check) { return 0.0 }
+  if @had_sold_out(check) or @sold_just_before(check) { return 0.0 }
   over = @uploaded_hours().filter(hour => hour + 1h <= check.count.at)
   selling = over.filter(hour => @sold.get((check.count.good, hour)) != 0)
   silent_hours = over.count(hour => hour >= check.since and selling.all(each => each < hour))
@@ -1232,6 +1250,25 @@ test "an empty shelf after an earlier count confirms what a diary does" {
   earlier: Step = each(:count(:peach, 1, 0), :shelf_count(:peach, 1))
   start: List<Step> = [earlier, :next_hour, :next_hour, :next_hour, :upload(0, 0, 0)]
   compare_with_diary(start + each_order([:upload(2, 0, 1), :upload(1, 0, 1), :count(:peach, 0, 0)]))
+}
+
+// A check just after 09:00 finds only 2 teas, in the back. Its hour is then uploaded with 2, and 3.
+test "what follows an empty shelf in its own hour confirms what a diary does" {
+  set_time_limit(5m)
+  (first, second) = each(
+    (Step.move(:tea, 1, :shelf, none), Step.count(:tea, 0, 0)),  // A count that finds fewer.
+    (:count(:tea, 1, 1), :count(:peach, 3, 3)),                  // One that finds as many.
+    (:count(:tea, 0, 1), :count(:tea, 0, 2)),
+    (:shelf_count(:tea, 1), :move(:tea, 0, :back, none)),
+    (:delivery(:tea, 0, 0, :back, none), :move(:tea, 0, :shelf, none)),
+    (:delivery(:tea, 0, 0, :shelf, 1), :move(:tea, 0, :shelf, 1)),  // The check saw these.
+    (:next_hour, :delivery(:tea, 0, 0, :shelf, 1)),
+    (:next_hour, :delivery(:tea, 0, 0, :shelf, 0)),  // It's at the hour's very end.
+    (:next_hour, :count(:tea, 3, 3)),
+  )
+  var steps: List<Step> = [:count(:tea, 0, 2), first, second]
+  if first is not :next_hour { steps.push(:next_hour) }
+  compare_with_diary(steps + [:upload(0, 2, 0), :upload(0, 3, 0)])
 }
 
 test "baskets, a correction and a count agree with a diary in every order" {
