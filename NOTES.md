@@ -118,6 +118,9 @@ Lost sales
   it for whole hours between the product's previous count and it, is zero or less. Corrections count, up
   or down, and late deliveries and moves don't. The previous count may be of either kind, and its own
   hour isn't one of those hours.
+- Nor does it while its own hour's sales are more than it found in both places, plus what deliveries and
+  counts added to the total later in that hour. Moves make no difference. A count that lowers the total
+  adds nothing and takes nothing off, and a delivery adds nothing to a place that a count had already seen.
 - A check that was shown no stock never confirms a loss, even if a correction later takes sales back.
 - Nothing is taken off for customers who bought something else, and nothing is counted while the
   record has no stock. A report's totals cover every product, and its lists have the 100 costliest.

@@ -33,8 +33,11 @@ later in the hour. The record can still be off by some of that hour's sales, and
 were shelved in it and never entered.
 
 A check's loss is withdrawn while uploads that came after it show that its whole record had sold, in the
-whole hours since the product's previous count. That's worked out for each report, so it covers old checks,
-and a correction can bring the loss back.
+whole hours since the product's previous count. It's also withdrawn while the check's own hour has more
+sales than it found in both places, plus what deliveries and counts added later in that hour, since some
+must have come before it. With fewer sales, or just as many, hourly figures can't tell, so the loss stands
+even if they did come first. All this is worked out for each report, so it covers old checks, and a
+correction can bring a loss back.
 
 ## Running it
 

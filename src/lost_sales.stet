@@ -55,14 +55,20 @@ data Checked is Row {
   // The sales of the whole hours between the previous count and the check.
   sold_then: Int,
   sold_now: Int,
+  // The check's own hour: what it found, what deliveries and counts then added, and the sales.
+  found: Int,
+  added_in_hour: Int,
+  sold_in_hour: Int,
 }
 
 fn Checked.lost_units(self, traffic: Traffic) -> F64 {
   spec outage = @outage
   spec sold_out = @recorded + @sold_then <= @sold_now
+  spec sold_just_before = @sold_in_hour > @found + @added_in_hour
 
-  // Nothing is lost once the whole record has sold. Any other loss is at the pace that was saved.
-  claim if sold_out {
+  // Nothing is lost once the whole record has sold, or if some sales in the check's own hour can
+  // only have come before it. Any other loss is at the pace that was saved.
+  claim if sold_out or sold_just_before {
     result == 0.0
   } else {
     identical(
@@ -72,6 +78,7 @@ fn Checked.lost_units(self, traffic: Traffic) -> F64 {
   }
 
   if @recorded - (@sold_now - @sold_then) <= 0 { return 0.0 }
+  if @sold_in_hour > @found + @added_in_hour { return 0.0 }
   expected_in(@outage.silence(@last_sale, traffic), @outage.units, @outage.customers)
 }
 
@@ -111,8 +118,18 @@ fn load_checked(edit tx: Tx, manager: Manager, start: Moment, end: Moment) -> Li
           and at > earlier.counted_at + interval '1 hour' and at <= outage.ends_at) as sold_then,
       (select coalesce(sum(sale.units), 0) from {sales}
         where product_id = outage.product_id
-          and hour > earlier.counted_at and hour <= outage.ends_at - interval '1 hour') as sold_now
-    from {access.outages(manager)},
+          and hour > earlier.counted_at and hour <= outage.ends_at - interval '1 hour') as sold_now,
+      (earlier.back + counted.back)::bigint as found,
+      (select coalesce(sum(greatest(shelf + back, 0)), 0)::bigint from {movements}
+        where product_id = outage.product_id and kind in ('delivery', 'count')
+          and id > counted.id and at < own_hour.hour + interval '1 hour') as added_in_hour,
+      coalesce(own_hour.sold, 0) as sold_in_hour
+    from {access.outages(manager)}
+      left join lateral (
+        select hour, sale.units as sold from {sales}
+        where product_id = outage.product_id
+          and hour > outage.ends_at - interval '1 hour' and hour <= outage.ends_at
+        limit 1) own_hour on true,
       lateral (
         select id, shelf, back from {movements}
         where product_id = outage.product_id and kind = 'count' and at = outage.ends_at
