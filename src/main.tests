@@ -1825,16 +1825,23 @@ fn report_shelf(client: TestClient, sku: Str, recorded: (Int, Int), shelf: Int) 
   report_found(client, sku, recorded, json.object().put("shelf", shelf).finish())
 }
 
-// The jam costs 1, and is listed with 6 expected units and a record of (6, 6).
-fn silent_jam_shop() -> Shop {
+// The jam costs 1. It's delivered as hour `first` begins.
+fn stocked_jam_shop(shelf: Int, back: Int, first: Int = 0) -> Shop {
   shop = basket_shop([])
   jam = `{"products": [{"sku": "jam", "name": "Jam", "price": 1}]}`
   expect shop.manager.post("/products", jam).status() == 204
-  for (units, to) in [(12, "shelf"), (6, "back")] {
-    expect deliver(shop, to, "jam", units, to, hour_number(0)).status() == 201
+  for (units, to) in [(shelf, "shelf"), (back, "back")] {
+    if units > 0 {
+      expect deliver(shop, to, "jam", units, to, hour_number(first)).status() == 201
+    }
   }
 
-  sell_lines(shop, 0, 2, [line_of("jam", 2)])
+  shop
+}
+
+// The jam is listed with 6 expected units and a record of (6, 6).
+fn silent_jam_shop() -> Shop {
+  shop = selling_jam_shop(12, 6)
   sell_lines(shop, 3, 5, [])
   expect listing(shop) == "jam (6, 6)" and stock_of(shop, "jam") == (6, 6)
   shop
@@ -1895,6 +1902,26 @@ test "an empty shelf calls for a look in the back, and the shelf is always count
     reply = report(shop.clerk, "jam", (6, 6), (0, 6))
     expect reply.text_at("outcome") == "in_back" and reply.json_at("back_counted") == "true"
     expect lost(shop, "confirmed") == "6 for 6"
+  })
+}
+
+test "a shelf whose record is below zero calls for a look at the back room's goods" {
+  back = each(12, 0)
+  with_server(() => {
+    shop = stocked_jam_shop(6, back)
+    sell_lines(shop, 0, 1, [line_of("jam", 5)])
+    reply = report_shelf(shop.clerk, "jam", (-4, back), 8)
+    if back == 0 {
+      expect reply.status() == 201
+    } else {
+      expect reply.status() == 400 and reply.text_at("field") == "found.back"
+      expect reply.contains("below zero")
+      expect shop.manager.get("/checks").int_at("items.size") == 0
+      expect stock_of(shop, "jam") == (-4, 12)
+      expect pair_at(report(shop.clerk, "jam", (-4, 12), (8, 0)), "difference") == (12, -12)
+    }
+
+    expect stock_of(shop, "jam") == (8, 0)
   })
 }
 
@@ -2004,17 +2031,9 @@ test "a check that was saved before there was a choice counted the back room" {
 
 // ## Losses that later uploads disprove
 
-// The jam costs 1. It's delivered as hour `first` begins, and sells 2 in each of three hours.
+// The jam sells 2 in each of its first three hours.
 fn selling_jam_shop(shelf: Int, back: Int, first: Int = 0) -> Shop {
-  shop = basket_shop([])
-  jam = `{"products": [{"sku": "jam", "name": "Jam", "price": 1}]}`
-  expect shop.manager.post("/products", jam).status() == 204
-  for (units, to) in [(shelf, "shelf"), (back, "back")] {
-    if units > 0 {
-      expect deliver(shop, to, "jam", units, to, hour_number(first)).status() == 201
-    }
-  }
-
+  shop = stocked_jam_shop(shelf, back, first)
   sell_lines(shop, first, first + 2, [line_of("jam", 2)])
   shop
 }
