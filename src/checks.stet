@@ -77,6 +77,14 @@ fn add_check(clerk: Clerk, edit tx: Tx, new: Finding) -> Created<Correction> {
     }
   }
 
+  // While the record has goods in a back room that wasn't counted, a check adds no more to the
+  // stock than the clerk saw. Any more would be sales that may have come out of those goods.
+  claim before ledger.post(_, _, _, _) {
+    new.found.back is not none
+      or new.recorded.back <= 0
+      or new.found.shelf - new.recorded.shelf <= new.found.shelf
+  }
+
   outcome = outcome_of(new.found)
   product = catalog.find(edit tx, clerk.store, new.sku)
   if product.stock != new.recorded {

@@ -1053,7 +1053,7 @@ fn Diary.count(edit self, shop: Shop, good: Good, shelf: Int, back: Int?) {
     none => report_shelf(shop.clerk, good.name, was, shelf)
   }
 
-  is_refused = shelf == 0 and back is none
+  is_refused = back is none and (shelf == 0 or was.0 < 0 < was.1)
   expect reply.status() == if is_refused { 400 } else { 201 }
   if is_refused { return }
 
@@ -1215,6 +1215,13 @@ test "a check of the shelf alone and late entries agree with a diary in every or
     (:peach, :delivery(:peach, 0, 1, :shelf, 1)),
   )
   compare_with_diary(each_order([:upload(2, 1, 1), entry, :shelf_count(good, 2)]))
+}
+
+// Each shelf's record is one, and only the tea has more in the back.
+test "a check of the shelf alone agrees with a diary, however far its record has fallen" {
+  set_time_limit(5m)
+  sold: Few = each(1, 2)
+  compare_with_diary([:upload(2, sold, sold), :shelf_count(:tea, 2), :shelf_count(:peach, 2)])
 }
 
 // Both places are counted just after 09:00, and the shelf alone just after 10:00.
