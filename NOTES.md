@@ -50,7 +50,8 @@ Stock
   check of the shelf alone, and after the last count of both, changes only the back room's figure.
 - A check that leaves out `found.back`, or gives it as null, is of the shelf alone. Its outcome is
   `on_shelf`, and it's a count like any other for silence, pace and the sales of its own hour.
-- Such a check of an empty shelf gets 400 for `found.back`, before its SKU or its record is looked at.
+- Such a check gets 400 for `found.back` if the shelf is empty, or if its `recorded` has the shelf below
+  zero and the back room above zero. That's before its SKU or the stored record is looked at.
 - `back_counted` is false for a check of the shelf alone, and true for every other, however old.
 - A check gets 409 `record_changed` if either figure is no longer what the clerk was shown, even if
   it's of the shelf alone.

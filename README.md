@@ -17,7 +17,10 @@ a basket, so a store that sends none is judged by units alone.
 
 A clerk who finds goods on the shelf needn't count the back room. That check corrects the shelf's figure,
 starts the silence again, and leaves the back room's figure alone. An empty shelf still calls for a look
-in the back. A delivery or a move from before such a check, if it's entered afterward, still changes the
+in the back. So does a shelf whose record is below zero while the back room's has goods, since those were
+probably shelved and never entered.
+
+A delivery or a move from before a check of the shelf alone, if it's entered afterward, still changes the
 back room's figure, but not the shelf's.
 
 The time of day still isn't considered. A product that sells only in the morning is expected to sell
@@ -97,7 +100,7 @@ or a feed may. Fields with a `?` are optional, and times are RFC 3339.
 | `POST /moves` | clerk | `sku`, `units`, `to`, `at?` |
 | `POST /sales` | feed | `hour` (its start), `customers`, `lines: [{sku, units, baskets?}]`, once the hour is over |
 | `GET /checklist?limit=` | clerk | The 10 most suspicious products (up to 50), with their `expected_baskets`, `expected_units`, odds and hints |
-| `POST /checks` | clerk | `sku`, `recorded: {shelf, back}` (as shown), `found: {shelf, back?}` (before restocking), `note?`. An empty shelf needs `back` |
+| `POST /checks` | clerk | `sku`, `recorded: {shelf, back}` (as shown), `found: {shelf, back?}` (before restocking), `note?`. `back` is needed if the shelf is empty, or is recorded below zero with goods in the back |
 | `GET /checks` | manager | Past checks, with the differences that they found, and `back_counted`, which is false for the shelf alone |
 | `GET /lost-sales?from=&to=` | manager | Losses that checks confirmed on those days (the last 28), and those suspected now |
 | `GET /healthz` | anyone | Whether it's up |

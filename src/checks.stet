@@ -33,6 +33,19 @@ fn outcome_of(found: Count) -> Outcome {
   if back > 0 { :in_back } else { :gone }
 }
 
+// A shelf that has sold more than its record had was probably filled from the back room, with no
+// move entered. Counting only the shelf would then leave those goods in both figures.
+fn refuse_double_count(recorded: Levels, found: Count) {
+  claim fails == (found.back is none and recorded.shelf < 0 and recorded.back > 0)
+
+  if found.back is none and recorded.shelf < 0 < recorded.back {
+    unsearched = error.bad_request(
+      "the shelf's record is below zero, so its goods may have come from the back room: count that too"
+    )
+    fail error.with_field(unsearched, "found.back")
+  }
+}
+
 type Note = Text where 1 <= it.char_count() <= 1000
 
 // `recorded` is what the clerk was shown. If the record has changed since, the count may be older
@@ -86,6 +99,7 @@ fn add_check(clerk: Clerk, edit tx: Tx, new: Finding) -> Created<Correction> {
   }
 
   outcome = outcome_of(new.found)
+  refuse_double_count(new.recorded, new.found)
   product = catalog.find(edit tx, clerk.store, new.sku)
   if product.stock != new.recorded {
     fail error.conflict("the record has changed, so look again", code: "record_changed")
