@@ -2004,6 +2004,82 @@ test "a late move can't overdraw an uncounted back room, and a counted one takes
   })
 }
 
+// Returns the stock after a move that's dated at the start of an hour, or why it was refused.
+fn move_late(shop: Shop, units: Int, to: Str, hour: Int = 10) -> Text {
+  before = stock_of(shop, "jam")
+  reply = move(shop.clerk, "jam", units, to, hour_number(hour))
+  if reply.status() == 200 { return "{stock_of(shop, "jam")}" }
+  expect reply.status() == 409 and stock_of(shop, "jam") == before
+  reply.text_at("code")
+}
+
+test "late moves bring no more to the back room than the shelf's record had" {
+  with_server(() => {
+    shop = selling_jam_shop(12, 6)
+    expect report_shelf(shop.clerk, "jam", (6, 6), 2).status() == 201
+    for (units, to, expected) in [
+      (600, "back", "not_enough"),
+      (7, "back", "not_enough"),
+      (4, "back", "(2, 10)"),
+      (3, "back", "not_enough"),
+      (2, "back", "(2, 12)"),
+      (5, "shelf", "(2, 7)"),
+      (6, "back", "not_enough"),
+      (5, "back", "(2, 12)"),
+    ] {
+      expect move_late(shop, units, to) == expected
+    }
+
+    expect report(shop.clerk, "jam", (2, 12), (2, 12)).status() == 201
+    expect move_late(shop, 600, "back") == "(2, 12)"
+  })
+}
+
+test "each check of the shelf alone has its own limit, which late deliveries and uploads leave" {
+  with_server(() => {
+    shop = selling_jam_shop(12, 6)
+    expect move_late(shop, 1, "back") == "(5, 7)"  // The first check is shown this one.
+    expect report_shelf(shop.clerk, "jam", (5, 7), 2).status() == 201
+    set_clock(hour_number(43))
+    expect report_shelf(shop.clerk, "jam", (2, 7), 9).status() == 201
+    for hour in [5, 41] {
+      expect deliver(shop, "D{hour}", "jam", 50, "shelf", hour_number(hour)).status() == 201
+      sell_lines(shop, hour, hour, [line_of("jam", 4)])
+    }
+
+    expect move_late(shop, 6, "back") == "not_enough" and move_late(shop, 5, "back") == "(9, 12)"
+    expect move_late(shop, 3, "back", hour: 42) == "not_enough"
+    expect move_late(shop, 2, "back", hour: 42) == "(9, 14)"
+    expect move_late(shop, 1, "shelf", hour: 42) == "(9, 13)"
+    expect move_late(shop, 1, "back") == "not_enough"
+  })
+}
+
+test "a move at a check's very moment is held to that check's limit" {
+  with_server(() => {
+    shop = selling_jam_shop(12, 6)
+    expect report_shelf(shop.clerk, "jam", (6, 6), 2).status() == 201
+    at = time.parse(shop.manager.get("/checks").text_at("items.0.at"))
+    wait(1s)
+    expect report_shelf(shop.clerk, "jam", (2, 6), 2).status() == 201
+    expect [7, 6, 1].map(units => move(shop.clerk, "jam", units, "back", at).status())
+      == [409, 200, 409]
+    expect move(shop.clerk, "jam", 2, "back", at.map(each => each + 1us)).status() == 200
+  })
+}
+
+test "late moves that race share one limit" {
+  with_server(() => {
+    shop = selling_jam_shop(12, 6)
+    expect report_shelf(shop.clerk, "jam", (6, 6), 2).status() == 201
+    statuses = simulate(only: [], () => {
+      tasks.map_index(3, i => move(shop.clerk, "jam", 3, "back", hour_number(10 + i)).status())
+    })
+
+    expect statuses.sorted() == [200, 200, 409] and stock_of(shop, "jam") == (2, 12)
+  })
+}
+
 test "checks of both kinds and a late delivery that race each leave the back room right" {
   with_server(() => {
     shop = silent_jam_shop()
