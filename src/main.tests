@@ -806,6 +806,7 @@ type Step =
 type Steps = List<Step> where it.size <= 24
 
 data Change { good: Good, at: Moment, levels: Levels, is_move: Bool = false }
+data Moved { good: Good, at: Moment, entered_at: Moment, to_back: Int }
 data Counted { good: Good, at: Moment, shelf: Int, back: Int?, was_empty: Bool }
 
 // A check that found the shelf empty, of a product that had a pace and stock on its record.
@@ -821,6 +822,7 @@ data EmptyShelf {
 data Diary {
   counts: List<Counted> = [],
   arrivals: List<Change> = [],
+  moves: List<Moved> = [],
   sold: Map<(Good, Moment), Int> = Map(),
   sold_unseen: Map<(Good, Moment), Int> = Map(),  // Without the uploads that came after a count.
   baskets: Map<(Good, Moment), Int?> = Map(),
@@ -875,6 +877,21 @@ fn Diary.shelf_before(self, good: Good, at: Moment) -> Int {
 }
 
 fn Diary.stock(self, good: Good) -> (Int, Int) { @record_before(good, Clock.now() + 1s) }
+
+// The most that a move dated `at` may take from a place, or none if it would change nothing.
+fn Diary.movable(self, good: Good, from: Place, at: Moment) -> Int? {
+  if not @is_after_count(good, :back, at) { return none }
+  (shelf, back) = @stock(good)
+  if from is :back { return back }
+
+  i = @counts.find_where(count => count.good == good and count.at >= at) else return shelf
+  (check, previous) = (@counts[i], @last_count(good, :shelf, at))
+  late = @moves.filter(each => {
+    each.good == good and previous.at < each.at <= check.at < each.entered_at
+  })
+
+  check.shelf - @differences[i].shelf - late.sum(each => each.to_back)
+}
 
 data News { at: Moment, was_empty: Bool }
 
@@ -1084,15 +1101,15 @@ fn Diary.take_step(edit self, shop: Shop, step: Step) {
     }
     :move(good, few, to, ago) => {
       (units, at) = (few + 1, ago.map(halves => this_hour - 30m * halves))
-      (shelf, back) = @stock(good)
-      (from, there) = if to is :shelf { (Place.back, back) } else { (Place.shelf, shelf) }
-      is_refused = @is_after_count(good, from, at else now) and units > there
+      from: Place = if to is :shelf { :back } else { :shelf }
+      is_refused = @movable(good, from, at else now) is some(there) and units > there
       expect move(shop.clerk, good.name, units, to.name, at).status()
         == if is_refused { 409 } else { 200 }
       if is_refused { return }
 
       shifted = if to is :shelf { (units, -units) } else { (-units, units) }
       moved_at = at else stamp(shop, good, now)
+      @moves.push(Moved { good, at: moved_at, entered_at: now, to_back: shifted.1 })
       @add_arrival(Change { good, at: moved_at, levels: levels(shifted), is_move: true })
     }
     :upload(ago, tea, peach) => @upload(shop, this_hour - 1h * (ago + 1), tea, peach)
@@ -1222,6 +1239,19 @@ test "a check of the shelf alone agrees with a diary, however far its record has
   set_time_limit(5m)
   sold: Few = each(1, 2)
   compare_with_diary([:upload(2, sold, sold), :shelf_count(:tea, 2), :shelf_count(:peach, 2)])
+}
+
+// The tea's shelf is recorded with one before the first check, and with two before the second.
+test "late moves around two checks of the shelf alone agree with a diary in every order" {
+  set_time_limit(5m)
+  ago: HalfHoursAgo = each(1, 3)  // It's between the checks, or before both.
+  start: List<Step> = [:shelf_count(:tea, 2), :next_hour, :shelf_count(:tea, 3)]
+  moves: List<Step> = [
+    :move(:tea, 0, :back, 3),
+    :move(:tea, 1, :back, ago),
+    :move(:tea, 0, :shelf, ago),
+  ]
+  compare_with_diary(start + each_order(moves))
 }
 
 // Both places are counted just after 09:00, and the shelf alone just after 10:00.
