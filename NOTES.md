@@ -1,9 +1,7 @@
 # Notes
 
 ## Open questions about the spec
-- **What does a late delivery or move change, if it's dated before a check of the shelf alone?** That
-  check saw only the shelf, so the back room's part is taken to still apply. Otherwise the check would
-  lose a delivery to the back room, or leave goods that were shelved in both figures.
+None.
 
 ## Rules that must always hold
 1. Closed hours and missing sales uploads never count as silence.
@@ -31,6 +29,7 @@
     day, with no upkeep by hand.
 15. A check confirms no loss once later uploads show that its whole record had sold.
 16. Withdrawing a loss never changes a stock figure, a movement or a saved check.
+17. The back room never gains more by late moves than the shelf's record had.
 
 ## Other rules
 Stock
@@ -44,6 +43,10 @@ Stock
   entry of goods shelved in it. Repeating the upload, even with other baskets, doesn't mend it.
 - A move of more than the record now has there gets 409 `not_enough`, whatever its `at`, unless that
   place has been counted since.
+- A move to the back room that's dated before a check of the shelf alone, and after the last count of both,
+  gets that 409 if it's more than the shelf's figure that the first check from its `at` on was shown, less
+  the net amount that late moves dated between that check and the count before it have brought to the back
+  room. A move is late if it was entered after that check. Late deliveries and uploads don't alter the limit.
 - A delivery's reference can be used once in a store, and then gets 409 `already_delivered`.
 - A delivery, a move or an hour's sales doesn't change the figure of a place that was counted after it
   was over. It's listed among the movements with a change of zero there. So a move that's dated before a

@@ -21,7 +21,9 @@ in the back. So does a shelf whose record is below zero while the back room's ha
 probably shelved and never entered.
 
 A delivery or a move from before a check of the shelf alone, if it's entered afterward, still changes the
-back room's figure, but not the shelf's.
+back room's figure, but not the shelf's. Such late moves can bring the back room no more, net, than the
+shelf's figure that the first check from their date on was shown, and a move of more gets 409 `not_enough`.
+Late deliveries and uploads don't alter that limit, so if it refuses a true move, count both places.
 
 The time of day still isn't considered. A product that sells only in the morning is expected to sell
 to the evening's customers too, and may be listed then with a full shelf.

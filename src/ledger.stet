@@ -4,6 +4,7 @@ import error
 import json { Json }
 import sql { Row }
 import server/db { Tx }
+import server/row
 import ./access { Store }
 import ./history { Shelf }
 import ./stock { CountedHour, Event, Levels, Stock, When }
@@ -105,6 +106,10 @@ spec fn adds_up(before: Stocks, movements: [Movement], after: Stocks) -> Bool {
   }
 }
 
+fn not_enough() -> error.Error {
+  error.conflict("the record has too few there, so count it first", code: "not_enough")
+}
+
 // Returns the movement that explains the entry.
 fn apply_one(edit stock: Stock, when: When, entry: Entry) -> Movement {
   // If a count finds goods where the record had none, the time without them isn't held against the
@@ -119,9 +124,7 @@ fn apply_one(edit stock: Stock, when: When, entry: Entry) -> Movement {
     none
   }
 
-  change = stock.apply(entry.event, when) catch _ {
-    fail error.conflict("the record has too few there, so count it first", code: "not_enough")
-  }
+  change = stock.apply(entry.event, when) catch _ { fail not_enough() }
 
   kind = kind_of(entry.event)
   Movement { product_id: entry.product_id, kind, at: when.moment(), change, sighting }
@@ -246,6 +249,38 @@ fn apply_all(
   movements
 }
 
+// What a check of the shelf alone was shown there, and the net amount that late moves, dated
+// between it and the count before, have brought to the back room.
+data ShelfBefore is Row { shown: Int, moved_back: Int }
+
+// It's for the first check from `at` on. A move is late if a count left it no change to the shelf.
+fn load_shelf_before(edit tx: Tx, store: Store, product_id: Int, at: Moment) -> ShelfBefore {
+  movements = access.movements(store).where("product_id = {product_id}")
+  row.required(tx.one<ShelfBefore>("""
+    select
+      (select coalesce(sum(shelf), 0)::bigint from {movements} where id < checked.id) as shown,
+      (select coalesce(sum(back), 0)::bigint from {movements}
+        where kind = {Kind.move} and shelf = 0 and at > previous.at and at <= checked.at) as moved_back
+    from
+      (select id, at from {movements} where kind = {Kind.count} and at >= {at}
+        order by at, id limit 1) checked,
+      (select coalesce(max(at), '-infinity') as at from {movements}
+        where kind = {Kind.count} and at < {at}) previous
+    """))
+}
+
+// A move adds to the total only if it's to the back room, from a shelf that has been counted since.
+// Today's figure can't limit that, so the one that the count replaced does.
+fn limit_late_moves(edit tx: Tx, store: Store, movements: [Movement]) {
+  for moved in movements {
+    if moved.kind is not :move or moved.change.total() <= 0 { continue }
+    was = load_shelf_before(edit tx, store, moved.product_id, moved.at)
+    gained =
+      movements.sum(each => if each.product_id == moved.product_id { each.change.back } else { 0 })
+    if gained > was.shown - was.moved_back { fail not_enough() }
+  }
+}
+
 fn save(edit tx: Tx, store: Store, stocks: Stocks, movements: [Movement]) {
   rows = stocks.map((product_id, stock) => ProductStock { product_id, stock })
   _ = tx.insert_all(access.writable_stocks(store), rows, on_conflict: """
@@ -263,6 +298,20 @@ pub fn post(edit tx: Tx, store: Store, when: When, entries: [Entry]) -> List<Lev
   claim before save(_, _, after, movements) {
     any load(_, _, ids) returned loaded {
       adds_up(loaded, movements, after) and every each in movements { ids.has(each.product_id) }
+    }
+  }
+
+  // No move that's saved makes stock out of nothing. With the other late moves, it brings the back
+  // room no more than the shelf's record had.
+  claim before save(_, _, _, movements) {
+    every each in movements {
+      if each.kind is :move and each.change.shelf + each.change.back > 0 {
+        any load_shelf_before(_, _, id, at) returned was {
+          id == each.product_id
+            and at == each.at
+            and was.moved_back + back_change(movements, id) <= was.shown
+        }
+      }
     }
   }
 
@@ -284,6 +333,7 @@ pub fn post(edit tx: Tx, store: Store, when: When, entries: [Entry]) -> List<Lev
   var stocks = load(edit tx, store, entries.map(entry => entry.product_id))
   hours = load_counted_hours(edit tx, store, stocks, when.moment())
   movements = apply_all(edit stocks, hours, when, entries)
+  limit_late_moves(edit tx, store, movements)
   save(edit tx, store, stocks, movements)
   movements.map(movement => movement.change)
 }

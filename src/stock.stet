@@ -109,7 +109,8 @@ pub fn Stock.apply(edit self, event: Event, when: When) -> Levels {
     succeeds and result.shelf == (if shelf_seen { 0 } else { -units }) and result.back == 0
   }
 
-  // A move makes and loses nothing, unless a count already has its change to the shelf.
+  // A move makes and loses nothing, unless a count already has its change to the shelf. The ledger
+  // limits such a move by what the shelf had.
   claim if event is :move(to, units) and not all_seen {
     if (to is :shelf and units > was.back)
         or (to is :back and units > was.shelf and not shelf_seen) {
