@@ -242,6 +242,33 @@ test "a manager adds a closure, and takes it back" {
   })
 }
 
+fn set_hours_from(shop: Shop, since: Str) -> Reply {
+  body = json.object().put("since", since).put("week", daily(9, 17))
+  shop.manager.put("/opening-hours", body.finish())
+}
+
+fn close_between(shop: Shop, starts_at: Str, ends_at: Str) -> Reply {
+  body = json.object().put("starts_at", starts_at).put("ends_at", ends_at)
+  shop.manager.post("/closures", body.finish())
+}
+
+fn refuses(reply: Reply, field: Str) -> Bool {
+  reply.status() == 400 and reply.text_at("field") == field
+}
+
+test "hours and closures can't reach past the year 9999 in UTC" {
+  with_server(() => {
+    (shop, start) = (open_shop(), "2027-03-01T00:00:00Z")
+    before = shop.clerk.get("/opening-hours").body
+    expect refuses(set_hours_from(shop, "9999-12-31T23:59:59-23:00"), "since")
+    expect refuses(close_between(shop, start, "9999-12-31T23:59:59-23:00"), "ends_at")
+    expect shop.clerk.get("/opening-hours").body == before
+
+    expect set_hours_from(shop, "9999-12-31T23:59:59Z").status() == 204
+    expect close_between(shop, start, "9999-12-31T23:59:59Z").status() == 201
+  })
+}
+
 // ## Sales
 
 // The clock starts on Monday, March 1, just after 09:00 UTC. Day 0 is the day before.
