@@ -66,6 +66,8 @@ Stock
 - Stores may share id counters, so a gap in ids shows how many rows the others added.
 
 Sales and hours
+- A time in a request gets 400 for its field unless it's in the years 2000 to 9999 in UTC. A later one that
+  was saved before that rule stays until it's replaced or removed.
 - Traffic is the customers who paid in the hour, which each upload gives.
 - An upload is the whole of its hour, and a second one replaces it. One with an unknown or a repeated
   SKU, or with sales and no customers, is refused whole, and its hour stays missing.

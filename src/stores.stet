@@ -14,9 +14,14 @@ pub fn add_routes(edit router: http.Router<Text>) { router.change("POST /stores"
 
 pub type Name = Text where 1 <= it.char_count() <= 200
 
-// A time in a request. An earlier one is surely a clock that was never set.
+// A time in a request. An earlier one is surely a clock that was never set, and a later one
+// couldn't be shown in RFC 3339.
 const year_2000 = Moment.from_seconds(946_684_800)
-pub type Time = Moment where it >= year_2000, "must be in 2000 or later"
+const year_10000 = Moment.from_seconds(253_402_300_800)
+
+pub type Time = Moment
+  where it >= year_2000, "must be in 2000 or later",
+    it < year_10000, "must be in 9999 or earlier, in UTC"
 
 pub data Added is Json, Row { id: Int }
 
