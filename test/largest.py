@@ -41,3 +41,10 @@ with store(opens=0, closes=24) as manager:
     finding = {"sku": skus[2], "recorded": checklist["items"][0]["recorded"], "found": {"shelf": MOST}}
     assert manager.timed("POST", "/checks", finding)["stock"] == {"shelf": MOST, "back": MOST}
     assert [check["back_counted"] for check in manager.timed("GET", "/checks")["items"]] == [False, True]
+
+    # A late move may take all that the shelf's record had before that check.
+    finding = {"sku": skus[2], "recorded": {"shelf": MOST, "back": MOST}, "found": {"shelf": 1}}
+    manager.call("POST", "/checks", finding)
+    at = manager.call("GET", "/checks")["items"][0]["at"]
+    move = {"sku": skus[2], "units": MOST, "to": "back", "at": at}
+    assert manager.timed("POST", "/moves", move) == {"shelf": 1, "back": 2 * MOST}

@@ -1,0 +1,42 @@
+#!/usr/bin/env python3
+"""Times the lists of a new store, where two others have 8.1 million lines of sales. Everything goes
+through the routes, and Postgres keeps its statistics as it likes. It takes about twenty minutes.
+
+It needs PROGRAM, PORT, URL and the DATABASE_URL of an empty database.
+"""
+import os
+import sys
+import time
+from concurrent.futures import ThreadPoolExecutor
+
+sys.path.insert(0, os.path.join(os.path.dirname(__file__), "..", "test"))
+from harness import add_store, hours_ago, server
+
+
+def trade(admin, products, hours, one_in=1):
+    _, manager = add_store(admin)
+    skus = [f"p{n}" for n in range(products)]
+    manager.call("POST", "/products", {"products": [{"sku": sku, "name": sku, "price": 1} for sku in skus]})
+    lines = [{"sku": sku, "units": 5000, "to": "shelf"} for sku in skus]
+    manager.call("POST", "/deliveries", {"reference": "1", "at": hours_ago(hours), "lines": lines})
+    for ago in range(hours, 0, -1):
+        lines = [{"sku": sku, "units": 1} for sku in skus[ago % one_in::one_in]]
+        manager.call("POST", "/sales", {"hour": hours_ago(ago), "customers": 100, "lines": lines})
+    return manager
+
+
+def expect_quick_lists(manager):
+    for path in ["/checklist", "/lost-sales"] * 4:
+        start = time.monotonic()
+        manager.timed("GET", path)
+        assert time.monotonic() - start < 5, f"{path} was slow"
+
+
+with server() as admin, ThreadPoolExecutor() as pool:
+    list(pool.map(lambda size: trade(admin, *size), [(50_000, 112), (521, 4_800)]))
+    time.sleep(120)
+    manager = trade(admin, products=4_000, hours=672, one_in=27)
+    expect_quick_lists(manager)
+
+with server():
+    expect_quick_lists(manager)
