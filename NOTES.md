@@ -1,7 +1,9 @@
 # Notes
 
 ## Open questions about the spec
-None.
+- **What does a delivery add to a check's own hour, if it's entered only after a later count has seen it?**
+  Nothing is taken to be added, since it changed no figure and its units aren't kept. So that hour's sales
+  may withdraw a loss that would have stood had the delivery been entered on time.
 
 ## Rules that must always hold
 1. Closed hours and missing sales uploads never count as silence.
@@ -126,7 +128,7 @@ Lost sales
   hour isn't one of those hours.
 - Nor does it while its own hour's sales are more than it found in both places, plus what deliveries and
   counts added to the total later in that hour. Moves make no difference. A count that lowers the total
-  adds nothing and takes nothing off, and a delivery adds nothing to a place that a count had already seen.
+  adds nothing, and takes nothing off.
 - A check that was shown no stock never confirms a loss, even if a correction later takes sales back.
 - Nothing is taken off for customers who bought something else, and nothing is counted while the
   record has no stock. A report's totals cover every product, and its lists have the 100 costliest.

@@ -84,7 +84,7 @@ api /checks '{"sku": "jam", "recorded": {"shelf": 6, "back": 0}, "found": {"shel
 ## Routes
 
 Each takes a bearer token. An account belongs to one store, and a manager may also do what a clerk
-or a feed may. Fields with a `?` are optional, and times are RFC 3339.
+or a feed may. Fields with a `?` are optional, and times are RFC 3339, in the years 2000 to 9999 in UTC.
 
 | Route | Who | Body, or what it gives |
 |-|-|-|
@@ -110,7 +110,8 @@ or a feed may. Fields with a `?` are optional, and times are RFC 3339.
 Lists take `limit` and `after`, and give the `next` value of `after`. To retry a move or a check
 safely, send an `Idempotency-Key` header. A request may have 50,000 lines, in 8 MiB. A store of
 30,000 products, with weekly deliveries and half a million lines of sales, got its checklist in two to
-three seconds on four cores (slow/supermarket.py).
+three seconds on four cores (slow/supermarket.py). Other stores' sales don't slow a store's lists, even on
+its first day, and the database needs no upkeep by hand (slow/large_database.py).
 
 ## What's proved, and what's only tested
 
@@ -148,20 +149,25 @@ code that changes them.
   last ties by SKU, and turning the ranking into a reply, are only tested.
 - **A confirmed loss counts the customers of just the open, uploaded hours** from the start of its
   silence to the check, at the pace in units that the check saved. If a later upload shows a sale in that
-  time, it starts after that sale. A sale in the check's own hour is missed, which can leave a false loss
-  (see REVIEWS.md). Which checks confirm a loss, saving its start and pace, finding that sale, and the
-  arithmetic are only tested.
+  time, it starts after that sale. Which checks save a loss, saving its start and pace, finding that sale,
+  and the arithmetic are only tested.
+- **A loss is withdrawn if later uploads show that the check's whole record had sold** in the whole hours
+  since the previous count, or if its own hour sold more than it found plus what was added later in that
+  hour. Any other is estimated as above. Working out what the check was shown, what it found, what was added
+  and which sales came late is only tested.
 - **A check changes the stock by exactly the difference found,** and the clerk is told that change. It
   applies only the count that was sent, and only if the record is what the clerk says they were shown.
 - **A check of the shelf alone never changes the back room's figure.** Its reply has the outcome
   `on_shelf` and `back_counted` false, and it confirms no loss. If its shelf is empty, it's refused
-  before it reaches the ledger. That refusal's status and field, and `GET /checks`, are only tested.
+  before it reaches the ledger. So it is if the shelf's record is below zero and the back room's is above.
+  Those refusals' status and field, and `GET /checks`, are only tested.
 - **A delivery adds its units, a sale takes off its units, and a move takes from one place what it gives
   the other.** The back room never goes below zero. Sales in a count's own hour are limited first, as
   below. Passing each request's figures to this rule, and to the next, is only tested.
 - **None of those changes a place's figure if it's dated at or before that place's last count.** So a
-  late move from before a check of the shelf alone changes just the back room, and with it the total. If
-  that move is to the back room, it isn't limited by what the shelf had.
+  late move from before a check of the shelf alone changes just the back room, and with it the total.
+- **A move that adds to the total is saved only if the shelf's record had that much,** less what other late
+  moves have brought to the back room. Finding its check, that check's figure and those moves is only tested.
 - **The sales of the last count's own hour take off what was sold or what was available, whichever is
   less.** That's worked out again whenever those sales change, or goods are shelved in that hour. Such
   goods add to what was available, and nothing lowers it. Starting from what the count found on the
@@ -178,7 +184,7 @@ code that changes them.
 
 The compiler checks that the checklist and the report can't save anything, that only deliveries,
 moves, uploads and checks reach the ledger, and that only the ledger asks to write stock or movements.
-So **suspicion alone never changes a stock figure.**
+So **suspicion alone never changes a stock figure,** and **withdrawing a loss changes nothing that's saved.**
 
 ### Checked at run time
 
@@ -194,13 +200,15 @@ A request that would break one of these gets a 500, and saves nothing.
 
 ### Only tested
 
-- The whole path through the routes and the SQL. Generated tests compare the stock, silence and pace
-  with a diary of deliveries, moves, uploads, baskets, corrections and both kinds of count in any order,
-  and the checklist with a plain model over more than four weeks, with and without baskets.
+- The whole path through the routes and the SQL. Generated tests compare the stock, silence, pace and
+  confirmed losses with a diary of deliveries, moves, uploads, baskets, corrections and both kinds of count
+  in any order, and the checklist with a plain model over more than four weeks, with and without baskets.
 - That the order of entries between two counts doesn't matter. The proofs cover only its parts.
 - Repeated deliveries, calls that race, and retries through crashes. A run of the tests tries only some
   of the possible orders and faults.
 - Keeping stores and roles apart, and that replies don't depend on another store's sales.
+- That a store's requests read about as many rows beside other stores as they do alone.
+- The range of a request's times.
 - Hints, the figures for odds and lost sales, and the report's days and totals.
 
 The scripts in test/ run the built server on a simulated store with three emptied shelves, on the

@@ -1,5 +1,8 @@
 # Reviews
 
+Both bugs below have been mended. So have three of the first review's cases: a late move that made stock out
+of nothing, a sell-out that became a loss, and goods that were counted twice. The other cases stand.
+
 ## 2027-01-07, at 8421cb2
 
 One bug was found, in the estimate of lost sales. All of this was tried on the built server.
