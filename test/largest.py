@@ -38,7 +38,10 @@ with store(opens=0, closes=24) as manager:
     assert [item["sku"] for item in checklist["items"]] == skus[2:52]
     assert checklist["items"][0]["expected_baskets"] == checklist["items"][0]["expected_units"]
 
-    finding = {"sku": skus[2], "recorded": checklist["items"][0]["recorded"], "found": {"shelf": MOST}}
+    # A shelf can't be checked alone while its record is below zero, so a delivery first makes that up.
+    shelved = {"sku": skus[2], "units": -checklist["items"][0]["recorded"]["shelf"], "to": "shelf"}
+    manager.call("POST", "/deliveries", {"reference": "2", "lines": [shelved]})
+    finding = {"sku": skus[2], "recorded": {"shelf": 0, "back": MOST}, "found": {"shelf": MOST}}
     assert manager.timed("POST", "/checks", finding)["stock"] == {"shelf": MOST, "back": MOST}
     assert [check["back_counted"] for check in manager.timed("GET", "/checks")["items"]] == [False, True]
 
