@@ -1,6 +1,6 @@
 #!/usr/bin/env python3
 """Times the lists of a new store, where two others have 8.1 million lines of sales. Everything goes
-through the routes, and Postgres keeps its statistics as it likes. It takes about twenty minutes.
+through the routes, and Postgres keeps its statistics as it likes. It takes about half an hour.
 
 It needs PROGRAM, PORT, URL and the DATABASE_URL of an empty database.
 """
