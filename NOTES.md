@@ -1,10 +1,5 @@
 # Notes
 
-## Open questions about the spec
-- **What does a delivery add to a check's own hour, if it's entered only after a later count has seen it?**
-  Nothing is taken to be added, since it changed no figure and its units aren't kept. So that hour's sales
-  may withdraw a loss that would have stood had the delivery been entered on time.
-
 ## Rules that must always hold
 1. Closed hours and missing sales uploads never count as silence.
 2. Suspicion alone never changes a stock figure.

@@ -42,7 +42,8 @@ whole hours since the product's previous count. It's also withdrawn while the ch
 sales than it found in both places, plus what deliveries and counts added later in that hour, since some
 must have come before it. With fewer sales, or just as many, hourly figures can't tell, so the loss stands
 even if they did come first. All this is worked out for each report, so it covers old checks, and a
-correction can bring a loss back.
+correction can bring a loss back. A delivery that a later count had already seen adds nothing to a check's
+own hour, so that hour's sales may withdraw a loss that would have stood had it been entered on time.
 
 ## Running it
 
