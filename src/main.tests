@@ -278,18 +278,18 @@ fn march(day: Int, hour: Int) -> Moment {
 
 data Sold is json.Json { sku: Text, units: Int, baskets: Int? = none }
 
-fn upload(client: TestClient, hour: Moment, sold: [(Str, Int)], customers: Int = 100) -> Reply {
-  upload_lines(client, hour, sold.map(((sku, units)) => Sold { sku, units }), customers)
-}
+fn line_of(sku: Str, units: Int, baskets: Int? = none) -> Sold { Sold { sku, units, baskets } }
 
-fn upload_lines(
-  client: TestClient,
-  hour: Moment,
-  lines: List<Sold>,
-  customers: Int = 100,
-) -> Reply {
+fn upload(client: TestClient, hour: Moment, lines: List<Sold>, customers: Int = 100) -> Reply {
   body = json.object().put("hour", hour).put("customers", customers).put("lines", lines)
   client.post("/sales", body.finish())
+}
+
+// Uploads the same sales for each of `hours` hours in a row.
+fn sell(shop: Shop, first: Moment, lines: List<Sold>, hours: Int = 1, customers: Int = 100) {
+  for n in 0..hours {
+    expect upload(shop.feed, first + 1h * n, lines, customers).status() == 204
+  }
 }
 
 test "sales come off the shelf once, and a new upload for the hour corrects them" {
@@ -297,12 +297,13 @@ test "sales come off the shelf once, and a new upload for the hour corrects them
     shop = shop_with_products()
     _ = deliver(shop, "D1", "tea", 10, "shelf")
     for _ in 0..2 {
-      expect upload(shop.feed, march(1, 8), [("tea", 3)]).status() == 204
+      expect upload(shop.feed, march(1, 8), [line_of("tea", 3)]).status() == 204
     }
 
     expect stock_of(shop, "tea") == (7, 0)
 
-    expect upload(shop.feed, march(1, 8), [("peach", 2), ("apricot", 0)]).status() == 204
+    expect upload(shop.feed, march(1, 8), [line_of("peach", 2), line_of("apricot", 0)]).status()
+      == 204
     expect stock_of(shop, "tea") == (10, 0) and stock_of(shop, "peach") == (-2, 0)
     expect upload(shop.clerk, march(1, 8), []).status() == 403
   })
@@ -312,7 +313,7 @@ test "uploads that arrive together each count once" {
   with_server(() => {
     shop = shop_with_products()
     hours = [march(1, 8), march(1, 8), march(1, 7)]
-    statuses = tasks.map_index(3, i => upload(shop.feed, hours[i], [("tea", 3)]).status())
+    statuses = tasks.map_index(3, i => upload(shop.feed, hours[i], [line_of("tea", 3)]).status())
     expect statuses == [204, 204, 204] and stock_of(shop, "tea") == (-6, 0)
   })
 }
@@ -325,11 +326,13 @@ test "an upload has to be a whole hour that has ended, with figures that agree" 
       expect upload(shop.feed, bad, []).text_at("field") == "hour"
     }
 
-    expect upload(shop.feed, hour, [("tea", 1)], customers: 0).text_at("field") == "customers"
-    expect upload(shop.feed, hour, [("tea", 1), ("tea", 1)]).text_at("field") == "lines[1].sku"
-    expect upload(shop.feed, hour, [("coffee", 1)]).text_at("code") == "unknown_product"
-    expect upload(shop.feed, hour, [("tea", -1)]).text_at("field") == "lines[0].units"
-    expect upload(shop.feed, hour, [("tea", 1)]).status() == 204
+    expect upload(shop.feed, hour, [line_of("tea", 1)], customers: 0).text_at("field")
+      == "customers"
+    expect upload(shop.feed, hour, [line_of("tea", 1), line_of("tea", 1)]).text_at("field")
+      == "lines[1].sku"
+    expect upload(shop.feed, hour, [line_of("coffee", 1)]).text_at("code") == "unknown_product"
+    expect upload(shop.feed, hour, [line_of("tea", -1)]).text_at("field") == "lines[0].units"
+    expect upload(shop.feed, hour, [line_of("tea", 1)]).status() == 204
     expect stock_of(shop, "tea") == (-1, 0)
   })
 }
@@ -344,14 +347,13 @@ fn trading_shop(name: Str = "High Street") -> Shop {
     expect deliver(shop, "{name} {sku}", sku, units, "shelf", march(-1, 8)).status() == 201
   }
 
-  sell(shop, -1, 8, 11, [("apricot", 2), ("peach", 1), ("tea", 3)])
+  sell(
+    shop,
+    march(-1, 8),
+    [line_of("apricot", 2), line_of("peach", 1), line_of("tea", 3)],
+    hours: 3,
+  )
   shop
-}
-
-fn sell(shop: Shop, day: Int, from: Int, until: Int, sold: [(Str, Int)], customers: Int = 100) {
-  for hour in from..until {
-    expect upload(shop.feed, march(day, hour), sold, customers).status() == 204
-  }
 }
 
 fn suspects(shop: Shop) -> List<Text> {
@@ -362,10 +364,10 @@ fn suspects(shop: Shop) -> List<Text> {
 test "silent products are listed with the fastest first, and their stock is left alone" {
   with_server(() => {
     shop = trading_shop()
-    sell(shop, -1, 11, 14, [])
+    sell(shop, march(-1, 11), [], hours: 3)
     expect suspects(shop) == ["tea", "apricot"]
 
-    sell(shop, -1, 14, 16, [])
+    sell(shop, march(-1, 14), [], hours: 2)
     expect suspects(shop) == ["tea", "apricot", "peach"]
     list = shop.clerk.get("/checklist?limit=1")
     expect list.int_at("suspects") == 3 and list.int_at("items.size") == 1
@@ -381,13 +383,13 @@ test "silent products are listed with the fastest first, and their stock is left
 test "silence is weighed by traffic, and one sale ends it" {
   with_server(() => {
     shop = trading_shop()
-    sell(shop, -1, 11, 19, [], customers: 10)
+    sell(shop, march(-1, 11), [], hours: 8, customers: 10)
     expect suspects(shop).is_empty()
 
-    sell(shop, -1, 19, 20, [], customers: 500)
+    sell(shop, march(-1, 19), [], customers: 500)
     expect suspects(shop) == ["tea", "apricot", "peach"]
 
-    sell(shop, -1, 20, 21, [("tea", 1)])  // It's after closing, but the tea was there.
+    sell(shop, march(-1, 20), [line_of("tea", 1)])  // It's after closing, but the tea was there.
     expect suspects(shop) == ["apricot", "peach"]
   })
 }
@@ -395,10 +397,10 @@ test "silence is weighed by traffic, and one sale ends it" {
 test "missing uploads aren't silence, until they arrive and show it" {
   with_server(() => {
     shop = trading_shop()
-    sell(shop, 1, 8, 9, [])
+    sell(shop, march(1, 8), [])
     expect suspects(shop).is_empty()
 
-    sell(shop, 0, 12, 13, [])
+    sell(shop, march(0, 12), [])
     expect suspects(shop) == ["tea"]
     expect shop.clerk.get("/checklist").int_at("items.0.silence.open_hours") == 2
   })
@@ -407,12 +409,12 @@ test "missing uploads aren't silence, until they arrive and show it" {
 test "closed hours aren't silence, however busy the upload says they were" {
   with_server(() => {
     shop = trading_shop()
-    sell(shop, -1, 20, 22, [], customers: 9000)
-    sell(shop, 0, 7, 8, [], customers: 9000)
+    sell(shop, march(-1, 20), [], hours: 2, customers: 9000)
+    sell(shop, march(0, 7), [], customers: 9000)
     expect set_hours(shop.manager, march(1, 0), daily(0, 24)).status() == 204
     expect suspects(shop).is_empty()
 
-    sell(shop, 0, 8, 10, [])
+    sell(shop, march(0, 8), [], hours: 2)
     expect suspects(shop) == ["tea"]
     expect add_closure(shop.manager, march(0, 0), march(1, 0)).status() == 201
     expect suspects(shop).is_empty()
@@ -422,7 +424,7 @@ test "closed hours aren't silence, however busy the upload says they were" {
 test "an hour isn't silence if new hours closed the store partway through it" {
   with_server(() => {
     shop = trading_shop()
-    sell(shop, -1, 11, 13, [])
+    sell(shop, march(-1, 11), [], hours: 2)
     expect suspects(shop) == ["tea"]
 
     expect set_hours(shop.manager, march(-1, 12) + 5m, daily(8, 12)).status() == 204
@@ -433,15 +435,15 @@ test "an hour isn't silence if new hours closed the store partway through it" {
 test "a product that's known to be sold out isn't suspected, nor blamed for that time later" {
   with_server(() => {
     shop = trading_shop()
-    sell(shop, -1, 11, 12, [("apricot", 6)])
-    sell(shop, -1, 12, 18, [])
+    sell(shop, march(-1, 11), [line_of("apricot", 6)])
+    sell(shop, march(-1, 12), [], hours: 6)
     expect not suspects(shop).has("apricot")
 
     _ = deliver(shop, "D2", "apricot", 6, "back", march(0, 8))
-    sell(shop, 0, 8, 9, [])
+    sell(shop, march(0, 8), [])
     expect not suspects(shop).has("apricot")
 
-    sell(shop, 0, 9, 10, [])
+    sell(shop, march(0, 9), [])
     expect suspects(shop).has("apricot")
   })
 }
@@ -450,8 +452,8 @@ test "a silence of over four weeks isn't forgotten" {
   with_server(() => {
     shop = shop_with_products()
     _ = deliver(shop, "D1", "tea", 20, "shelf", march(-100, 8))
-    sell(shop, -100, 8, 11, [("tea", 3)])
-    sell(shop, 0, 8, 10, [])
+    sell(shop, march(-100, 8), [line_of("tea", 3)], hours: 3)
+    sell(shop, march(0, 8), [], hours: 2)
     expect suspects(shop) == ["tea"]
   })
 }
@@ -468,7 +470,7 @@ fn report(client: TestClient, sku: Str, recorded: (Int, Int), found: (Int, Int))
 test "a check corrects the stock by the difference found, and takes the product off the list" {
   with_server(() => {
     shop = trading_shop()
-    sell(shop, -1, 11, 16, [])
+    sell(shop, march(-1, 11), [], hours: 5)
     for (sku, recorded, found, outcome, difference) in [
       ("apricot", (6, 0), (0, 0), "gone", (-6, 0)),
       ("peach", (20, 0), (0, 24), "in_back", (-20, 24)),
@@ -522,12 +524,12 @@ test "late news of what a count already saw doesn't change the stock again" {
   with_server(() => {
     shop = trading_shop()
     expect report(shop.clerk, "tea", (20, 0), (16, 12)).status() == 201
-    sell(shop, 1, 8, 9, [("tea", 4), ("peach", 1)])
+    sell(shop, march(1, 8), [line_of("tea", 4), line_of("peach", 1)])
     expect deliver(shop, "D2", "tea", 12, "back", march(1, 7)).status() == 201
     expect stock_of(shop, "tea") == (16, 12) and stock_of(shop, "peach") == (19, 0)
 
     wait(1h)
-    sell(shop, 1, 9, 10, [("tea", 1)])  // The count was in this hour.
+    sell(shop, march(1, 9), [line_of("tea", 1)])  // The count was in this hour.
     expect stock_of(shop, "tea") == (15, 12)
   })
 }
@@ -535,20 +537,20 @@ test "late news of what a count already saw doesn't change the stock again" {
 test "correcting an upload after a count changes the stock only if its hour ended after the count" {
   with_server(() => {
     shop = trading_shop()
-    sell(shop, 1, 8, 9, [("tea", 4), ("peach", 4)])
+    sell(shop, march(1, 8), [line_of("tea", 4), line_of("peach", 4)])
     expect report(shop.clerk, "tea", (16, 0), (11, 0)).status() == 201
     wait(1h)
-    sell(shop, 1, 9, 10, [("tea", 2)])
+    sell(shop, march(1, 9), [line_of("tea", 2)])
 
     // The tea was counted, and the peach jam wasn't.
     for (units, peach) in [(9, 11), (1, 19), (0, 20), (4, 16)] {
-      sell(shop, 1, 8, 9, [("tea", units), ("peach", units)])
+      sell(shop, march(1, 8), [line_of("tea", units), line_of("peach", units)])
       expect stock_of(shop, "tea") == (9, 0) and stock_of(shop, "peach") == (peach, 0)
     }
 
-    sell(shop, 1, 9, 10, [("tea", 5)])
+    sell(shop, march(1, 9), [line_of("tea", 5)])
     expect stock_of(shop, "tea") == (6, 0)
-    sell(shop, 1, 9, 10, [])
+    sell(shop, march(1, 9), [])
     expect stock_of(shop, "tea") == (11, 0)
   })
 }
@@ -558,7 +560,7 @@ test "a correction that races a count is never taken off what the clerk found" {
     shop = trading_shop()
     statuses = simulate(only: [], () => tasks.map_index(2, i => {
       if i == 0 { return report(shop.clerk, "tea", (20, 0), (15, 0)).status() }
-      upload(shop.feed, march(-1, 10), [("tea", 5)]).status()
+      upload(shop.feed, march(-1, 10), [line_of("tea", 5)]).status()
     }))
 
     expect (statuses == [201, 204] and stock_of(shop, "tea") == (15, 0))
@@ -571,10 +573,10 @@ test "a product that stays silent after a check comes back on the list" {
     shop = trading_shop()
     expect report(shop.clerk, "tea", (20, 0), (0, 20)).status() == 201
     wait(3h)
-    sell(shop, 1, 9, 11, [])
+    sell(shop, march(1, 9), [], hours: 2)
     expect not suspects(shop).has("tea")
 
-    sell(shop, 1, 11, 12, [])
+    sell(shop, march(1, 11), [])
     expect suspects(shop).has("tea")
   })
 }
@@ -582,12 +584,12 @@ test "a product that stays silent after a check comes back on the list" {
 test "a new product's pace is the same whether a delivery or a count brought it in" {
   with_server(() => {
     shop = shop_with_products()
-    sell(shop, 0, 8, 10, [], customers: 9000)  // The store had neither product yet.
+    sell(shop, march(0, 8), [], hours: 2, customers: 9000)  // The store had neither product yet.
     _ = deliver(shop, "D1", "peach", 20, "shelf")
     expect report(shop.clerk, "tea", (0, 0), (20, 0)).status() == 201
     move_clock(7h)
-    sell(shop, 1, 10, 13, [("tea", 3), ("peach", 2)])
-    sell(shop, 1, 13, 16, [])
+    sell(shop, march(1, 10), [line_of("tea", 3), line_of("peach", 2)], hours: 3)
+    sell(shop, march(1, 13), [], hours: 3)
     expect suspects(shop) == ["tea", "peach"]
     expect expected_units(shop, "tea") == "9"
   })
@@ -602,12 +604,6 @@ fn all_day_shop() -> Shop {
   shop = shop_with_products()
   expect set_hours(shop.manager, march(-200, 0), daily(0, 24)).status() == 204
   shop
-}
-
-fn sell_jam(shop: Shop, first: Int, last: Int, units: Int) {
-  for n in first..=last {
-    expect upload(shop.feed, hour_number(n), [("apricot", units)]).status() == 204
-  }
 }
 
 // What the checklist says of the apricot jam, in a shop that sells nothing else.
@@ -629,12 +625,12 @@ test "late uploads don't blame a product that had sold out, nor hide its next si
       _ = deliver(shop, "D2", "apricot", 12, "shelf", hour_number(23))
     }
 
-    sell_jam(shop, 0, 2, units: 2)
-    sell_jam(shop, 3, 22, units: 0)
+    sell(shop, hour_number(0), [line_of("apricot", 2)], hours: 3)
+    sell(shop, hour_number(3), [line_of("apricot", 0)], hours: 20)
     expect verdict(shop) == "not listed" and lost(shop, "suspected") == "0 for 0"
 
-    sell_jam(shop, 23, 25, units: 2)
-    sell_jam(shop, 26, 28, units: 0)
+    sell(shop, hour_number(23), [line_of("apricot", 2)], hours: 3)
+    sell(shop, hour_number(26), [line_of("apricot", 0)], hours: 3)
     expect verdict(shop) == "6 in 3 hours"
   })
 }
@@ -648,15 +644,15 @@ test "a corrected upload changes whether a delivery found the record empty" {
       _ = deliver(shop, "D2", "apricot", 12, "shelf", hour_number(23))
     }
 
-    sell_jam(shop, 0, 2, units: 2)
-    sell_jam(shop, 3, 22, units: 0)
+    sell(shop, hour_number(0), [line_of("apricot", 2)], hours: 3)
+    sell(shop, hour_number(3), [line_of("apricot", 0)], hours: 20)
     if not is_entered_first {
       _ = deliver(shop, "D2", "apricot", 12, "shelf", hour_number(23))
     }
 
-    sell_jam(shop, 2, 2, units: 1)
+    sell(shop, hour_number(2), [line_of("apricot", 1)])
     expect verdict(shop) == "33.33 in 20 hours"
-    sell_jam(shop, 2, 2, units: 2)
+    sell(shop, hour_number(2), [line_of("apricot", 2)])
     expect verdict(shop) == "not listed"
   })
 }
@@ -666,7 +662,7 @@ test "a late delivery is judged by the record at its own time" {
     shop = all_day_shop()
     _ = deliver(shop, "D1", "apricot", 6, "shelf", hour_number(0))
     for n in 0..=11 {
-      sell_jam(shop, n, n, units: if n is 0 | 4 | 5 { 2 } else { 0 })
+      sell(shop, hour_number(n), [line_of("apricot", if n is 0 | 4 | 5 { 2 } else { 0 })])
     }
 
     _ = deliver(shop, "D2", "apricot", 12, "shelf", hour_number(4))
@@ -679,8 +675,8 @@ test "entries of the same moment are each judged by the record before them all" 
   with_server(() => {
     shop = all_day_shop()
     _ = deliver(shop, "D1", "apricot", 7, "shelf", hour_number(0))
-    sell_jam(shop, 0, 2, units: 2)
-    sell_jam(shop, 3, 7, units: 0)
+    sell(shop, hour_number(0), [line_of("apricot", 2)], hours: 3)
+    sell(shop, hour_number(3), [line_of("apricot", 0)], hours: 5)
     if is_delivery_first {
       _ = deliver(shop, "D2", "apricot", 6, "shelf", hour_number(5))
     }
@@ -706,7 +702,7 @@ test "a delivery that was saved with the wrong sighting is judged by its date to
     shop = all_day_shop()
     _ = deliver(shop, "D1", "apricot", 6, "shelf", hour_number(0))
     for n in 0..=11 {
-      sell_jam(shop, n, n, units: if n is 0 | 4 | 5 { 2 } else { 0 })
+      sell(shop, hour_number(n), [line_of("apricot", if n is 0 | 4 | 5 { 2 } else { 0 })])
     }
 
     edit_rows("""
@@ -732,7 +728,7 @@ fn counted_shop() -> Shop {
 fn set_clock(to: Moment) { move_clock(to - Clock.now()) }
 
 fn stock_after_selling(shop: Shop, hour: Int, units: Int) -> (Int, Int) {
-  sell(shop, 1, hour, hour + 1, [("apricot", units)])
+  sell(shop, march(1, hour), [line_of("apricot", units)])
   stock_of(shop, "apricot")
 }
 
@@ -751,7 +747,7 @@ test "sales in a count's hour take what was shelved after it, whenever that's en
     set_clock(march(1, 10) + 50m)
     if not is_move_late { _ = move(shop.clerk, "apricot", 4, "shelf") }
     set_clock(march(1, 12))
-    sell(shop, 1, 10, 11, [("apricot", 6)])
+    sell(shop, march(1, 10), [line_of("apricot", 6)])
     if is_move_late {
       expect move(shop.clerk, "apricot", 4, "shelf", march(1, 10) + 50m).body
         == `{"shelf":0,"back":2}`
@@ -771,7 +767,7 @@ test "a count's hour goes by the store's clock, and by the last count in it" {
     expect report(shop.clerk, "tea", (15, 0), (2, 0)).status() == 201
     set_clock(march(1, 10))
     _ = deliver(shop, "D2", "tea", 10, "shelf", march(1, 9) + 30m)
-    expect upload(shop.feed, march(1, 8) + 30m, [("tea", 7)]).status() == 204
+    expect upload(shop.feed, march(1, 8) + 30m, [line_of("tea", 7)]).status() == 204
     expect stock_of(shop, "tea") == (10, 0)
 
     // Each line of a late delivery raises the limit, until all that was sold is off.
@@ -786,9 +782,9 @@ test "all the sales of a count's hour are in the pace, and end a silence" {
   with_server(() => {
     shop = counted_shop()
     set_clock(march(1, 13))
-    sell(shop, 1, 8, 10, [("apricot", 3)])
+    sell(shop, march(1, 8), [line_of("apricot", 3)], hours: 2)
     expect stock_after_selling(shop, 10, units: 6) == (0, 6)
-    sell(shop, 1, 11, 13, [])
+    sell(shop, march(1, 11), [], hours: 2)
     expect verdict(shop) == "8 in 2 hours"
   })
 }
@@ -796,7 +792,7 @@ test "all the sales of a count's hour are in the pace, and end a silence" {
 fn overdrawn_shop() -> Shop {
   shop = counted_shop()
   set_clock(march(1, 11))
-  sell(shop, 1, 10, 11, [("apricot", 6)])
+  sell(shop, march(1, 10), [line_of("apricot", 6)])
   edit_rows("""
     with overdrawn as (update stock set shelf = -6 returning *)
     insert into movement (store_id, product_id, kind, at, shelf, back)
@@ -1058,8 +1054,8 @@ fn Diary.compare(self, shop: Shop) {
 }
 
 fn Diary.upload(edit self, shop: Shop, hour: Moment, tea: Int, peach: Int) {
-  sold: List<(Str, Int)> = [("tea", tea), ("peach", peach)]
-  expect upload(shop.feed, hour, sold.filter(line => line.1 > 0)).status() == 204
+  lines = [line_of("tea", tea), line_of("peach", peach)].filter(line => line.units > 0)
+  expect upload(shop.feed, hour, lines).status() == 204
   for (good, units) in [(Good.tea, tea), (Good.peach, peach)] {
     @sold[(good, hour)] = units
     @baskets[(good, hour)] = none
@@ -1078,7 +1074,7 @@ fn Diary.send_baskets(edit self, shop: Shop, hour: Moment, good: Good, few: Int?
   })
 
   before = Good.all.map(each => movement_count(shop, each.name))
-  expect upload_lines(shop.feed, hour, lines).status() == 204
+  expect upload(shop.feed, hour, lines).status() == 204
   expect Good.all.map(each => movement_count(shop, each.name)) == before
 }
 
@@ -1359,10 +1355,10 @@ test "the pace has the first hour of its four weeks and not the one before, howe
   with_server(() => {
     shop = shop_with_products()
     _ = deliver(shop, "D1", "tea", 1000, "shelf", march(-200, 8))
-    sell(shop, last_day - 28, 10, 11, [("tea", 500)])
-    sell(shop, last_day - 28, 11, 12, [("tea", 7)])
-    sell(shop, last_day, 9, 11, [("tea", 1)])
-    sell(shop, 1, 8, 9, [], customers: 300)
+    sell(shop, march(last_day - 28, 10), [line_of("tea", 500)])
+    sell(shop, march(last_day - 28, 11), [line_of("tea", 7)])
+    sell(shop, march(last_day, 9), [line_of("tea", 1)], hours: 2)
+    sell(shop, march(1, 8), [], customers: 300)
     expect expected_units(shop, "tea") == "9"
 
     // A check reads the history for itself.
@@ -1374,10 +1370,10 @@ test "the pace has the first hour of its four weeks and not the one before, howe
 test "a shelf that was empty at the very start of the four weeks doesn't slow the pace" {
   with_server(() => {
     shop = shop_with_products()
-    sell(shop, -28, 11, 12, [], customers: 9000)
+    sell(shop, march(-28, 11), [], customers: 9000)
     _ = deliver(shop, "D1", "tea", 20, "shelf", march(-28, 11) + 1m)
-    sell(shop, 0, 8, 11, [("tea", 3)])
-    sell(shop, 1, 8, 9, [], customers: 300)
+    sell(shop, march(0, 8), [line_of("tea", 3)], hours: 3)
+    sell(shop, march(1, 8), [], customers: 300)
     expect expected_units(shop, "tea") == "9"
   })
 }
@@ -1386,10 +1382,10 @@ test "a similar flavor's pace is from the four weeks before the silence, even if
   with_server(() => {
     shop = shop_with_products()
     for sku in ["apricot", "peach"] { _ = deliver(shop, sku, sku, 1000, "shelf", march(-200, 8)) }
-    sell(shop, -68, 10, 11, [("peach", 500)])
-    sell(shop, -68, 11, 12, [("apricot", 2), ("peach", 4)])
-    sell(shop, -40, 9, 11, [("apricot", 2), ("peach", 1)])
-    sell(shop, 0, 8, 11, [("peach", 10)])
+    sell(shop, march(-68, 10), [line_of("peach", 500)])
+    sell(shop, march(-68, 11), [line_of("apricot", 2), line_of("peach", 4)])
+    sell(shop, march(-40, 9), [line_of("apricot", 2), line_of("peach", 1)], hours: 2)
+    sell(shop, march(0, 8), [line_of("peach", 10)], hours: 3)
     advice = shop.clerk.get("/checklist").text_at("items.0.hints.0.advice")
     expect advice.starts_with("Peach jam has sold 24 more than usual.")
   })
@@ -1459,7 +1455,7 @@ test "the checklist agrees with a plain model, over more than four weeks" (
       move_clock(31m)
       if hour.coverage is :closed { _ = add_closure(shop.manager, begins + 59m, begins + 1h) }
       if hour.coverage is not :missing {
-        expect upload_lines(shop.feed, begins, [hour.line()], customers_in(at)).status() == 204
+        expect upload(shop.feed, begins, [hour.line()], customers_in(at)).status() == 204
       }
     }
 
@@ -1487,7 +1483,7 @@ fn hints_for(shop: Shop, sku: Str) -> List<Text> {
 test "a clerk is pointed to a case in the back, and to a delivery that hasn't sold" {
   with_server(() => {
     shop = trading_shop()
-    sell(shop, -1, 11, 14, [("peach", 1), ("tea", 3)])
+    sell(shop, march(-1, 11), [line_of("peach", 1), line_of("tea", 3)], hours: 3)
     expect hints_for(shop, "apricot") == ["missing"]
 
     _ = deliver(shop, "D2", "apricot", 6, "back", march(-1, 9))
@@ -1501,7 +1497,7 @@ test "a clerk is pointed to a case in the back, and to a delivery that hasn't so
 test "a delivery isn't doubted before it has had a chance to sell" {
   with_server(() => {
     shop = trading_shop()
-    sell(shop, -1, 11, 14, [])
+    sell(shop, march(-1, 11), [], hours: 3)
     _ = deliver(shop, "D2", "tea", 6, "shelf")
     expect hints_for(shop, "tea") == ["missing"]
   })
@@ -1513,10 +1509,10 @@ test "a delivery is doubted exactly when a whole open, uploaded hour with custom
   arrival = march(0, 10) + each(-1m, 0m, 1m)
   with_server(() => {
     shop = trading_shop()
-    sell(shop, -1, 11, 14, [])
+    sell(shop, march(-1, 11), [], hours: 3)
     _ = deliver(shop, "D2", "tea", 6, "shelf", arrival)
     if coverage is :closed { _ = add_closure(shop.manager, march(0, 10), march(0, 11)) }
-    if coverage is not :missing { sell(shop, 0, 10, 11, [], customers) }
+    if coverage is not :missing { sell(shop, march(0, 10), [], customers: customers) }
 
     could_have_sold = coverage is :open and customers > 0 and arrival <= march(0, 10)
     expect hints_for(shop, "tea").has("delivery_unsold") == could_have_sold
@@ -1526,11 +1522,11 @@ test "a delivery is doubted exactly when a whole open, uploaded hour with custom
 test "a similar flavor is named if it sells well above its pace, and an unrelated product isn't" {
   with_server(() => {
     shop = trading_shop()
-    sell(shop, -1, 11, 14, [("peach", 2), ("tea", 20)])
+    sell(shop, march(-1, 11), [line_of("peach", 2), line_of("tea", 20)], hours: 3)
     expect hints_for(shop, "apricot") == ["missing"]
 
-    sell(shop, -1, 11, 14, [("peach", 5), ("tea", 20)])
-    sell(shop, -1, 20, 21, [("peach", 2)])  // It's closed, so the pace doesn't apply.
+    sell(shop, march(-1, 11), [line_of("peach", 5), line_of("tea", 20)], hours: 3)
+    sell(shop, march(-1, 20), [line_of("peach", 2)])  // It's closed, so the pace doesn't apply.
     list = shop.clerk.get("/checklist")
     expect list.text_at("items.0.hints.0.similar_sku") == "peach"
     expect list.text_at("items.0.hints.0.advice")
@@ -1541,8 +1537,8 @@ test "a similar flavor is named if it sells well above its pace, and an unrelate
 test "a similar flavor is named if it has sold more than the record had" {
   with_server(() => {
     shop = trading_shop()
-    sell(shop, -1, 11, 14, [("peach", 1), ("tea", 3)])
-    sell(shop, -2, 8, 9, [("peach", 19)])
+    sell(shop, march(-1, 11), [line_of("peach", 1), line_of("tea", 3)], hours: 3)
+    sell(shop, march(-2, 8), [line_of("peach", 19)])
     advice = shop.clerk.get("/checklist").text_at("items.0.hints.0.advice")
     expect advice.starts_with("Peach jam has sold 2 more than the record had.")
   })
@@ -1558,7 +1554,7 @@ fn lost(shop: Shop, kind: Str, query: Str = "") -> Text {
 test "a suspected loss is confirmed by an empty shelf, and dropped by a stocked one" {
   with_server(() => {
     shop = trading_shop()
-    sell(shop, -1, 11, 14, [("peach", 1)])
+    sell(shop, march(-1, 11), [line_of("peach", 1)], hours: 3)
     expect lost(shop, "suspected") == "15 for 39" and lost(shop, "confirmed") == "0 for 0"
     expect shop.manager.get("/lost-sales").text_at("suspected.products.0.sku") == "apricot"
 
@@ -1569,7 +1565,7 @@ test "a suspected loss is confirmed by an empty shelf, and dropped by a stocked 
 
     // A second check adds only the time since the first, and at the price as it then is.
     wait(2h)
-    sell(shop, 1, 10, 11, [("peach", 1), ("tea", 3)])
+    sell(shop, march(1, 10), [line_of("peach", 1), line_of("tea", 3)])
     expect shop.manager.post("/products", jams.replace("3.50", "5")).status() == 204
     _ = report(shop.clerk, "apricot", (0, 6), (0, 6))
     expect lost(shop, "confirmed") == "8 for 31"
@@ -1580,15 +1576,15 @@ test "a suspected loss is confirmed by an empty shelf, and dropped by a stocked 
 test "a confirmed loss follows the uploads and closures that are entered after the check" {
   with_server(() => {
     shop = trading_shop()
-    sell(shop, -1, 11, 14, [])
+    sell(shop, march(-1, 11), [], hours: 3)
     _ = report(shop.clerk, "apricot", (6, 0), (0, 0))
-    sell(shop, 0, 10, 12, [])
+    sell(shop, march(0, 10), [], hours: 2)
     expect lost(shop, "confirmed") == "10 for 35"
 
     _ = add_closure(shop.manager, march(0, 11), march(0, 12))
     expect lost(shop, "confirmed") == "8 for 28"
 
-    sell(shop, -1, 14, 15, [("apricot", 1)])
+    sell(shop, march(-1, 14), [line_of("apricot", 1)])
     expect lost(shop, "confirmed") == "2 for 7"
   })
 }
@@ -1596,7 +1592,7 @@ test "a confirmed loss follows the uploads and closures that are entered after t
 test "a report has the checks of its own days" {
   with_server(() => {
     shop = trading_shop()
-    sell(shop, -1, 11, 14, [])
+    sell(shop, march(-1, 11), [], hours: 3)
     _ = report(shop.clerk, "apricot", (6, 0), (0, 0))
     expect lost(shop, "confirmed", "?from=2027-03-01&to=2027-03-01") == "6 for 21"
     expect lost(shop, "confirmed", "?to=2027-02-28") == "0 for 0"
@@ -1622,14 +1618,6 @@ fn basket_shop(skus: [Str], family: Str? = none) -> Shop {
   shop
 }
 
-fn line_of(sku: Str, units: Int, baskets: Int? = none) -> Sold { Sold { sku, units, baskets } }
-
-fn sell_lines(shop: Shop, first: Int, last: Int, lines: List<Sold>) {
-  for n in first..=last {
-    expect upload_lines(shop.feed, hour_number(n), lines).status() == 204
-  }
-}
-
 fn movement_count(shop: Shop, sku: Str) -> Int {
   shop.clerk.get("/products/{sku}/movements").int_at("items.size")
 }
@@ -1639,7 +1627,7 @@ test "an upload is refused whole if a line's baskets can't be right" {
     shop = basket_shop(["tea", "yogurt"])
     for (units, baskets, customers) in [(6, 7, 100), (6, 0, 100), (6, 6, 5), (6, 1, 0)] {
       lines: List<Sold> = [line_of("tea", 1), line_of("yogurt", units, baskets)]
-      refused = upload_lines(shop.feed, hour_number(0), lines, customers)
+      refused = upload(shop.feed, hour_number(0), lines, customers)
       expect refused.status() == 400 and refused.text_at("field") == "lines[1].baskets"
     }
 
@@ -1665,7 +1653,7 @@ test "new baskets don't mend a count's hour that an older build took off in full
   with_server(() => {
     shop = overdrawn_shop()
     before = movement_count(shop, "apricot")
-    expect upload_lines(shop.feed, march(1, 10), [line_of("apricot", 6, 2)]).status() == 204
+    expect upload(shop.feed, march(1, 10), [line_of("apricot", 6, 2)]).status() == 204
     expect stock_of(shop, "apricot") == (-6, 6) and movement_count(shop, "apricot") == before
   })
 }
@@ -1674,13 +1662,13 @@ test "three baskets in one hour are a pace, by which a check confirms a loss" {
   (baskets, confirmed) = each((2, "0 for 0"), (3, "12 for 12"))
   with_server(() => {
     shop = basket_shop(["buns"])
-    sell_lines(shop, 0, 0, [line_of("buns", 12, baskets)])
-    sell_lines(shop, 1, 1, [])
+    sell(shop, hour_number(0), [line_of("buns", 12, baskets)])
+    sell(shop, hour_number(1), [])
     expect report(shop.clerk, "buns", (188, 0), (0, 0)).status() == 201
     expect lost(shop, "confirmed") == confirmed
 
     // The saved check keeps its figures.
-    sell_lines(shop, 0, 0, [line_of("buns", 12, 5 - baskets)])
+    sell(shop, hour_number(0), [line_of("buns", 12, 5 - baskets)])
     expect lost(shop, "confirmed") == confirmed
   })
 }
@@ -1699,8 +1687,8 @@ fn listing(shop: Shop) -> Text {
 // One customer took six yogurts in each of hours 0 to 2, and hours 3 to 6 were silent.
 fn yogurt_shop() -> Shop {
   shop = basket_shop(["yogurt"])
-  sell_lines(shop, 0, 2, [line_of("yogurt", 6, 1)])
-  sell_lines(shop, 3, 6, [])
+  sell(shop, hour_number(0), [line_of("yogurt", 6, 1)], hours: 3)
+  sell(shop, hour_number(3), [], hours: 4)
   shop
 }
 
@@ -1714,7 +1702,7 @@ test "a product that goes six at a time is suspected once five baskets were expe
   with_server(() => {
     shop = yogurt_shop()
     expect listing(shop) == "" and lost(shop, "suspected") == "0 for 0"
-    sell_lines(shop, 7, 7, [])
+    sell(shop, hour_number(7), [])
     expect_five_missed_baskets(shop)
   })
 }
@@ -1722,13 +1710,13 @@ test "a product that goes six at a time is suspected once five baskets were expe
 test "the list goes by expected baskets, then by expected units, and then by SKU" {
   with_server(() => {
     shop = basket_shop(["yogurt", "jam", "beer", "tea"])
-    sell_lines(shop, 0, 2, [
-      line_of("beer", 12, 1),
-      line_of("yogurt", 12, 1),
-      line_of("jam", 2),
-      line_of("tea", 4, 2),
-    ])
-    sell_lines(shop, 3, 7, [])
+    sell(
+      shop,
+      hour_number(0),
+      [line_of("beer", 12, 1), line_of("yogurt", 12, 1), line_of("jam", 2), line_of("tea", 4, 2)],
+      hours: 3,
+    )
+    sell(shop, hour_number(3), [], hours: 5)
     expect listing(shop) == "tea (10, 20), jam (10, 10), beer (5, 60), yogurt (5, 60)"
   })
 }
@@ -1739,16 +1727,16 @@ test "rounding for display neither makes a suspect nor ties two" {
     shop = basket_shop(["jam"])
     expect shop.manager.post("/products", jams).status() == 204
     expect deliver(shop, "tea", "tea", 200, "shelf", hour_number(1)).status() == 201
-    expect upload_lines(shop.feed, hour_number(0), [], customers: 1).status() == 204
+    expect upload(shop.feed, hour_number(0), [], customers: 1).status() == 204
     bought: List<Sold> = [line_of("jam", 150, 5), line_of("tea", 5, 5)]
-    expect upload_lines(shop.feed, hour_number(1), bought, customers: 10_000).status() == 204
+    expect upload(shop.feed, hour_number(1), bought, customers: 10_000).status() == 204
 
     for (customers, expected) in [
       (9_999, ""),
       (10_000, "tea (5, 5)"),
       (10_001, "tea (5, 5), jam (5, 150)"),
     ] {
-      expect upload_lines(shop.feed, hour_number(2), [], customers).status() == 204
+      expect upload(shop.feed, hour_number(2), [], customers).status() == 204
       expect listing(shop) == expected
     }
   })
@@ -1757,14 +1745,14 @@ test "rounding for display neither makes a suspect nor ties two" {
 test "lines without baskets are converted, and correcting baskets moves no stock" {
   with_server(() => {
     shop = basket_shop(["yogurt"])
-    sell_lines(shop, 0, 2, [line_of("yogurt", 7)])
-    sell_lines(shop, 3, 3, [line_of("yogurt", 12, 3)])
-    sell_lines(shop, 4, 7, [])
+    sell(shop, hour_number(0), [line_of("yogurt", 7)], hours: 3)
+    sell(shop, hour_number(3), [line_of("yogurt", 12, 3)])
+    sell(shop, hour_number(4), [], hours: 4)
     expect listing(shop) == "yogurt (9, 33)" and movement_count(shop, "yogurt") == 5
 
-    sell_lines(shop, 3, 3, [line_of("yogurt", 12, 2)])
+    sell(shop, hour_number(3), [line_of("yogurt", 12, 2)])
     expect listing(shop) == "yogurt (23, 33)"
-    sell_lines(shop, 3, 3, [line_of("yogurt", 12)])
+    sell(shop, hour_number(3), [line_of("yogurt", 12)])
     expect listing(shop) == "yogurt (33, 33)"
     expect stock_of(shop, "yogurt") == (167, 0) and movement_count(shop, "yogurt") == 5
   })
@@ -1773,14 +1761,14 @@ test "lines without baskets are converted, and correcting baskets moves no stock
 test "two hours are a pace only if their lines give three baskets" {
   with_server(() => {
     shop = basket_shop(["buns"])
-    sell_lines(shop, 0, 1, [line_of("buns", 50, 40)])
-    sell_lines(shop, 2, 2, [])
+    sell(shop, hour_number(0), [line_of("buns", 50, 40)], hours: 2)
+    sell(shop, hour_number(2), [])
     expect listing(shop) == "buns (40, 50)"
 
-    sell_lines(shop, 0, 1, [line_of("buns", 50, 1)])
-    sell_lines(shop, 3, 9, [])
+    sell(shop, hour_number(0), [line_of("buns", 50, 1)], hours: 2)
+    sell(shop, hour_number(3), [], hours: 7)
     expect listing(shop) == ""
-    sell_lines(shop, 0, 1, [line_of("buns", 50)])
+    sell(shop, hour_number(0), [line_of("buns", 50)], hours: 2)
     expect listing(shop) == ""
   })
 }
@@ -1799,13 +1787,13 @@ test "refused baskets neither replace an hour nor add one, and 0 in 0 is silence
     shop = yogurt_shop()
     for (units, baskets) in [(6, 7), (6, 0), (0, 1), (150, 101), (6, -1)] {
       for n in [2, 7] {
-        refused = upload_lines(shop.feed, hour_number(n), [line_of("yogurt", units, baskets)])
+        refused = upload(shop.feed, hour_number(n), [line_of("yogurt", units, baskets)])
         expect refused.status() == 400 and refused.text_at("field") == "lines[0].baskets"
         expect stock_of(shop, "yogurt") == (182, 0) and listing(shop) == ""
       }
     }
 
-    sell_lines(shop, 7, 7, [line_of("yogurt", 0, 0)])
+    sell(shop, hour_number(7), [line_of("yogurt", 0, 0)])
     expect_five_missed_baskets(shop)
   })
 }
@@ -1813,13 +1801,13 @@ test "refused baskets neither replace an hour nor add one, and 0 in 0 is silence
 test "new baskets change the list even for an hour that a count had seen" {
   with_server(() => {
     shop = basket_shop(["yogurt"])
-    sell_lines(shop, 0, 2, [line_of("yogurt", 6)])
+    sell(shop, hour_number(0), [line_of("yogurt", 6)], hours: 3)
     expect report(shop.clerk, "yogurt", (182, 0), (180, 0)).status() == 201
     move_clock(2h)
-    sell_lines(shop, 41, 41, [])
+    sell(shop, hour_number(41), [])
     expect listing(shop) == "yogurt (6, 6)"
 
-    sell_lines(shop, 0, 0, [line_of("yogurt", 6, 5)])
+    sell(shop, hour_number(0), [line_of("yogurt", 6, 5)])
     expect listing(shop) == "yogurt (5, 6)"
     expect stock_of(shop, "yogurt") == (180, 0) and movement_count(shop, "yogurt") == 5
   })
@@ -1828,19 +1816,19 @@ test "new baskets change the list even for an hour that a count had seen" {
 // The apricot has been silent in hours 3 to 5. The plum sold `usual` in each of hours 0 to 2.
 fn jam_shop(usual: Sold) -> Shop {
   shop = basket_shop(["apricot", "plum"], family: "jam")
-  sell_lines(shop, 0, 2, [line_of("apricot", 2, 2), usual])
-  sell_lines(shop, 3, 5, [])
+  sell(shop, hour_number(0), [line_of("apricot", 2, 2), usual], hours: 3)
+  sell(shop, hour_number(3), [], hours: 3)
   shop
 }
 
 test "one customer who clears a similar flavor's shelf doesn't get it named" {
   with_server(() => {
     shop = jam_shop(line_of("plum", 1, 1))
-    sell_lines(shop, 3, 4, [line_of("plum", 1, 1)])
-    sell_lines(shop, 5, 5, [line_of("plum", 24, 1)])
+    sell(shop, hour_number(3), [line_of("plum", 1, 1)], hours: 2)
+    sell(shop, hour_number(5), [line_of("plum", 24, 1)])
     expect listing(shop) == "apricot (6, 6)" and hints_for(shop, "apricot") == ["missing"]
 
-    sell_lines(shop, 5, 5, [line_of("plum", 24, 20)])
+    sell(shop, hour_number(5), [line_of("plum", 24, 20)])
     expect hints_for(shop, "apricot") == ["similar_overselling"]
     list = shop.clerk.get("/checklist")
     expect list.text_at("items.0.hints.0.similar_sku") == "plum"
@@ -1852,11 +1840,11 @@ test "a similar flavor's silence is converted at its pace's basket size, and rou
   with_server(() => {
     // Three baskets are expected, so it takes eleven. Six units make one.
     shop = jam_shop(line_of("plum", 6, 1))
-    sell_lines(shop, 3, 3, [line_of("plum", 3, 3)])
-    sell_lines(shop, 4, 5, [line_of("plum", 21)])
+    sell(shop, hour_number(3), [line_of("plum", 3, 3)])
+    sell(shop, hour_number(4), [line_of("plum", 21)], hours: 2)
     expect hints_for(shop, "apricot") == ["missing"]
 
-    sell_lines(shop, 5, 5, [line_of("plum", 22)])
+    sell(shop, hour_number(5), [line_of("plum", 22)])
     expect hints_for(shop, "apricot") == ["similar_overselling"]
   })
 }
@@ -1864,7 +1852,7 @@ test "a similar flavor's silence is converted at its pace's basket size, and rou
 test "more baskets don't name a similar flavor without more units" {
   with_server(() => {
     shop = jam_shop(line_of("plum", 6, 1))
-    sell_lines(shop, 3, 5, [line_of("plum", 7, 7)])
+    sell(shop, hour_number(3), [line_of("plum", 7, 7)], hours: 3)
     expect hints_for(shop, "apricot") == ["missing"]
   })
 }
@@ -1872,7 +1860,7 @@ test "more baskets don't name a similar flavor without more units" {
 test "one basket still names a similar flavor whose record it takes below zero" {
   with_server(() => {
     shop = jam_shop(line_of("plum", 1, 1))
-    sell_lines(shop, 5, 5, [line_of("plum", 199, 1)])
+    sell(shop, hour_number(5), [line_of("plum", 199, 1)])
     advice = shop.clerk.get("/checklist").text_at("items.0.hints.0.advice")
     expect advice.starts_with("plum has sold 2 more than the record had.")
   })
@@ -1906,7 +1894,7 @@ fn stocked_jam_shop(shelf: Int, back: Int, first: Int = 0) -> Shop {
 // The jam is listed with 6 expected units and a record of (6, 6).
 fn silent_jam_shop() -> Shop {
   shop = selling_jam_shop(12, 6)
-  sell_lines(shop, 3, 5, [])
+  sell(shop, hour_number(3), [], hours: 3)
   expect listing(shop) == "jam (6, 6)" and stock_of(shop, "jam") == (6, 6)
   shop
 }
@@ -1973,7 +1961,7 @@ test "a shelf whose record is below zero calls for a look at the back room's goo
   back = each(12, 0)
   with_server(() => {
     shop = stocked_jam_shop(6, back)
-    sell_lines(shop, 0, 1, [line_of("jam", 5)])
+    sell(shop, hour_number(0), [line_of("jam", 5)], hours: 2)
     reply = report_shelf(shop.clerk, "jam", (-4, back), 8)
     if back == 0 {
       expect reply.status() == 201
@@ -2011,10 +1999,10 @@ test "a check of the shelf alone limits its own hour's sales, and starts the sil
     shop = silent_jam_shop()
     expect report_shelf(shop.clerk, "jam", (6, 6), 4).status() == 201
     set_clock(march(1, 16))
-    sell_lines(shop, 41, 46, [])
+    sell(shop, hour_number(41), [], hours: 6)
     expect listing(shop) == "jam (6, 6)"  // The pace is now 6 in 6 hours.
 
-    sell_lines(shop, 39, 40, [line_of("jam", 5)])
+    sell(shop, hour_number(39), [line_of("jam", 5)], hours: 2)
     expect stock_of(shop, "jam") == (0, 6)
   })
 }
@@ -2101,7 +2089,7 @@ test "each check of the shelf alone has its own limit, which late deliveries and
     expect report_shelf(shop.clerk, "jam", (2, 7), 9).status() == 201
     for hour in [5, 41] {
       expect deliver(shop, "D{hour}", "jam", 50, "shelf", hour_number(hour)).status() == 201
-      sell_lines(shop, hour, hour, [line_of("jam", 4)])
+      sell(shop, hour_number(hour), [line_of("jam", 4)])
     }
 
     expect move_late(shop, 6, "back") == "not_enough" and move_late(shop, 5, "back") == "(9, 12)"
@@ -2174,12 +2162,12 @@ test "a check that was saved before there was a choice counted the back room" {
 // The jam sells 2 in each of its first three hours.
 fn selling_jam_shop(shelf: Int, back: Int, first: Int = 0) -> Shop {
   shop = stocked_jam_shop(shelf, back, first)
-  sell_lines(shop, first, first + 2, [line_of("jam", 2)])
+  sell(shop, hour_number(first), [line_of("jam", 2)], hours: 3)
   shop
 }
 
 fn confirmed_after_selling(shop: Shop, hour: Int, units: Int) -> Text {
-  sell_lines(shop, hour, hour, [line_of("jam", units)])
+  sell(shop, hour_number(hour), [line_of("jam", units)])
   lost(shop, "confirmed")
 }
 
@@ -2196,7 +2184,7 @@ test "a check confirms no loss while late uploads show that its whole record had
     shop = selling_jam_shop(12, 0)
     expect pair_at(report(shop.clerk, "jam", (6, 0), (0, 0)), "difference") == (-6, 0)
     before = books(shop)
-    sell_lines(shop, 4, 39, [])
+    sell(shop, hour_number(4), [], hours: 36)
     for (units, confirmed) in [(6, "0 for 0"), (5, "72 for 72"), (6, "0 for 0"), (7, "0 for 0")] {
       expect confirmed_after_selling(shop, 3, units) == confirmed
       expect stock_of(shop, "jam") == (0, 0) and books(shop) == before
@@ -2212,7 +2200,7 @@ test "a shelf that sold out still lost sales if the record had more in the back"
   with_server(() => {
     shop = selling_jam_shop(12, 6)
     expect report(shop.clerk, "jam", (6, 6), (0, 6)).status() == 201
-    sell_lines(shop, 4, 39, [])
+    sell(shop, hour_number(4), [], hours: 36)
     expect confirmed_after_selling(shop, 3, units: 6) == "72 for 72"
   })
 }
@@ -2220,7 +2208,7 @@ test "a shelf that sold out still lost sales if the record had more in the back"
 // The record has 2 on the shelf. After six silent hours, a check in hour 40 finds none there.
 fn emptied_shop(back: Int) -> Shop {
   shop = selling_jam_shop(8, back, first: 31)
-  sell_lines(shop, 34, 39, [])
+  sell(shop, hour_number(34), [], hours: 6)
   expect report(shop.clerk, "jam", (2, back), (0, back)).status() == 201
   expect lost(shop, "confirmed") == "12 for 12"
   shop
@@ -2257,15 +2245,15 @@ test "a check's own hour goes by the store's clock" {
     shop = shop_with_products(time_zone: "Asia/Kolkata")
     _ = deliver(shop, "D1", "tea", 8, "shelf", march(1, 4))
     for hour in 4..8 {
-      _ = upload(shop.feed, march(1, hour) + 30m, [("tea", if hour < 7 { 2 } else { 0 })])
+      _ = upload(shop.feed, march(1, hour) + 30m, [line_of("tea", if hour < 7 { 2 } else { 0 })])
     }
 
     expect report(shop.clerk, "tea", (2, 0), (0, 0)).status() == 201
     set_clock(march(1, 11))
     _ = deliver(shop, "D2", "tea", 6, "shelf", march(1, 9) + 30m)
-    _ = upload(shop.feed, march(1, 9) + 30m, [("tea", 9)])
+    _ = upload(shop.feed, march(1, 9) + 30m, [line_of("tea", 9)])
     expect lost(shop, "confirmed") == "2 for 4"
-    _ = upload(shop.feed, march(1, 8) + 30m, [("tea", 1)])
+    _ = upload(shop.feed, march(1, 8) + 30m, [line_of("tea", 1)])
     expect lost(shop, "confirmed") == "0 for 0"
   })
 }
@@ -2280,11 +2268,11 @@ test "an upload and a check that are retried through any failure each count once
     _ = deliver(shop, "D2", "peach", 10, "shelf")
     clerk = shop.clerk.with_header("idempotency-key", "k")
     simulate(() => {
-      _ = upload(shop.feed, march(1, 8), [("tea", 3)])
+      _ = upload(shop.feed, march(1, 8), [line_of("tea", 3)])
       _ = report(clerk, "peach", (10, 0), (4, 0))
     })
 
-    expect upload(shop.feed, march(1, 8), [("tea", 3)]).status() == 204
+    expect upload(shop.feed, march(1, 8), [line_of("tea", 3)]).status() == 204
     expect report(clerk, "peach", (10, 0), (4, 0)).int_at("difference.shelf") == -6
     expect stock_of(shop, "tea") == (7, 0) and stock_of(shop, "peach") == (4, 0)
     expect shop.manager.get("/checks").int_at("items.size") == 1
@@ -2297,7 +2285,7 @@ fn set_up_store(name: Str) -> Customer {
     "/products",
     jams.replace(" jam", " jam of {name}").replace(" tea", " tea of {name}"),
   )
-  sell(shop, -1, 11, 14, [])
+  sell(shop, march(-1, 11), [], hours: 3)
   _ = move(shop.clerk, "peach", 1, "back")
   _ = report(shop.clerk, "apricot", (6, 0), (0, 0))
   _ = report(shop.clerk, "peach", (19, 1), (19, 1))
@@ -2337,12 +2325,12 @@ test "no reply to a store depends on what another has sold" {
   set_time_limit(10m)
   two_worlds.run(with_server, worlds => {
     (shop, other) = (trading_shop(), trading_shop("Low Road"))
-    sell(other, -1, 11, 14, [])
+    sell(other, march(-1, 11), [], hours: 3)
     _ = worlds.secretly_either(
       owner: shop.manager,
       outsiders: [other.manager],  // A manager may use every route that a clerk or a feed may.
-      first: () => upload(shop.feed, march(-1, 14), [("tea", 1)], customers: 5),
-      second: () => upload(shop.feed, march(-1, 15), [("peach", 900)], customers: 9000),
+      first: () => upload(shop.feed, march(-1, 14), [line_of("tea", 1)], customers: 5),
+      second: () => upload(shop.feed, march(-1, 15), [line_of("peach", 900)], customers: 9000),
     )
 
     expect move(other.manager, "peach", 1, "back").status() == 200
