@@ -115,7 +115,7 @@ test "a list that has a product twice, or a bad SKU, is refused whole" {
     shop = open_shop()
     for sku in ["apricot", "a/b", ""] {
       refused = shop.manager.post("/products", jams.replace(`"peach"`, json.quote(sku)))
-      expect refused.status() == 400 and refused.text_at("field") == "products[1].sku"
+      expect refuses(refused, "products[1].sku")
     }
 
     expect shop.clerk.get("/products").int_at("items.size") == 0
@@ -203,11 +203,12 @@ test "a move that's retried under its key happens once, even if a reply is lost"
 
 // ## Opening hours
 
-fn set_hours(client: TestClient, since: Moment, week: List<Opening>) -> Reply {
+// Here and in `add_closure`, a time is a Moment, or text that's sent as it's written.
+fn set_hours<T: json.Json>(client: TestClient, since: T, week: List<Opening>) -> Reply {
   client.put("/opening-hours", json.object().put("since", since).put("week", week).finish())
 }
 
-fn add_closure(client: TestClient, starts_at: Moment, ends_at: Moment) -> Reply {
+fn add_closure<T: json.Json>(client: TestClient, starts_at: T, ends_at: T) -> Reply {
   client.post(
     "/closures",
     json.object().put("starts_at", starts_at).put("ends_at", ends_at).finish(),
@@ -242,16 +243,6 @@ test "a manager adds a closure, and takes it back" {
   })
 }
 
-fn set_hours_from(shop: Shop, since: Str) -> Reply {
-  body = json.object().put("since", since).put("week", daily(9, 17))
-  shop.manager.put("/opening-hours", body.finish())
-}
-
-fn close_between(shop: Shop, starts_at: Str, ends_at: Str) -> Reply {
-  body = json.object().put("starts_at", starts_at).put("ends_at", ends_at)
-  shop.manager.post("/closures", body.finish())
-}
-
 fn refuses(reply: Reply, field: Str) -> Bool {
   reply.status() == 400 and reply.text_at("field") == field
 }
@@ -259,13 +250,14 @@ fn refuses(reply: Reply, field: Str) -> Bool {
 test "hours and closures can't reach past the year 9999 in UTC" {
   with_server(() => {
     (shop, start) = (open_shop(), "2027-03-01T00:00:00Z")
+    (latest, too_late) = ("9999-12-31T23:59:59Z", "9999-12-31T23:59:59-23:00")
     before = shop.clerk.get("/opening-hours").body
-    expect refuses(set_hours_from(shop, "9999-12-31T23:59:59-23:00"), "since")
-    expect refuses(close_between(shop, start, "9999-12-31T23:59:59-23:00"), "ends_at")
+    expect refuses(set_hours(shop.manager, too_late, daily(9, 17)), "since")
+    expect refuses(add_closure(shop.manager, start, too_late), "ends_at")
     expect shop.clerk.get("/opening-hours").body == before
 
-    expect set_hours_from(shop, "9999-12-31T23:59:59Z").status() == 204
-    expect close_between(shop, start, "9999-12-31T23:59:59Z").status() == 201
+    expect set_hours(shop.manager, latest, daily(9, 17)).status() == 204
+    expect add_closure(shop.manager, start, latest).status() == 201
   })
 }
 
@@ -462,9 +454,13 @@ test "a silence of over four weeks isn't forgotten" {
 
 fn levels(pair: (Int, Int)) -> Levels { Levels { shelf: pair.0, back: pair.1 } }
 
-fn report(client: TestClient, sku: Str, recorded: (Int, Int), found: (Int, Int)) -> Reply {
-  body = json.object().put("sku", sku).put("recorded", levels(recorded)).put("found", levels(found))
-  client.post("/checks", body.finish())
+data Found is json.Json { shelf: Int, back: Int? }
+
+// Both pairs are the shelf's figure and the back room's. A check of the shelf alone has
+// `none` for the back room.
+fn send_check(client: TestClient, sku: Str, recorded: (Int, Int), found: (Int, Int?)) -> Reply {
+  body = json.object().put("sku", sku).put("recorded", levels(recorded))
+  client.post("/checks", body.put("found", Found { shelf: found.0, back: found.1 }).finish())
 }
 
 test "a check corrects the stock by the difference found, and takes the product off the list" {
@@ -477,7 +473,7 @@ test "a check corrects the stock by the difference found, and takes the product 
       ("tea", (20, 0), (20, 0), "on_shelf", (0, 0)),
     ] {
       expect suspects(shop).has(sku)
-      reply = report(shop.clerk, sku, recorded, found)
+      reply = send_check(shop.clerk, sku, recorded, found)
       expect reply.text_at("outcome") == outcome
       expect reply.json_at("difference") == json.encode(levels(difference))
       expect stock_of(shop, sku) == found and not suspects(shop).has(sku)
@@ -485,8 +481,8 @@ test "a check corrects the stock by the difference found, and takes the product 
 
     expect shop.manager.get("/checks").int_at("items.1.difference.back") == 24
     expect shop.clerk.get("/checks").status() == 403
-    expect report(shop.feed, "tea", (20, 0), (0, 0)).status() == 403
-    expect report(shop.clerk, "tea", (20, 0), (-1, 0)).status() == 400
+    expect send_check(shop.feed, "tea", (20, 0), (0, 0)).status() == 403
+    expect send_check(shop.clerk, "tea", (20, 0), (-1, 0)).status() == 400
   })
 }
 
@@ -494,7 +490,7 @@ test "a count that's older than a delivery doesn't undo it" {
   with_server(() => {
     shop = trading_shop()
     _ = deliver(shop, "D2", "apricot", 6, "back")
-    expect report(shop.clerk, "apricot", (6, 0), (0, 0)).text_at("code") == "record_changed"
+    expect send_check(shop.clerk, "apricot", (6, 0), (0, 0)).text_at("code") == "record_changed"
     expect stock_of(shop, "apricot") == (6, 6)
   })
 }
@@ -502,7 +498,7 @@ test "a count that's older than a delivery doesn't undo it" {
 test "when two clerks report the same loss at once, it's taken off once" {
   with_server(() => {
     shop = trading_shop()
-    statuses = tasks.map_index(2, _ => report(shop.clerk, "tea", (20, 0), (15, 0)).status())
+    statuses = tasks.map_index(2, _ => send_check(shop.clerk, "tea", (20, 0), (15, 0)).status())
     expect statuses.sorted() == [201, 409] and stock_of(shop, "tea") == (15, 0)
   })
 }
@@ -511,7 +507,10 @@ test "a delivery that races a check is never lost" {
   with_server(() => {
     shop = trading_shop()
     statuses = tasks.map_index(2, i => {
-      if i == 0 { return report(shop.clerk, "tea", (20, 0), (15, 0)).status() }
+      if i == 0 {
+        return send_check(shop.clerk, "tea", (20, 0), (15, 0)).status()
+      }
+
       deliver(shop, "D2", "tea", 6, "back").status()
     })
 
@@ -523,7 +522,7 @@ test "a delivery that races a check is never lost" {
 test "late news of what a count already saw doesn't change the stock again" {
   with_server(() => {
     shop = trading_shop()
-    expect report(shop.clerk, "tea", (20, 0), (16, 12)).status() == 201
+    expect send_check(shop.clerk, "tea", (20, 0), (16, 12)).status() == 201
     sell(shop, march(1, 8), [line_of("tea", 4), line_of("peach", 1)])
     expect deliver(shop, "D2", "tea", 12, "back", march(1, 7)).status() == 201
     expect stock_of(shop, "tea") == (16, 12) and stock_of(shop, "peach") == (19, 0)
@@ -538,7 +537,7 @@ test "correcting an upload after a count changes the stock only if its hour ende
   with_server(() => {
     shop = trading_shop()
     sell(shop, march(1, 8), [line_of("tea", 4), line_of("peach", 4)])
-    expect report(shop.clerk, "tea", (16, 0), (11, 0)).status() == 201
+    expect send_check(shop.clerk, "tea", (16, 0), (11, 0)).status() == 201
     wait(1h)
     sell(shop, march(1, 9), [line_of("tea", 2)])
 
@@ -559,7 +558,10 @@ test "a correction that races a count is never taken off what the clerk found" {
   with_server(() => {
     shop = trading_shop()
     statuses = simulate(only: [], () => tasks.map_index(2, i => {
-      if i == 0 { return report(shop.clerk, "tea", (20, 0), (15, 0)).status() }
+      if i == 0 {
+        return send_check(shop.clerk, "tea", (20, 0), (15, 0)).status()
+      }
+
       upload(shop.feed, march(-1, 10), [line_of("tea", 5)]).status()
     }))
 
@@ -571,7 +573,7 @@ test "a correction that races a count is never taken off what the clerk found" {
 test "a product that stays silent after a check comes back on the list" {
   with_server(() => {
     shop = trading_shop()
-    expect report(shop.clerk, "tea", (20, 0), (0, 20)).status() == 201
+    expect send_check(shop.clerk, "tea", (20, 0), (0, 20)).status() == 201
     wait(3h)
     sell(shop, march(1, 9), [], hours: 2)
     expect not suspects(shop).has("tea")
@@ -586,7 +588,7 @@ test "a new product's pace is the same whether a delivery or a count brought it 
     shop = shop_with_products()
     sell(shop, march(0, 8), [], hours: 2, customers: 9000)  // The store had neither product yet.
     _ = deliver(shop, "D1", "peach", 20, "shelf")
-    expect report(shop.clerk, "tea", (0, 0), (20, 0)).status() == 201
+    expect send_check(shop.clerk, "tea", (0, 0), (20, 0)).status() == 201
     move_clock(7h)
     sell(shop, march(1, 10), [line_of("tea", 3), line_of("peach", 2)], hours: 3)
     sell(shop, march(1, 13), [], hours: 3)
@@ -721,7 +723,7 @@ fn counted_shop() -> Shop {
   shop = all_day_shop()
   for to in ["shelf", "back"] { _ = deliver(shop, to, "apricot", 6, to) }
   set_clock(march(1, 10) + 40m)
-  expect report(shop.clerk, "apricot", (6, 6), (0, 6)).status() == 201
+  expect send_check(shop.clerk, "apricot", (6, 6), (0, 6)).status() == 201
   shop
 }
 
@@ -762,9 +764,9 @@ test "sales in a count's hour take what was shelved after it, whenever that's en
 test "a count's hour goes by the store's clock, and by the last count in it" {
   with_server(() => {
     shop = shop_with_products(time_zone: "Asia/Kolkata")
-    expect report(shop.clerk, "tea", (0, 0), (9, 0)).status() == 201
+    expect send_check(shop.clerk, "tea", (0, 0), (9, 0)).status() == 201
     _ = deliver(shop, "D1", "tea", 6, "shelf")
-    expect report(shop.clerk, "tea", (15, 0), (2, 0)).status() == 201
+    expect send_check(shop.clerk, "tea", (15, 0), (2, 0)).status() == 201
     set_clock(march(1, 10))
     _ = deliver(shop, "D2", "tea", 10, "shelf", march(1, 9) + 30m)
     expect upload(shop.feed, march(1, 8) + 30m, [line_of("tea", 7)]).status() == 204
@@ -1088,11 +1090,7 @@ fn stamp(shop: Shop, good: Good, sent_at: Moment) -> Moment {
 
 fn Diary.count(edit self, shop: Shop, good: Good, shelf: Int, back: Int?) {
   (now, was, evidence) = (Clock.now(), @stock(good), @evidence(good))
-  reply = match back {
-    some(units) => report(shop.clerk, good.name, was, (shelf, units))
-    none => report_shelf(shop.clerk, good.name, was, shelf)
-  }
-
+  reply = send_check(shop.clerk, good.name, was, (shelf, back))
   is_refused = back is none and (shelf == 0 or was.0 < 0 < was.1)
   expect reply.status() == if is_refused { 400 } else { 201 }
   if is_refused { return }
@@ -1141,7 +1139,7 @@ fn Diary.take_step(edit self, shop: Shop, step: Step) {
     :shelf_count(good, shelf) => @count(shop, good, shelf, none)
     :stale_count(good) => {
       (shelf, back) = @stock(good)
-      expect report(shop.clerk, good.name, (shelf + 1, back - 1), (0, 0)).status() == 409
+      expect send_check(shop.clerk, good.name, (shelf + 1, back - 1), (0, 0)).status() == 409
     }
     :next_hour => move_clock(1h)
   }
@@ -1362,7 +1360,7 @@ test "the pace has the first hour of its four weeks and not the one before, howe
     expect expected_units(shop, "tea") == "9"
 
     // A check reads the history for itself.
-    expect report(shop.clerk, "tea", (491, 0), (0, 0)).status() == 201
+    expect send_check(shop.clerk, "tea", (491, 0), (0, 0)).status() == 201
     expect lost(shop, "confirmed") == "9 for 18"
   })
 }
@@ -1449,7 +1447,7 @@ test "the checklist agrees with a plain model, over more than four weeks" (
       move_clock(begins + 30m - Clock.now())
       if hour.found_at_half_past is some(is_found) {
         found = (if is_found { 5 } else { 0 }, 1000)
-        expect report(shop.clerk, "tea", stock_of(shop, "tea"), found).status() == 201
+        expect send_check(shop.clerk, "tea", stock_of(shop, "tea"), found).status() == 201
       }
 
       move_clock(31m)
@@ -1558,8 +1556,8 @@ test "a suspected loss is confirmed by an empty shelf, and dropped by a stocked 
     expect lost(shop, "suspected") == "15 for 39" and lost(shop, "confirmed") == "0 for 0"
     expect shop.manager.get("/lost-sales").text_at("suspected.products.0.sku") == "apricot"
 
-    _ = report(shop.clerk, "apricot", (6, 0), (0, 6))
-    _ = report(shop.clerk, "tea", (20, 0), (20, 0))
+    _ = send_check(shop.clerk, "apricot", (6, 0), (0, 6))
+    _ = send_check(shop.clerk, "tea", (20, 0), (20, 0))
     expect lost(shop, "suspected") == "0 for 0" and lost(shop, "confirmed") == "6 for 21"
     expect shop.clerk.get("/lost-sales").status() == 403
 
@@ -1567,7 +1565,7 @@ test "a suspected loss is confirmed by an empty shelf, and dropped by a stocked 
     wait(2h)
     sell(shop, march(1, 10), [line_of("peach", 1), line_of("tea", 3)])
     expect shop.manager.post("/products", jams.replace("3.50", "5")).status() == 204
-    _ = report(shop.clerk, "apricot", (0, 6), (0, 6))
+    _ = send_check(shop.clerk, "apricot", (0, 6), (0, 6))
     expect lost(shop, "confirmed") == "8 for 31"
     expect shop.manager.get("/lost-sales").int_at("confirmed.products.size") == 1
   })
@@ -1577,7 +1575,7 @@ test "a confirmed loss follows the uploads and closures that are entered after t
   with_server(() => {
     shop = trading_shop()
     sell(shop, march(-1, 11), [], hours: 3)
-    _ = report(shop.clerk, "apricot", (6, 0), (0, 0))
+    _ = send_check(shop.clerk, "apricot", (6, 0), (0, 0))
     sell(shop, march(0, 10), [], hours: 2)
     expect lost(shop, "confirmed") == "10 for 35"
 
@@ -1593,7 +1591,7 @@ test "a report has the checks of its own days" {
   with_server(() => {
     shop = trading_shop()
     sell(shop, march(-1, 11), [], hours: 3)
-    _ = report(shop.clerk, "apricot", (6, 0), (0, 0))
+    _ = send_check(shop.clerk, "apricot", (6, 0), (0, 0))
     expect lost(shop, "confirmed", "?from=2027-03-01&to=2027-03-01") == "6 for 21"
     expect lost(shop, "confirmed", "?to=2027-02-28") == "0 for 0"
     expect lost(shop, "confirmed", "?from=2027-03-02&to=9998-12-31") == "0 for 0"
@@ -1628,14 +1626,14 @@ test "an upload is refused whole if a line's baskets can't be right" {
     for (units, baskets, customers) in [(6, 7, 100), (6, 0, 100), (6, 6, 5), (6, 1, 0)] {
       lines: List<Sold> = [line_of("tea", 1), line_of("yogurt", units, baskets)]
       refused = upload(shop.feed, hour_number(0), lines, customers)
-      expect refused.status() == 400 and refused.text_at("field") == "lines[1].baskets"
+      expect refuses(refused, "lines[1].baskets")
     }
 
     body =
       `{"hour":"2027-03-01T08:00:00Z","customers":6,"lines":[{"sku":"tea","units":6,"baskets":N}]}`
     for bad in ["1.5", `"1"`, "true", "99999999999999999999"] {
       refused = shop.feed.post("/sales", body.replace("N", bad))
-      expect refused.status() == 400 and refused.text_at("field") == "lines[0].baskets"
+      expect refuses(refused, "lines[0].baskets")
     }
 
     expect stock_of(shop, "tea") == (200, 0) and stock_of(shop, "yogurt") == (200, 0)
@@ -1664,7 +1662,7 @@ test "three baskets in one hour are a pace, by which a check confirms a loss" {
     shop = basket_shop(["buns"])
     sell(shop, hour_number(0), [line_of("buns", 12, baskets)])
     sell(shop, hour_number(1), [])
-    expect report(shop.clerk, "buns", (188, 0), (0, 0)).status() == 201
+    expect send_check(shop.clerk, "buns", (188, 0), (0, 0)).status() == 201
     expect lost(shop, "confirmed") == confirmed
 
     // The saved check keeps its figures.
@@ -1777,7 +1775,7 @@ test "an empty shelf confirms a loss in units, though the product wasn't listed"
   with_server(() => {
     shop = yogurt_shop()
     expect listing(shop) == ""
-    expect report(shop.clerk, "yogurt", (182, 0), (0, 0)).int_at("difference.shelf") == -182
+    expect send_check(shop.clerk, "yogurt", (182, 0), (0, 0)).int_at("difference.shelf") == -182
     expect lost(shop, "confirmed") == "24 for 24"
   })
 }
@@ -1788,7 +1786,7 @@ test "refused baskets neither replace an hour nor add one, and 0 in 0 is silence
     for (units, baskets) in [(6, 7), (6, 0), (0, 1), (150, 101), (6, -1)] {
       for n in [2, 7] {
         refused = upload(shop.feed, hour_number(n), [line_of("yogurt", units, baskets)])
-        expect refused.status() == 400 and refused.text_at("field") == "lines[0].baskets"
+        expect refuses(refused, "lines[0].baskets")
         expect stock_of(shop, "yogurt") == (182, 0) and listing(shop) == ""
       }
     }
@@ -1802,7 +1800,7 @@ test "new baskets change the list even for an hour that a count had seen" {
   with_server(() => {
     shop = basket_shop(["yogurt"])
     sell(shop, hour_number(0), [line_of("yogurt", 6)], hours: 3)
-    expect report(shop.clerk, "yogurt", (182, 0), (180, 0)).status() == 201
+    expect send_check(shop.clerk, "yogurt", (182, 0), (180, 0)).status() == 201
     move_clock(2h)
     sell(shop, hour_number(41), [])
     expect listing(shop) == "yogurt (6, 6)"
@@ -1868,15 +1866,6 @@ test "one basket still names a similar flavor whose record it takes below zero" 
 
 // ## Checks of the shelf alone
 
-fn report_found(client: TestClient, sku: Str, recorded: (Int, Int), found: Str) -> Reply {
-  body = json.object().put("sku", sku).put("recorded", levels(recorded)).finish()
-  client.post("/checks", body.trim_suffix("}") + ",\"found\":{found}}")
-}
-
-fn report_shelf(client: TestClient, sku: Str, recorded: (Int, Int), shelf: Int) -> Reply {
-  report_found(client, sku, recorded, json.object().put("shelf", shelf).finish())
-}
-
 // The jam costs 1. It's delivered as hour `first` begins.
 fn stocked_jam_shop(shelf: Int, back: Int, first: Int = 0) -> Shop {
   shop = basket_shop([])
@@ -1906,7 +1895,7 @@ fn pair_at(reply: Reply, path: Str) -> (Int, Int) {
 test "a check of the shelf alone corrects the shelf, and leaves the back room to be moved from" {
   with_server(() => {
     shop = silent_jam_shop()
-    reply = report_shelf(shop.clerk, "jam", (6, 6), 4)
+    reply = send_check(shop.clerk, "jam", (6, 6), (4, none))
     expect reply.status() == 201 and reply.text_at("outcome") == "on_shelf"
     expect pair_at(reply, "difference") == (-2, 0) and pair_at(reply, "stock") == (4, 6)
     expect reply.json_at("back_counted") == "false"
@@ -1921,9 +1910,10 @@ test "a check of the shelf alone corrects the shelf, and leaves the back room to
 test "a null back room isn't counted, and managers see which checks counted it" {
   with_server(() => {
     shop = silent_jam_shop()
-    first = report_found(shop.clerk, "jam", (6, 6), `{"shelf": 6, "back": null}`)
+    body = `{"sku":"jam","recorded":{"shelf":6,"back":6},"found":{"shelf":6,"back":null}}`
+    first = shop.clerk.post("/checks", body)
     expect pair_at(first, "difference") == (0, 0) and listing(shop) == ""
-    expect pair_at(report(shop.clerk, "jam", (6, 6), (6, 5)), "difference") == (0, -1)
+    expect pair_at(send_check(shop.clerk, "jam", (6, 6), (6, 5)), "difference") == (0, -1)
 
     checks = shop.manager.get("/checks")
     expect checks.int_at("items.size") == 2 and checks.int_at("items.1.id") == first.int_at("id")
@@ -1942,16 +1932,17 @@ test "an empty shelf calls for a look in the back, and the shelf is always count
       (`{"back": 6}`, "found.shelf"),
       (`{"shelf": null, "back": 6}`, "found.shelf"),
     ] {
-      for recorded in [(6, 6), (5, 6)] {
-        refused = report_found(shop.clerk, "jam", recorded, found)
-        expect refused.status() == 400 and refused.text_at("field") == field
+      for recorded in [`{"shelf": 6, "back": 6}`, `{"shelf": 5, "back": 6}`] {
+        body = `{"sku": "jam", "recorded": RECORDED, "found": FOUND}`
+        sent = body.replace("RECORDED", recorded).replace("FOUND", found)
+        expect refuses(shop.clerk.post("/checks", sent), field)
       }
     }
 
     expect shop.manager.get("/checks").int_at("items.size") == 0
     expect listing(shop) == "jam (6, 6)" and stock_of(shop, "jam") == (6, 6)
 
-    reply = report(shop.clerk, "jam", (6, 6), (0, 6))
+    reply = send_check(shop.clerk, "jam", (6, 6), (0, 6))
     expect reply.text_at("outcome") == "in_back" and reply.json_at("back_counted") == "true"
     expect lost(shop, "confirmed") == "6 for 6"
   })
@@ -1962,15 +1953,15 @@ test "a shelf whose record is below zero calls for a look at the back room's goo
   with_server(() => {
     shop = stocked_jam_shop(6, back)
     sell(shop, hour_number(0), [line_of("jam", 5)], hours: 2)
-    reply = report_shelf(shop.clerk, "jam", (-4, back), 8)
+    reply = send_check(shop.clerk, "jam", (-4, back), (8, none))
     if back == 0 {
       expect reply.status() == 201
     } else {
-      expect reply.status() == 400 and reply.text_at("field") == "found.back"
+      expect refuses(reply, "found.back")
       expect reply.contains("below zero")
       expect shop.manager.get("/checks").int_at("items.size") == 0
       expect stock_of(shop, "jam") == (-4, 12)
-      expect pair_at(report(shop.clerk, "jam", (-4, 12), (8, 0)), "difference") == (12, -12)
+      expect pair_at(send_check(shop.clerk, "jam", (-4, 12), (8, 0)), "difference") == (12, -12)
     }
 
     expect stock_of(shop, "jam") == (8, 0)
@@ -1982,14 +1973,14 @@ test "a check of the shelf alone still needs both recorded figures to be current
     shop = silent_jam_shop()
     expect deliver(shop, "D2", "jam", 12, "back").status() == 201
     for stale in [(6, 6), (5, 18)] {
-      refused = report_shelf(shop.clerk, "jam", stale, 9)
+      refused = send_check(shop.clerk, "jam", stale, (9, none))
       expect refused.status() == 409 and refused.text_at("code") == "record_changed"
     }
 
     half = `{"sku": "jam", "recorded": {"shelf": 6}, "found": {"shelf": 9}}`
     expect shop.clerk.post("/checks", half).text_at("field") == "recorded.back"
 
-    reply = report_shelf(shop.clerk, "jam", (6, 18), 9)
+    reply = send_check(shop.clerk, "jam", (6, 18), (9, none))
     expect pair_at(reply, "difference") == (3, 0) and pair_at(reply, "stock") == (9, 18)
   })
 }
@@ -1997,7 +1988,7 @@ test "a check of the shelf alone still needs both recorded figures to be current
 test "a check of the shelf alone limits its own hour's sales, and starts the silence again" {
   with_server(() => {
     shop = silent_jam_shop()
-    expect report_shelf(shop.clerk, "jam", (6, 6), 4).status() == 201
+    expect send_check(shop.clerk, "jam", (6, 6), (4, none)).status() == 201
     set_clock(march(1, 16))
     sell(shop, hour_number(41), [], hours: 6)
     expect listing(shop) == "jam (6, 6)"  // The pace is now 6 in 6 hours.
@@ -2018,7 +2009,7 @@ test "the back room ends up the same, whether its news is entered before a shelf
   with_server(() => {
     shop = silent_jam_shop()
     if is_late {
-      expect report_shelf(shop.clerk, "jam", (6, 6), 1).status() == 201
+      expect send_check(shop.clerk, "jam", (6, 6), (1, none)).status() == 201
     }
 
     if kind == "move" {
@@ -2028,7 +2019,7 @@ test "the back room ends up the same, whether its news is entered before a shelf
     }
 
     if not is_late {
-      expect report_shelf(shop.clerk, "jam", stock_of(shop, "jam"), 1).status() == 201
+      expect send_check(shop.clerk, "jam", stock_of(shop, "jam"), (1, none)).status() == 201
     }
 
     expect stock_of(shop, "jam") == (1, back)
@@ -2038,11 +2029,11 @@ test "the back room ends up the same, whether its news is entered before a shelf
 test "a late move can't overdraw an uncounted back room, and a counted one takes no late news" {
   with_server(() => {
     shop = silent_jam_shop()
-    expect report_shelf(shop.clerk, "jam", (6, 6), 4).status() == 201
+    expect send_check(shop.clerk, "jam", (6, 6), (4, none)).status() == 201
     expect move(shop.clerk, "jam", 7, "shelf", hour_number(39)).text_at("code") == "not_enough"
 
-    expect report(shop.clerk, "jam", (4, 6), (4, 2)).status() == 201
-    expect report_shelf(shop.clerk, "jam", (4, 2), 3).status() == 201
+    expect send_check(shop.clerk, "jam", (4, 6), (4, 2)).status() == 201
+    expect send_check(shop.clerk, "jam", (4, 2), (3, none)).status() == 201
     expect move(shop.clerk, "jam", 7, "shelf", hour_number(39)).status() == 200
     expect deliver(shop, "D2", "jam", 12, "back", hour_number(39)).status() == 201
     expect stock_of(shop, "jam") == (3, 2)
@@ -2061,7 +2052,7 @@ fn move_late(shop: Shop, units: Int, to: Str, hour: Int = 10) -> Text {
 test "late moves bring no more to the back room than the shelf's record had" {
   with_server(() => {
     shop = selling_jam_shop(12, 6)
-    expect report_shelf(shop.clerk, "jam", (6, 6), 2).status() == 201
+    expect send_check(shop.clerk, "jam", (6, 6), (2, none)).status() == 201
     for (units, to, expected) in [
       (600, "back", "not_enough"),
       (7, "back", "not_enough"),
@@ -2075,7 +2066,7 @@ test "late moves bring no more to the back room than the shelf's record had" {
       expect move_late(shop, units, to) == expected
     }
 
-    expect report(shop.clerk, "jam", (2, 12), (2, 12)).status() == 201
+    expect send_check(shop.clerk, "jam", (2, 12), (2, 12)).status() == 201
     expect move_late(shop, 600, "back") == "(2, 12)"
   })
 }
@@ -2084,9 +2075,9 @@ test "each check of the shelf alone has its own limit, which late deliveries and
   with_server(() => {
     shop = selling_jam_shop(12, 6)
     expect move_late(shop, 1, "back") == "(5, 7)"  // The first check is shown this one.
-    expect report_shelf(shop.clerk, "jam", (5, 7), 2).status() == 201
+    expect send_check(shop.clerk, "jam", (5, 7), (2, none)).status() == 201
     set_clock(hour_number(43))
-    expect report_shelf(shop.clerk, "jam", (2, 7), 9).status() == 201
+    expect send_check(shop.clerk, "jam", (2, 7), (9, none)).status() == 201
     for hour in [5, 41] {
       expect deliver(shop, "D{hour}", "jam", 50, "shelf", hour_number(hour)).status() == 201
       sell(shop, hour_number(hour), [line_of("jam", 4)])
@@ -2103,10 +2094,10 @@ test "each check of the shelf alone has its own limit, which late deliveries and
 test "a move at a check's very moment is held to that check's limit" {
   with_server(() => {
     shop = selling_jam_shop(12, 6)
-    expect report_shelf(shop.clerk, "jam", (6, 6), 2).status() == 201
+    expect send_check(shop.clerk, "jam", (6, 6), (2, none)).status() == 201
     at = time.parse(shop.manager.get("/checks").text_at("items.0.at"))
     wait(1s)
-    expect report_shelf(shop.clerk, "jam", (2, 6), 2).status() == 201
+    expect send_check(shop.clerk, "jam", (2, 6), (2, none)).status() == 201
     expect [7, 6, 1].map(units => move(shop.clerk, "jam", units, "back", at).status())
       == [409, 200, 409]
     expect move(shop.clerk, "jam", 2, "back", at.map(each => each + 1us)).status() == 200
@@ -2116,7 +2107,7 @@ test "a move at a check's very moment is held to that check's limit" {
 test "late moves that race share one limit" {
   with_server(() => {
     shop = selling_jam_shop(12, 6)
-    expect report_shelf(shop.clerk, "jam", (6, 6), 2).status() == 201
+    expect send_check(shop.clerk, "jam", (6, 6), (2, none)).status() == 201
     statuses = simulate(only: [], () => {
       tasks.map_index(3, i => move(shop.clerk, "jam", 3, "back", hour_number(10 + i)).status())
     })
@@ -2129,8 +2120,8 @@ test "checks of both kinds and a late delivery that race each leave the back roo
   with_server(() => {
     shop = silent_jam_shop()
     statuses = simulate(only: [], () => tasks.map_index(3, i => match i {
-      0 => report_shelf(shop.clerk, "jam", (6, 6), 4).status()
-      1 => report(shop.clerk, "jam", (6, 6), (5, 2)).status()
+      0 => send_check(shop.clerk, "jam", (6, 6), (4, none)).status()
+      1 => send_check(shop.clerk, "jam", (6, 6), (5, 2)).status()
       else => deliver(shop, "D2", "jam", 12, "back", hour_number(39)).status()
     }))
 
@@ -2182,7 +2173,7 @@ fn books(shop: Shop) -> Text {
 test "a check confirms no loss while late uploads show that its whole record had sold" {
   with_server(() => {
     shop = selling_jam_shop(12, 0)
-    expect pair_at(report(shop.clerk, "jam", (6, 0), (0, 0)), "difference") == (-6, 0)
+    expect pair_at(send_check(shop.clerk, "jam", (6, 0), (0, 0)), "difference") == (-6, 0)
     before = books(shop)
     sell(shop, hour_number(4), [], hours: 36)
     for (units, confirmed) in [(6, "0 for 0"), (5, "72 for 72"), (6, "0 for 0"), (7, "0 for 0")] {
@@ -2199,7 +2190,7 @@ test "a check confirms no loss while late uploads show that its whole record had
 test "a shelf that sold out still lost sales if the record had more in the back" {
   with_server(() => {
     shop = selling_jam_shop(12, 6)
-    expect report(shop.clerk, "jam", (6, 6), (0, 6)).status() == 201
+    expect send_check(shop.clerk, "jam", (6, 6), (0, 6)).status() == 201
     sell(shop, hour_number(4), [], hours: 36)
     expect confirmed_after_selling(shop, 3, units: 6) == "72 for 72"
   })
@@ -2209,7 +2200,7 @@ test "a shelf that sold out still lost sales if the record had more in the back"
 fn emptied_shop(back: Int) -> Shop {
   shop = selling_jam_shop(8, back, first: 31)
   sell(shop, hour_number(34), [], hours: 6)
-  expect report(shop.clerk, "jam", (2, back), (0, back)).status() == 201
+  expect send_check(shop.clerk, "jam", (2, back), (0, back)).status() == 201
   expect lost(shop, "confirmed") == "12 for 12"
   shop
 }
@@ -2248,7 +2239,7 @@ test "a check's own hour goes by the store's clock" {
       _ = upload(shop.feed, march(1, hour) + 30m, [line_of("tea", if hour < 7 { 2 } else { 0 })])
     }
 
-    expect report(shop.clerk, "tea", (2, 0), (0, 0)).status() == 201
+    expect send_check(shop.clerk, "tea", (2, 0), (0, 0)).status() == 201
     set_clock(march(1, 11))
     _ = deliver(shop, "D2", "tea", 6, "shelf", march(1, 9) + 30m)
     _ = upload(shop.feed, march(1, 9) + 30m, [line_of("tea", 9)])
@@ -2269,11 +2260,11 @@ test "an upload and a check that are retried through any failure each count once
     clerk = shop.clerk.with_header("idempotency-key", "k")
     simulate(() => {
       _ = upload(shop.feed, march(1, 8), [line_of("tea", 3)])
-      _ = report(clerk, "peach", (10, 0), (4, 0))
+      _ = send_check(clerk, "peach", (10, 0), (4, 0))
     })
 
     expect upload(shop.feed, march(1, 8), [line_of("tea", 3)]).status() == 204
-    expect report(clerk, "peach", (10, 0), (4, 0)).int_at("difference.shelf") == -6
+    expect send_check(clerk, "peach", (10, 0), (4, 0)).int_at("difference.shelf") == -6
     expect stock_of(shop, "tea") == (7, 0) and stock_of(shop, "peach") == (4, 0)
     expect shop.manager.get("/checks").int_at("items.size") == 1
   })
@@ -2287,8 +2278,8 @@ fn set_up_store(name: Str) -> Customer {
   )
   sell(shop, march(-1, 11), [], hours: 3)
   _ = move(shop.clerk, "peach", 1, "back")
-  _ = report(shop.clerk, "apricot", (6, 0), (0, 0))
-  _ = report(shop.clerk, "peach", (19, 1), (19, 1))
+  _ = send_check(shop.clerk, "apricot", (6, 0), (0, 0))
+  _ = send_check(shop.clerk, "peach", (19, 1), (19, 1))
   _ = set_hours(shop.manager, march(2, 0), daily(9, 17))
   _ = add_closure(shop.manager, march(3, 0), march(4, 0))
   for list in ["/accounts", "/products", "/products/tea/movements", "/checks"] {
@@ -2334,6 +2325,6 @@ test "no reply to a store depends on what another has sold" {
     )
 
     expect move(other.manager, "peach", 1, "back").status() == 200
-    expect report(other.manager, "tea", (20, 0), (0, 0)).status() == 201
+    expect send_check(other.manager, "tea", (20, 0), (0, 0)).status() == 201
   })
 }
