@@ -348,9 +348,22 @@ fn trading_shop(name: Str = "High Street") -> Shop {
   shop
 }
 
-fn suspects(shop: Shop) -> List<Text> {
+// Returns one field of each item in a reply's list.
+fn column(reply: Reply, list: Str, field: Str) -> List<Text> {
+  List.filled_by(reply.int_at("{list}.size"), i => reply.text_at("{list}.{i}.{field}"))
+}
+
+fn suspects(shop: Shop) -> List<Text> { column(shop.clerk.get("/checklist"), "items", "sku") }
+
+// Returns what the checklist expected of each suspect, and in how many open hours of silence.
+fn listing(shop: Shop) -> List<Text> {
   list = shop.clerk.get("/checklist")
-  List.filled_by(list.int_at("items.size"), i => list.text_at("items.{i}.sku"))
+  List.filled_by(list.int_at("items.size"), i => {
+    sku = list.text_at("items.{i}.sku")
+    baskets = list.json_at("items.{i}.expected_baskets")
+    units = list.json_at("items.{i}.expected_units")
+    "{sku}: {baskets} baskets, {units} units in {list.int_at("items.{i}.silence.open_hours")}h"
+  })
 }
 
 test "silent products are listed with the fastest first, and their stock is left alone" {
@@ -592,8 +605,7 @@ test "a new product's pace is the same whether a delivery or a count brought it 
     move_clock(7h)
     sell(shop, march(1, 10), [line_of("tea", 3), line_of("peach", 2)], hours: 3)
     sell(shop, march(1, 13), [], hours: 3)
-    expect suspects(shop) == ["tea", "peach"]
-    expect expected_units(shop, "tea") == "9"
+    expect listing(shop) == ["tea: 9 baskets, 9 units in 3h", "peach: 6 baskets, 6 units in 3h"]
   })
 }
 
@@ -606,13 +618,6 @@ fn all_day_shop() -> Shop {
   shop = shop_with_products()
   expect set_hours(shop.manager, march(-200, 0), daily(0, 24)).status() == 204
   shop
-}
-
-// What the checklist says of the apricot jam, in a shop that sells nothing else.
-fn verdict(shop: Shop) -> Text {
-  list = shop.clerk.get("/checklist")
-  if list.int_at("items.size") == 0 { return "not listed" }
-  "{list.json_at("items.0.expected_units")} in {list.int_at("items.0.silence.open_hours")} hours"
 }
 
 test "late uploads don't blame a product that had sold out, nor hide its next silence" {
@@ -629,11 +634,11 @@ test "late uploads don't blame a product that had sold out, nor hide its next si
 
     sell(shop, hour_number(0), [line_of("apricot", 2)], hours: 3)
     sell(shop, hour_number(3), [line_of("apricot", 0)], hours: 20)
-    expect verdict(shop) == "not listed" and lost(shop, "suspected") == "0 for 0"
+    expect listing(shop).is_empty() and lost(shop, "suspected") == "0 for 0"
 
     sell(shop, hour_number(23), [line_of("apricot", 2)], hours: 3)
     sell(shop, hour_number(26), [line_of("apricot", 0)], hours: 3)
-    expect verdict(shop) == "6 in 3 hours"
+    expect listing(shop) == ["apricot: 6 baskets, 6 units in 3h"]
   })
 }
 
@@ -653,9 +658,9 @@ test "a corrected upload changes whether a delivery found the record empty" {
     }
 
     sell(shop, hour_number(2), [line_of("apricot", 1)])
-    expect verdict(shop) == "33.33 in 20 hours"
+    expect listing(shop) == ["apricot: 33.33 baskets, 33.33 units in 20h"]
     sell(shop, hour_number(2), [line_of("apricot", 2)])
-    expect verdict(shop) == "not listed"
+    expect listing(shop).is_empty()
   })
 }
 
@@ -668,7 +673,7 @@ test "a late delivery is judged by the record at its own time" {
     }
 
     _ = deliver(shop, "D2", "apricot", 12, "shelf", hour_number(4))
-    expect verdict(shop) == "6 in 6 hours"
+    expect listing(shop) == ["apricot: 6 baskets, 6 units in 6h"]
   })
 }
 
@@ -688,7 +693,7 @@ test "entries of the same moment are each judged by the record before them all" 
       _ = deliver(shop, "D2", "apricot", 6, "shelf", hour_number(5))
     }
 
-    expect verdict(shop) == "10 in 5 hours"
+    expect listing(shop) == ["apricot: 10 baskets, 10 units in 5h"]
   })
 }
 
@@ -712,7 +717,7 @@ test "a delivery that was saved with the wrong sighting is judged by its date to
       insert into movement (store_id, product_id, kind, at, shelf, back, sighting)
       select store_id, product_id, 'delivery', {hour_number(4)}, 12, 0, 'empty' from restocked
       """)
-    expect verdict(shop) == "6 in 6 hours"
+    expect listing(shop) == ["apricot: 6 baskets, 6 units in 6h"]
   })
 }
 
@@ -787,7 +792,7 @@ test "all the sales of a count's hour are in the pace, and end a silence" {
     sell(shop, march(1, 8), [line_of("apricot", 3)], hours: 2)
     expect stock_after_selling(shop, 10, units: 6) == (0, 6)
     sell(shop, march(1, 11), [], hours: 2)
-    expect verdict(shop) == "8 in 2 hours"
+    expect listing(shop) == ["apricot: 8 baskets, 8 units in 2h"]
   })
 }
 
@@ -1027,10 +1032,7 @@ fn Diary.lost_units(self, check: EmptyShelf) -> F64 {
 
 fn Diary.compare_losses(self, shop: Shop) {
   losses = shop.manager.get("/lost-sales")
-  skus = List.filled_by(losses.int_at("confirmed.products.size"), i => {
-    losses.text_at("confirmed.products.{i}.sku")
-  })
-
+  skus = column(losses, "confirmed.products", "sku")
   for good in Good.all {
     var units = 0.0
     for check in @empty_shelves {
@@ -1045,7 +1047,7 @@ fn Diary.compare_losses(self, shop: Shop) {
 fn Diary.compare(self, shop: Shop) {
   @compare_losses(shop)
   list = shop.clerk.get("/checklist")
-  skus = List.filled_by(list.int_at("items.size"), i => list.text_at("items.{i}.sku"))
+  skus = column(list, "items", "sku")
   for good in Good.all {
     expect stock_of(shop, good.name) == @stock(good)
     expect @suspicion(good) == skus.find(good.name).map(i => {
@@ -1343,11 +1345,6 @@ test "baskets, a correction and a count agree with a diary in every order" {
 
 // ## How much history is read
 
-fn expected_units(shop: Shop, sku: Str) -> Text {
-  at = suspects(shop).find(sku) else return "not listed"
-  shop.clerk.get("/checklist").json_at("items.{at}.expected_units")
-}
-
 test "the pace has the first hour of its four weeks and not the one before, however long ago" {
   last_day = each(0, -100)
   with_server(() => {
@@ -1357,7 +1354,7 @@ test "the pace has the first hour of its four weeks and not the one before, howe
     sell(shop, march(last_day - 28, 11), [line_of("tea", 7)])
     sell(shop, march(last_day, 9), [line_of("tea", 1)], hours: 2)
     sell(shop, march(1, 8), [], customers: 300)
-    expect expected_units(shop, "tea") == "9"
+    expect listing(shop) == ["tea: 9 baskets, 9 units in 1h"]
 
     // A check reads the history for itself.
     expect send_check(shop.clerk, "tea", (491, 0), (0, 0)).status() == 201
@@ -1372,7 +1369,7 @@ test "a shelf that was empty at the very start of the four weeks doesn't slow th
     _ = deliver(shop, "D1", "tea", 20, "shelf", march(-28, 11) + 1m)
     sell(shop, march(0, 8), [line_of("tea", 3)], hours: 3)
     sell(shop, march(1, 8), [], customers: 300)
-    expect expected_units(shop, "tea") == "9"
+    expect listing(shop) == ["tea: 9 baskets, 9 units in 1h"]
   })
 }
 
@@ -1404,19 +1401,23 @@ fn TradingHour.has_sold(self) -> Bool { @coverage is not :missing and @units > 0
 // Each hour has its own number of customers, so that one which is left out or let in shows.
 fn customers_in(at: Int) -> Int { 10 + at }
 
-// Returns the baskets and units that should have sold since the last news of the shelf, with a
-// crowd at the end.
-fn model_expected(hours: [TradingHour], crowd: Int) -> (F64, F64)? {
+// Returns the baskets and units that should have sold since the last news of the shelf, and in how
+// many open hours. The last of those has a crowd.
+fn model_expected(hours: [TradingHour], crowd: Int) -> (F64, F64, Int)? {
   last_news =
     try hours.find_last_where(hour => hour.has_sold() or hour.found_at_half_past is not none)
   last_seen = try hours.find_last_where(hour => hour.has_sold() or hour.found_at_half_past == true)
-  var lines = List<Sold>(), customers = 0, silent = crowd, is_empty = false
+  var lines = List<Sold>(), customers = 0, silent = crowd, silent_hours = 1, is_empty = false
   for at, hour in reverse hours {
     if hour.has_sold() { is_empty = false }
     if hour.found_at_half_past is some(is_found) { is_empty = not is_found }
     if hour.coverage is not :open { continue }
 
-    if at > last_news { silent += customers_in(at) }
+    if at > last_news {
+      silent += customers_in(at)
+      silent_hours += 1
+    }
+
     is_over = at < last_seen or (at == last_seen and hour.has_sold())
     is_recent = trading_hours[last_seen] - trading_hours[at] < 28 * 24
     if is_over and is_recent and (hour.has_sold() or not is_empty) {
@@ -1427,7 +1428,7 @@ fn model_expected(hours: [TradingHour], crowd: Int) -> (F64, F64)? {
 
   if not model_has_pace(lines) { return none }
   (baskets, units) = (model_baskets(lines), lines.sum(line => line.units))
-  (F64(baskets * silent) / F64(customers), F64(units * silent) / F64(customers))
+  (F64(baskets * silent) / F64(customers), F64(units * silent) / F64(customers), silent_hours)
 }
 
 test "the checklist agrees with a plain model, over more than four weeks" (
@@ -1460,9 +1461,10 @@ test "the checklist agrees with a plain model, over more than four weeks" (
     (rush, crowd) = (start + 676h + 168h * weeks_later, 100_000)
     move_clock(rush + 61m - Clock.now())
     expect upload(shop.feed, rush, [], crowd).status() == 204
-    expect listing(shop) == match model_expected(hours, crowd) {
-      some((baskets, units)) => "tea ({shown(baskets)}, {shown(units)})"
-      none => ""
+    if model_expected(hours, crowd) is some((baskets, units, silent)) {
+      expect listing(shop) == ["tea: {shown(baskets)} baskets, {shown(units)} units in {silent}h"]
+    } else {
+      expect listing(shop).is_empty()
     }
   })
 }
@@ -1471,11 +1473,7 @@ test "the checklist agrees with a plain model, over more than four weeks" (
 
 fn hints_for(shop: Shop, sku: Str) -> List<Text> {
   at = suspects(shop).find(sku) else panic("it should be on the list")
-  list = shop.clerk.get("/checklist")
-  List.filled_by(
-    list.int_at("items.{at}.hints.size"),
-    i => list.text_at("items.{at}.hints.{i}.cause"),
-  )
+  column(shop.clerk.get("/checklist"), "items.{at}.hints", "cause")
 }
 
 test "a clerk is pointed to a case in the back, and to a delivery that hasn't sold" {
@@ -1671,17 +1669,6 @@ test "three baskets in one hour are a pace, by which a check confirms a loss" {
   })
 }
 
-// Each item's SKU, expected baskets and expected units.
-fn listing(shop: Shop) -> Text {
-  list = shop.clerk.get("/checklist")
-  items = List.filled_by(list.int_at("items.size"), i => {
-    figures = ["baskets", "units"].map(kind => list.json_at("items.{i}.expected_{kind}"))
-    "{list.text_at("items.{i}.sku")} ({figures.join(", ")})"
-  })
-
-  items.join(", ")
-}
-
 // One customer took six yogurts in each of hours 0 to 2, and hours 3 to 6 were silent.
 fn yogurt_shop() -> Shop {
   shop = basket_shop(["yogurt"])
@@ -1691,7 +1678,8 @@ fn yogurt_shop() -> Shop {
 }
 
 fn expect_five_missed_baskets(shop: Shop) {
-  expect listing(shop) == "yogurt (5, 30)" and lost(shop, "suspected") == "30 for 30"
+  expect listing(shop) == ["yogurt: 5 baskets, 30 units in 5h"]
+    and lost(shop, "suspected") == "30 for 30"
   chance = shop.clerk.get("/checklist").json_at("items.0.chance_of_silence").to_float()
   expect chance is some(odds) and 0.0067 < odds < 0.0068
 }
@@ -1699,7 +1687,7 @@ fn expect_five_missed_baskets(shop: Shop) {
 test "a product that goes six at a time is suspected once five baskets were expected" {
   with_server(() => {
     shop = yogurt_shop()
-    expect listing(shop) == "" and lost(shop, "suspected") == "0 for 0"
+    expect listing(shop).is_empty() and lost(shop, "suspected") == "0 for 0"
     sell(shop, hour_number(7), [])
     expect_five_missed_baskets(shop)
   })
@@ -1715,7 +1703,12 @@ test "the list goes by expected baskets, then by expected units, and then by SKU
       hours: 3,
     )
     sell(shop, hour_number(3), [], hours: 5)
-    expect listing(shop) == "tea (10, 20), jam (10, 10), beer (5, 60), yogurt (5, 60)"
+    expect listing(shop) == [
+      "tea: 10 baskets, 20 units in 5h",
+      "jam: 10 baskets, 10 units in 5h",
+      "beer: 5 baskets, 60 units in 5h",
+      "yogurt: 5 baskets, 60 units in 5h",
+    ]
   })
 }
 
@@ -1729,14 +1722,12 @@ test "rounding for display neither makes a suspect nor ties two" {
     bought: List<Sold> = [line_of("jam", 150, 5), line_of("tea", 5, 5)]
     expect upload(shop.feed, hour_number(1), bought, customers: 10_000).status() == 204
 
-    for (customers, expected) in [
-      (9_999, ""),
-      (10_000, "tea (5, 5)"),
-      (10_001, "tea (5, 5), jam (5, 150)"),
-    ] {
-      expect upload(shop.feed, hour_number(2), [], customers).status() == 204
-      expect listing(shop) == expected
-    }
+    sell(shop, hour_number(2), [], customers: 9_999)
+    expect listing(shop).is_empty()
+    sell(shop, hour_number(2), [], customers: 10_000)
+    expect listing(shop) == ["tea: 5 baskets, 5 units in 1h"]
+    sell(shop, hour_number(2), [], customers: 10_001)
+    expect listing(shop) == ["tea: 5 baskets, 5 units in 1h", "jam: 5 baskets, 150 units in 1h"]
   })
 }
 
@@ -1746,12 +1737,13 @@ test "lines without baskets are converted, and correcting baskets moves no stock
     sell(shop, hour_number(0), [line_of("yogurt", 7)], hours: 3)
     sell(shop, hour_number(3), [line_of("yogurt", 12, 3)])
     sell(shop, hour_number(4), [], hours: 4)
-    expect listing(shop) == "yogurt (9, 33)" and movement_count(shop, "yogurt") == 5
+    expect listing(shop) == ["yogurt: 9 baskets, 33 units in 4h"]
+      and movement_count(shop, "yogurt") == 5
 
     sell(shop, hour_number(3), [line_of("yogurt", 12, 2)])
-    expect listing(shop) == "yogurt (23, 33)"
+    expect listing(shop) == ["yogurt: 23 baskets, 33 units in 4h"]
     sell(shop, hour_number(3), [line_of("yogurt", 12)])
-    expect listing(shop) == "yogurt (33, 33)"
+    expect listing(shop) == ["yogurt: 33 baskets, 33 units in 4h"]
     expect stock_of(shop, "yogurt") == (167, 0) and movement_count(shop, "yogurt") == 5
   })
 }
@@ -1761,20 +1753,20 @@ test "two hours are a pace only if their lines give three baskets" {
     shop = basket_shop(["buns"])
     sell(shop, hour_number(0), [line_of("buns", 50, 40)], hours: 2)
     sell(shop, hour_number(2), [])
-    expect listing(shop) == "buns (40, 50)"
+    expect listing(shop) == ["buns: 40 baskets, 50 units in 1h"]
 
     sell(shop, hour_number(0), [line_of("buns", 50, 1)], hours: 2)
     sell(shop, hour_number(3), [], hours: 7)
-    expect listing(shop) == ""
+    expect listing(shop).is_empty()
     sell(shop, hour_number(0), [line_of("buns", 50)], hours: 2)
-    expect listing(shop) == ""
+    expect listing(shop).is_empty()
   })
 }
 
 test "an empty shelf confirms a loss in units, though the product wasn't listed" {
   with_server(() => {
     shop = yogurt_shop()
-    expect listing(shop) == ""
+    expect listing(shop).is_empty()
     expect send_check(shop.clerk, "yogurt", (182, 0), (0, 0)).int_at("difference.shelf") == -182
     expect lost(shop, "confirmed") == "24 for 24"
   })
@@ -1787,7 +1779,7 @@ test "refused baskets neither replace an hour nor add one, and 0 in 0 is silence
       for n in [2, 7] {
         refused = upload(shop.feed, hour_number(n), [line_of("yogurt", units, baskets)])
         expect refuses(refused, "lines[0].baskets")
-        expect stock_of(shop, "yogurt") == (182, 0) and listing(shop) == ""
+        expect stock_of(shop, "yogurt") == (182, 0) and listing(shop).is_empty()
       }
     }
 
@@ -1803,10 +1795,10 @@ test "new baskets change the list even for an hour that a count had seen" {
     expect send_check(shop.clerk, "yogurt", (182, 0), (180, 0)).status() == 201
     move_clock(2h)
     sell(shop, hour_number(41), [])
-    expect listing(shop) == "yogurt (6, 6)"
+    expect listing(shop) == ["yogurt: 6 baskets, 6 units in 1h"]
 
     sell(shop, hour_number(0), [line_of("yogurt", 6, 5)])
-    expect listing(shop) == "yogurt (5, 6)"
+    expect listing(shop) == ["yogurt: 5 baskets, 6 units in 1h"]
     expect stock_of(shop, "yogurt") == (180, 0) and movement_count(shop, "yogurt") == 5
   })
 }
@@ -1824,7 +1816,8 @@ test "one customer who clears a similar flavor's shelf doesn't get it named" {
     shop = jam_shop(line_of("plum", 1, 1))
     sell(shop, hour_number(3), [line_of("plum", 1, 1)], hours: 2)
     sell(shop, hour_number(5), [line_of("plum", 24, 1)])
-    expect listing(shop) == "apricot (6, 6)" and hints_for(shop, "apricot") == ["missing"]
+    expect listing(shop) == ["apricot: 6 baskets, 6 units in 3h"]
+      and hints_for(shop, "apricot") == ["missing"]
 
     sell(shop, hour_number(5), [line_of("plum", 24, 20)])
     expect hints_for(shop, "apricot") == ["similar_overselling"]
@@ -1884,7 +1877,7 @@ fn stocked_jam_shop(shelf: Int, back: Int, first: Int = 0) -> Shop {
 fn silent_jam_shop() -> Shop {
   shop = selling_jam_shop(12, 6)
   sell(shop, hour_number(3), [], hours: 3)
-  expect listing(shop) == "jam (6, 6)" and stock_of(shop, "jam") == (6, 6)
+  expect listing(shop) == ["jam: 6 baskets, 6 units in 3h"] and stock_of(shop, "jam") == (6, 6)
   shop
 }
 
@@ -1899,7 +1892,7 @@ test "a check of the shelf alone corrects the shelf, and leaves the back room to
     expect reply.status() == 201 and reply.text_at("outcome") == "on_shelf"
     expect pair_at(reply, "difference") == (-2, 0) and pair_at(reply, "stock") == (4, 6)
     expect reply.json_at("back_counted") == "false"
-    expect listing(shop) == ""
+    expect listing(shop).is_empty()
     expect lost(shop, "confirmed") == "0 for 0" and lost(shop, "suspected") == "0 for 0"
 
     expect move(shop.clerk, "jam", 6, "shelf").status() == 200
@@ -1912,7 +1905,7 @@ test "a null back room isn't counted, and managers see which checks counted it" 
     shop = silent_jam_shop()
     body = `{"sku":"jam","recorded":{"shelf":6,"back":6},"found":{"shelf":6,"back":null}}`
     first = shop.clerk.post("/checks", body)
-    expect pair_at(first, "difference") == (0, 0) and listing(shop) == ""
+    expect pair_at(first, "difference") == (0, 0) and listing(shop).is_empty()
     expect pair_at(send_check(shop.clerk, "jam", (6, 6), (6, 5)), "difference") == (0, -1)
 
     checks = shop.manager.get("/checks")
@@ -1940,7 +1933,7 @@ test "an empty shelf calls for a look in the back, and the shelf is always count
     }
 
     expect shop.manager.get("/checks").int_at("items.size") == 0
-    expect listing(shop) == "jam (6, 6)" and stock_of(shop, "jam") == (6, 6)
+    expect listing(shop) == ["jam: 6 baskets, 6 units in 3h"] and stock_of(shop, "jam") == (6, 6)
 
     reply = send_check(shop.clerk, "jam", (6, 6), (0, 6))
     expect reply.text_at("outcome") == "in_back" and reply.json_at("back_counted") == "true"
@@ -1991,7 +1984,7 @@ test "a check of the shelf alone limits its own hour's sales, and starts the sil
     expect send_check(shop.clerk, "jam", (6, 6), (4, none)).status() == 201
     set_clock(march(1, 16))
     sell(shop, hour_number(41), [], hours: 6)
-    expect listing(shop) == "jam (6, 6)"  // The pace is now 6 in 6 hours.
+    expect listing(shop) == ["jam: 6 baskets, 6 units in 6h"]  // The pace has halved.
 
     sell(shop, hour_number(39), [line_of("jam", 5)], hours: 2)
     expect stock_of(shop, "jam") == (0, 6)
