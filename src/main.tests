@@ -34,8 +34,15 @@ fn daily(opens: Int, closes: Int) -> List<Opening> {
   [Opening { days: Weekday.all.map(each => each), opens, closes }]
 }
 
-fn add_store(client: TestClient, name: Str, time_zone: Str = "UTC") -> Reply {
-  body = json.object().put("name", name).put("time_zone", time_zone).put("week", daily(8, 20))
+// Unless it's always open, its hours are from 08:00 to 20:00.
+fn add_store(
+  client: TestClient,
+  name: Str,
+  time_zone: Str = "UTC",
+  is_always_open: Bool = false,
+) -> Reply {
+  week = if is_always_open { daily(0, 24) } else { daily(8, 20) }
+  body = json.object().put("name", name).put("time_zone", time_zone).put("week", week)
   client.post("/stores", body.finish())
 }
 
@@ -55,12 +62,19 @@ fn add_account(manager: TestClient, name: Str, role: Str) -> Reply {
   manager.post("/accounts", json.object().put("name", name).put("role", role).finish())
 }
 
-fn open_shop(name: Str = "High Street", time_zone: Str = "UTC") -> Shop {
-  id = add_store(admin(), name, time_zone).int_at("id")
+// It has a manager, a clerk, a feed and these products, and no stock or sales yet.
+fn open_shop(
+  name: Str = "High Street",
+  time_zone: Str = "UTC",
+  is_always_open: Bool = false,
+  products: Str = groceries,
+) -> Shop {
+  id = add_store(admin(), name, time_zone, is_always_open).int_at("id")
   added = admin().post("/stores/{id}/managers", json.object().put("name", "{name} boss").finish())
   manager = with_token("{name} boss", added.text_at("token"))
   clerk = with_token("{name} clerk", add_account(manager, "{name} clerk", "clerk").text_at("token"))
   feed = with_token("{name} feed", add_account(manager, "{name} feed", "feed").text_at("token"))
+  expect manager.post("/products", products).status() == 204
   Shop { manager, clerk, feed }
 }
 
@@ -84,22 +98,16 @@ test "only a store's manager opens and closes its accounts" {
 
 // ## The catalog
 
-const jams: Str = """
+const groceries: Str = """
   \{"products": [
     \{"sku": "apricot", "name": "Apricot jam", "family": "jam", "price": 3.50, "case_size": 6},
     \{"sku": "peach", "name": "Peach jam", "family": "jam", "price": 3.25, "case_size": 6},
     \{"sku": "tea", "name": "Green tea", "price": 2}]}
   """
 
-fn shop_with_products(name: Str = "High Street", time_zone: Str = "UTC") -> Shop {
-  shop = open_shop(name, time_zone)
-  expect shop.manager.post("/products", jams).status() == 204
-  shop
-}
-
 test "a manager adds products and changes them, in their own store alone" {
   with_server(() => {
-    (shop, other) = (shop_with_products(), shop_with_products("Low Road"))
+    (shop, other) = (open_shop(), open_shop("Low Road"))
     dearer = `{"products": [{"sku": "tea", "name": "Sencha", "price": 4.10}]}`
     expect shop.clerk.post("/products", dearer).status() == 403
     expect shop.manager.post("/products", dearer).status() == 204
@@ -112,9 +120,9 @@ test "a manager adds products and changes them, in their own store alone" {
 
 test "a list that has a product twice, or a bad SKU, is refused whole" {
   with_server(() => {
-    shop = open_shop()
+    shop = open_shop(products: `{"products": []}`)
     for sku in ["apricot", "a/b", ""] {
-      refused = shop.manager.post("/products", jams.replace(`"peach"`, json.quote(sku)))
+      refused = shop.manager.post("/products", groceries.replace(`"peach"`, json.quote(sku)))
       expect refuses(refused, "products[1].sku")
     }
 
@@ -154,21 +162,21 @@ fn stock_of(shop: Shop, sku: Str) -> (Int, Int) {
 
 test "a delivery adds stock once, and a move only shifts it" {
   with_server(() => {
-    shop = shop_with_products()
+    shop = open_shop()
     expect deliver(shop, "D1", "apricot", 12, "back").status() == 201
     expect deliver(shop, "D1", "apricot", 12, "back").text_at("code") == "already_delivered"
     expect move(shop.clerk, "apricot", 5, "shelf").body == `{"shelf":5,"back":7}`
     expect move(shop.clerk, "apricot", 8, "shelf").text_at("code") == "not_enough"
     expect move(shop.clerk, "apricot", 1, "back").status() == 200
     expect move(shop.feed, "apricot", 1, "back").status() == 403
-    expect shop.manager.post("/products", jams).status() == 204
+    expect shop.manager.post("/products", groceries).status() == 204
     expect stock_of(shop, "apricot") == (4, 8)
   })
 }
 
 test "a delivery is refused whole if it has an unknown product, or hasn't happened yet" {
   with_server(() => {
-    shop = shop_with_products()
+    shop = open_shop()
     body = `{"reference":"D1","lines":[{"sku":"tea","units":1},{"sku":"coffee","units":1}]}`
     expect shop.clerk.post("/deliveries", body).text_at("field") == "lines[1].sku"
     expect deliver(shop, "D1", "tea", 1, "back", Clock.now() + 1h).text_at("field") == "at"
@@ -182,7 +190,7 @@ test "a delivery is refused whole if it has an unknown product, or hasn't happen
 
 test "when three clerks go for two cases at once, two get one" {
   with_server(() => {
-    shop = shop_with_products()
+    shop = open_shop()
     _ = deliver(shop, "D1", "apricot", 12, "back")
     statuses = tasks.map_index(3, _ => move(shop.clerk, "apricot", 6, "shelf").status())
     expect statuses.sorted() == [200, 200, 409]
@@ -192,7 +200,7 @@ test "when three clerks go for two cases at once, two get one" {
 
 test "a move that's retried under its key happens once, even if a reply is lost" {
   with_server(() => {
-    shop = shop_with_products()
+    shop = open_shop()
     _ = deliver(shop, "D1", "apricot", 12, "back")
     clerk = shop.clerk.with_header("idempotency-key", "k")
     _ = simulate(only: [:lost_reply], () => move(clerk, "apricot", 6, "shelf"))
@@ -286,7 +294,7 @@ fn sell(shop: Shop, first: Moment, lines: List<Sold>, hours: Int = 1, customers:
 
 test "sales come off the shelf once, and a new upload for the hour corrects them" {
   with_server(() => {
-    shop = shop_with_products()
+    shop = open_shop()
     _ = deliver(shop, "D1", "tea", 10, "shelf")
     for _ in 0..2 {
       expect upload(shop.feed, march(1, 8), [line_of("tea", 3)]).status() == 204
@@ -303,7 +311,7 @@ test "sales come off the shelf once, and a new upload for the hour corrects them
 
 test "uploads that arrive together each count once" {
   with_server(() => {
-    shop = shop_with_products()
+    shop = open_shop()
     hours = [march(1, 8), march(1, 8), march(1, 7)]
     statuses = tasks.map_index(3, i => upload(shop.feed, hours[i], [line_of("tea", 3)]).status())
     expect statuses == [204, 204, 204] and stock_of(shop, "tea") == (-6, 0)
@@ -312,7 +320,7 @@ test "uploads that arrive together each count once" {
 
 test "an upload has to be a whole hour that has ended, with figures that agree" {
   with_server(() => {
-    shop = shop_with_products(time_zone: "Asia/Kolkata")
+    shop = open_shop(time_zone: "Asia/Kolkata")
     hour = march(1, 7) + 30m
     for bad in [march(1, 7), hour + 1s, hour + 1us, hour + 1h, Moment.epoch() + 30m] {
       expect upload(shop.feed, bad, []).text_at("field") == "hour"
@@ -334,7 +342,7 @@ test "an upload has to be a whole hour that has ended, with figures that agree" 
 // Each product sells at its pace in the first three hours of February 27, to 100 customers an hour.
 // That leaves 6 apricot jams on the shelf, 20 peach and 20 teas.
 fn trading_shop(name: Str = "High Street") -> Shop {
-  shop = shop_with_products(name)
+  shop = open_shop(name)
   for (sku, units) in [("apricot", 12), ("peach", 23), ("tea", 29)] {
     expect deliver(shop, "{name} {sku}", sku, units, "shelf", march(-1, 8)).status() == 201
   }
@@ -455,7 +463,7 @@ test "a product that's known to be sold out isn't suspected, nor blamed for that
 
 test "a silence of over four weeks isn't forgotten" {
   with_server(() => {
-    shop = shop_with_products()
+    shop = open_shop()
     _ = deliver(shop, "D1", "tea", 20, "shelf", march(-100, 8))
     sell(shop, march(-100, 8), [line_of("tea", 3)], hours: 3)
     sell(shop, march(0, 8), [], hours: 2)
@@ -598,7 +606,7 @@ test "a product that stays silent after a check comes back on the list" {
 
 test "a new product's pace is the same whether a delivery or a count brought it in" {
   with_server(() => {
-    shop = shop_with_products()
+    shop = open_shop()
     sell(shop, march(0, 8), [], hours: 2, customers: 9000)  // The store had neither product yet.
     _ = deliver(shop, "D1", "peach", 20, "shelf")
     expect send_check(shop.clerk, "tea", (0, 0), (20, 0)).status() == 201
@@ -614,86 +622,68 @@ test "a new product's pace is the same whether a delivery or a count brought it 
 // Hour 0 began 40 hours before the clock starts.
 fn hour_number(n: Int) -> Moment { march(1, 9) - 40h + 1h * n }
 
-fn all_day_shop() -> Shop {
-  shop = shop_with_products()
-  expect set_hours(shop.manager, march(-200, 0), daily(0, 24)).status() == 204
-  shop
-}
-
 test "late uploads don't blame a product that had sold out, nor hide its next silence" {
   is_moved = each(false, true)
   with_server(() => {
-    shop = all_day_shop()
-    _ = deliver(shop, "D1", "apricot", 6, "shelf", hour_number(0))
+    shop = stocked_shop(["jam"], shelf: 6)
     if is_moved {
-      _ = deliver(shop, "D2", "apricot", 12, "back", hour_number(0))
-      expect move(shop.clerk, "apricot", 12, "shelf", hour_number(23)).status() == 200
+      _ = deliver(shop, "D2", "jam", 12, "back", hour_number(0))
+      expect move(shop.clerk, "jam", 12, "shelf", hour_number(23)).status() == 200
     } else {
-      _ = deliver(shop, "D2", "apricot", 12, "shelf", hour_number(23))
+      _ = deliver(shop, "D2", "jam", 12, "shelf", hour_number(23))
     }
 
-    sell(shop, hour_number(0), [line_of("apricot", 2)], hours: 3)
-    sell(shop, hour_number(3), [line_of("apricot", 0)], hours: 20)
+    sell(shop, hour_number(0), [line_of("jam", 2)], hours: 3)
+    sell(shop, hour_number(3), [line_of("jam", 0)], hours: 20)
     expect listing(shop).is_empty() and lost(shop, "suspected") == "0 for 0"
 
-    sell(shop, hour_number(23), [line_of("apricot", 2)], hours: 3)
-    sell(shop, hour_number(26), [line_of("apricot", 0)], hours: 3)
-    expect listing(shop) == ["apricot: 6 baskets, 6 units in 3h"]
+    sell(shop, hour_number(23), [line_of("jam", 2)], hours: 3)
+    sell(shop, hour_number(26), [line_of("jam", 0)], hours: 3)
+    expect listing(shop) == ["jam: 6 baskets, 6 units in 3h"]
   })
 }
 
 test "a corrected upload changes whether a delivery found the record empty" {
   is_entered_first = each(true, false)
   with_server(() => {
-    shop = all_day_shop()
-    _ = deliver(shop, "D1", "apricot", 6, "shelf", hour_number(0))
-    if is_entered_first {
-      _ = deliver(shop, "D2", "apricot", 12, "shelf", hour_number(23))
-    }
+    shop = stocked_shop(["jam"], shelf: 6)
+    if is_entered_first { _ = deliver(shop, "D2", "jam", 12, "shelf", hour_number(23)) }
 
-    sell(shop, hour_number(0), [line_of("apricot", 2)], hours: 3)
-    sell(shop, hour_number(3), [line_of("apricot", 0)], hours: 20)
-    if not is_entered_first {
-      _ = deliver(shop, "D2", "apricot", 12, "shelf", hour_number(23))
-    }
+    sell(shop, hour_number(0), [line_of("jam", 2)], hours: 3)
+    sell(shop, hour_number(3), [line_of("jam", 0)], hours: 20)
+    if not is_entered_first { _ = deliver(shop, "D2", "jam", 12, "shelf", hour_number(23)) }
 
-    sell(shop, hour_number(2), [line_of("apricot", 1)])
-    expect listing(shop) == ["apricot: 33.33 baskets, 33.33 units in 20h"]
-    sell(shop, hour_number(2), [line_of("apricot", 2)])
+    sell(shop, hour_number(2), [line_of("jam", 1)])
+    expect listing(shop) == ["jam: 33.33 baskets, 33.33 units in 20h"]
+    sell(shop, hour_number(2), [line_of("jam", 2)])
     expect listing(shop).is_empty()
   })
 }
 
 test "a late delivery is judged by the record at its own time" {
   with_server(() => {
-    shop = all_day_shop()
-    _ = deliver(shop, "D1", "apricot", 6, "shelf", hour_number(0))
+    shop = stocked_shop(["jam"], shelf: 6)
     for n in 0..=11 {
-      sell(shop, hour_number(n), [line_of("apricot", if n is 0 | 4 | 5 { 2 } else { 0 })])
+      sell(shop, hour_number(n), [line_of("jam", if n is 0 | 4 | 5 { 2 } else { 0 })])
     }
 
-    _ = deliver(shop, "D2", "apricot", 12, "shelf", hour_number(4))
-    expect listing(shop) == ["apricot: 6 baskets, 6 units in 6h"]
+    _ = deliver(shop, "D2", "jam", 12, "shelf", hour_number(4))
+    expect listing(shop) == ["jam: 6 baskets, 6 units in 6h"]
   })
 }
 
 test "entries of the same moment are each judged by the record before them all" {
   is_delivery_first = each(true, false)
   with_server(() => {
-    shop = all_day_shop()
-    _ = deliver(shop, "D1", "apricot", 7, "shelf", hour_number(0))
-    sell(shop, hour_number(0), [line_of("apricot", 2)], hours: 3)
-    sell(shop, hour_number(3), [line_of("apricot", 0)], hours: 5)
-    if is_delivery_first {
-      _ = deliver(shop, "D2", "apricot", 6, "shelf", hour_number(5))
-    }
+    shop = stocked_shop(["jam"], shelf: 7)
+    sell(shop, hour_number(0), [line_of("jam", 2)], hours: 3)
+    sell(shop, hour_number(3), [line_of("jam", 0)], hours: 5)
+    if is_delivery_first { _ = deliver(shop, "D2", "jam", 6, "shelf", hour_number(5)) }
 
-    expect move(shop.clerk, "apricot", 1, "back", hour_number(5)).status() == 200
-    if not is_delivery_first {
-      _ = deliver(shop, "D2", "apricot", 6, "shelf", hour_number(5))
-    }
+    expect move(shop.clerk, "jam", 1, "back", hour_number(5)).status() == 200
+    if not is_delivery_first { _ = deliver(shop, "D2", "jam", 6, "shelf", hour_number(5)) }
 
-    expect listing(shop) == ["apricot: 10 baskets, 10 units in 5h"]
+    expect listing(shop) == ["jam: 10 baskets, 10 units in 5h"]
   })
 }
 
@@ -706,10 +696,9 @@ fn edit_rows(statement: Sql) {
 
 test "a delivery that was saved with the wrong sighting is judged by its date too" {
   with_server(() => {
-    shop = all_day_shop()
-    _ = deliver(shop, "D1", "apricot", 6, "shelf", hour_number(0))
+    shop = stocked_shop(["jam"], shelf: 6)
     for n in 0..=11 {
-      sell(shop, hour_number(n), [line_of("apricot", if n is 0 | 4 | 5 { 2 } else { 0 })])
+      sell(shop, hour_number(n), [line_of("jam", if n is 0 | 4 | 5 { 2 } else { 0 })])
     }
 
     edit_rows("""
@@ -717,31 +706,29 @@ test "a delivery that was saved with the wrong sighting is judged by its date to
       insert into movement (store_id, product_id, kind, at, shelf, back, sighting)
       select store_id, product_id, 'delivery', {hour_number(4)}, 12, 0, 'empty' from restocked
       """)
-    expect listing(shop) == ["apricot: 6 baskets, 6 units in 6h"]
+    expect listing(shop) == ["jam: 6 baskets, 6 units in 6h"]
   })
 }
 
 // ## Sales in a count's own hour
 
-// The record had 6 jams on the shelf and 6 in the back, and a check at 10:40 finds the shelf empty.
-fn counted_shop() -> Shop {
-  shop = all_day_shop()
-  for to in ["shelf", "back"] { _ = deliver(shop, to, "apricot", 6, to) }
+// The record has 6 in each place, and a check at 10:40 finds the shelf empty.
+fn find_shelf_empty(shop: Shop) {
   set_clock(march(1, 10) + 40m)
-  expect send_check(shop.clerk, "apricot", (6, 6), (0, 6)).status() == 201
-  shop
+  expect send_check(shop.clerk, "jam", (6, 6), (0, 6)).status() == 201
 }
 
 fn set_clock(to: Moment) { move_clock(to - Clock.now()) }
 
 fn stock_after_selling(shop: Shop, hour: Int, units: Int) -> (Int, Int) {
-  sell(shop, march(1, hour), [line_of("apricot", units)])
-  stock_of(shop, "apricot")
+  sell(shop, march(1, hour), [line_of("jam", units)])
+  stock_of(shop, "jam")
 }
 
 test "sales in a count's hour take nothing off a shelf that it found empty" {
   with_server(() => {
-    shop = counted_shop()
+    shop = stocked_shop(["jam"], shelf: 6, back: 6, first: 40)
+    find_shelf_empty(shop)
     set_clock(march(1, 11))
     for units in [6, 6, 4, 0] { expect stock_after_selling(shop, 10, units) == (0, 6) }
   })
@@ -750,17 +737,17 @@ test "sales in a count's hour take nothing off a shelf that it found empty" {
 test "sales in a count's hour take what was shelved after it, whenever that's entered" {
   is_move_late = each(false, true)
   with_server(() => {
-    shop = counted_shop()
+    shop = stocked_shop(["jam"], shelf: 6, back: 6, first: 40)
+    find_shelf_empty(shop)
     set_clock(march(1, 10) + 50m)
-    if not is_move_late { _ = move(shop.clerk, "apricot", 4, "shelf") }
+    if not is_move_late { _ = move(shop.clerk, "jam", 4, "shelf") }
     set_clock(march(1, 12))
-    sell(shop, march(1, 10), [line_of("apricot", 6)])
+    sell(shop, march(1, 10), [line_of("jam", 6)])
     if is_move_late {
-      expect move(shop.clerk, "apricot", 4, "shelf", march(1, 10) + 50m).body
-        == `{"shelf":0,"back":2}`
+      expect move(shop.clerk, "jam", 4, "shelf", march(1, 10) + 50m).body == `{"shelf":0,"back":2}`
     }
 
-    expect stock_of(shop, "apricot") == (0, 2)
+    expect stock_of(shop, "jam") == (0, 2)
     expect stock_after_selling(shop, 10, units: 3) == (1, 2)
     expect stock_after_selling(shop, 11, units: 5) == (-4, 2)
   })
@@ -768,7 +755,7 @@ test "sales in a count's hour take what was shelved after it, whenever that's en
 
 test "a count's hour goes by the store's clock, and by the last count in it" {
   with_server(() => {
-    shop = shop_with_products(time_zone: "Asia/Kolkata")
+    shop = open_shop(time_zone: "Asia/Kolkata")
     expect send_check(shop.clerk, "tea", (0, 0), (9, 0)).status() == 201
     _ = deliver(shop, "D1", "tea", 6, "shelf")
     expect send_check(shop.clerk, "tea", (15, 0), (2, 0)).status() == 201
@@ -787,31 +774,34 @@ test "a count's hour goes by the store's clock, and by the last count in it" {
 
 test "all the sales of a count's hour are in the pace, and end a silence" {
   with_server(() => {
-    shop = counted_shop()
+    shop = stocked_shop(["jam"], shelf: 6, back: 6, first: 40)
+    find_shelf_empty(shop)
     set_clock(march(1, 13))
-    sell(shop, march(1, 8), [line_of("apricot", 3)], hours: 2)
+    sell(shop, march(1, 8), [line_of("jam", 3)], hours: 2)
     expect stock_after_selling(shop, 10, units: 6) == (0, 6)
     sell(shop, march(1, 11), [], hours: 2)
-    expect listing(shop) == ["apricot: 8 baskets, 8 units in 2h"]
+    expect listing(shop) == ["jam: 8 baskets, 8 units in 2h"]
   })
 }
 
-fn overdrawn_shop() -> Shop {
-  shop = counted_shop()
+// The hour from 10:00 sells 6, which all come off the shelf, as they did in an older build.
+fn overdraw_shelf(shop: Shop) {
   set_clock(march(1, 11))
-  sell(shop, march(1, 10), [line_of("apricot", 6)])
+  sell(shop, march(1, 10), [line_of("jam", 6)])
   edit_rows("""
     with overdrawn as (update stock set shelf = -6 returning *)
     insert into movement (store_id, product_id, kind, at, shelf, back)
     select store_id, product_id, 'sale', {march(1, 11)}, -6, 0 from overdrawn
     """)
-  shop
 }
 
 test "a count's hour that an older build took off in full is put right by a correction" {
   units = each(0, 4, 7)
   with_server(() => {
-    expect stock_after_selling(overdrawn_shop(), 10, units) == (0, 6)
+    shop = stocked_shop(["jam"], shelf: 6, back: 6, first: 40)
+    find_shelf_empty(shop)
+    overdraw_shelf(shop)
+    expect stock_after_selling(shop, 10, units) == (0, 6)
   })
 }
 
@@ -1150,7 +1140,7 @@ fn Diary.take_step(edit self, shop: Shop, step: Step) {
 test "the stock agrees with a diary, whatever order things are reported in" (steps: Steps) {
   set_time_limit(5m)
   with_server(() => {
-    shop = shop_with_products()
+    shop = open_shop()
     var diary = Diary {}
     for step in steps {
       diary.take_step(shop, step)
@@ -1196,7 +1186,7 @@ const closing_steps: List<Step> = [
 
 fn compare_with_diary(steps: [Step]) {
   with_server(() => {
-    shop = all_day_shop()
+    shop = open_shop(is_always_open: true)
     var diary = Diary {}
     diary.open(shop)
     for step in steps + closing_steps {
@@ -1348,7 +1338,7 @@ test "baskets, a correction and a count agree with a diary in every order" {
 test "the pace has the first hour of its four weeks and not the one before, however long ago" {
   last_day = each(0, -100)
   with_server(() => {
-    shop = shop_with_products()
+    shop = open_shop()
     _ = deliver(shop, "D1", "tea", 1000, "shelf", march(-200, 8))
     sell(shop, march(last_day - 28, 10), [line_of("tea", 500)])
     sell(shop, march(last_day - 28, 11), [line_of("tea", 7)])
@@ -1364,7 +1354,7 @@ test "the pace has the first hour of its four weeks and not the one before, howe
 
 test "a shelf that was empty at the very start of the four weeks doesn't slow the pace" {
   with_server(() => {
-    shop = shop_with_products()
+    shop = open_shop()
     sell(shop, march(-28, 11), [], customers: 9000)
     _ = deliver(shop, "D1", "tea", 20, "shelf", march(-28, 11) + 1m)
     sell(shop, march(0, 8), [line_of("tea", 3)], hours: 3)
@@ -1375,7 +1365,7 @@ test "a shelf that was empty at the very start of the four weeks doesn't slow th
 
 test "a similar flavor's pace is from the four weeks before the silence, even if it has sold since" {
   with_server(() => {
-    shop = shop_with_products()
+    shop = open_shop()
     for sku in ["apricot", "peach"] { _ = deliver(shop, sku, sku, 1000, "shelf", march(-200, 8)) }
     sell(shop, march(-68, 10), [line_of("peach", 500)])
     sell(shop, march(-68, 11), [line_of("apricot", 2), line_of("peach", 4)])
@@ -1440,7 +1430,7 @@ test "the checklist agrees with a plain model, over more than four weeks" (
   hours =
     drawn.map(hour => if sends_baskets { hour } else { TradingHour { ..hour, baskets: none } })
   with_server(() => {
-    (shop, start) = (shop_with_products(), march(1, 10))
+    (shop, start) = (open_shop(), march(1, 10))
     expect set_hours(shop.manager, start, daily(0, 24)).status() == 204
     _ = deliver(shop, "D1", "tea", 1000, "back")
     for at, hour in hours {
@@ -1562,7 +1552,7 @@ test "a suspected loss is confirmed by an empty shelf, and dropped by a stocked 
     // A second check adds only the time since the first, and at the price as it then is.
     wait(2h)
     sell(shop, march(1, 10), [line_of("peach", 1), line_of("tea", 3)])
-    expect shop.manager.post("/products", jams.replace("3.50", "5")).status() == 204
+    expect shop.manager.post("/products", groceries.replace("3.50", "5")).status() == 204
     _ = send_check(shop.clerk, "apricot", (0, 6), (0, 6))
     expect lost(shop, "confirmed") == "8 for 31"
     expect shop.manager.get("/lost-sales").int_at("confirmed.products.size") == 1
@@ -1601,16 +1591,35 @@ test "a report has the checks of its own days" {
 
 // ## Baskets
 
-// Each product costs 1, and had 200 delivered to its shelf as hour 0 began.
-fn basket_shop(skus: [Str], family: Str? = none) -> Shop {
-  shop = open_shop()
-  expect set_hours(shop.manager, march(-200, 0), daily(0, 24)).status() == 204
+data Product is json.Json { sku: Text, name: Text, family: Text?, price: Int }
+
+// It's always open, and each product costs 1. Their stock was delivered as hour `first` began.
+fn stocked_shop(
+  skus: [Str],
+  shelf: Int = 200,
+  back: Int = 0,
+  first: Int = 0,
+  family: Text? = none,
+) -> Shop {
+  products = skus.map(sku => Product { sku, name: sku, family, price: 1 })
+  shop = open_shop(is_always_open: true, products: json.object().put("products", products).finish())
   for sku in skus {
-    product = json.object().put("sku", sku).put("name", sku).put("family", family).put("price", 1)
-    expect shop.manager.post("/products", "\{\"products\":[{product.finish()}]}").status() == 204
-    expect deliver(shop, sku, sku, 200, "shelf", hour_number(0)).status() == 201
+    for (units, to) in [(shelf, "shelf"), (back, "back")] {
+      if units == 0 { continue }
+      expect deliver(shop, "{sku} {to}", sku, units, to, hour_number(first)).status() == 201
+    }
   }
 
+  shop
+}
+
+// A stocked shop whose jam sold 2 in each of its first three hours, and none in the silent hours
+// after them. By default its record is (6, 6), and it's listed with 6 expected units.
+fn jam_shop(shelf: Int = 12, back: Int = 6, first: Int = 0, silent_hours: Int = 3) -> Shop {
+  shop = stocked_shop(["jam"], shelf, back, first)
+  sell(shop, hour_number(first), [line_of("jam", 2)], hours: 3)
+  sell(shop, hour_number(first + 3), [], silent_hours)
+  expect stock_of(shop, "jam") == (shelf - 6, back)
   shop
 }
 
@@ -1620,7 +1629,7 @@ fn movement_count(shop: Shop, sku: Str) -> Int {
 
 test "an upload is refused whole if a line's baskets can't be right" {
   with_server(() => {
-    shop = basket_shop(["tea", "yogurt"])
+    shop = stocked_shop(["tea", "yogurt"])
     for (units, baskets, customers) in [(6, 7, 100), (6, 0, 100), (6, 6, 5), (6, 1, 0)] {
       lines: List<Sold> = [line_of("tea", 1), line_of("yogurt", units, baskets)]
       refused = upload(shop.feed, hour_number(0), lines, customers)
@@ -1647,17 +1656,19 @@ test "an upload is refused whole if a line's baskets can't be right" {
 
 test "new baskets don't mend a count's hour that an older build took off in full" {
   with_server(() => {
-    shop = overdrawn_shop()
-    before = movement_count(shop, "apricot")
-    expect upload(shop.feed, march(1, 10), [line_of("apricot", 6, 2)]).status() == 204
-    expect stock_of(shop, "apricot") == (-6, 6) and movement_count(shop, "apricot") == before
+    shop = stocked_shop(["jam"], shelf: 6, back: 6, first: 40)
+    find_shelf_empty(shop)
+    overdraw_shelf(shop)
+    before = movement_count(shop, "jam")
+    expect upload(shop.feed, march(1, 10), [line_of("jam", 6, 2)]).status() == 204
+    expect stock_of(shop, "jam") == (-6, 6) and movement_count(shop, "jam") == before
   })
 }
 
 test "three baskets in one hour are a pace, by which a check confirms a loss" {
   (baskets, confirmed) = each((2, "0 for 0"), (3, "12 for 12"))
   with_server(() => {
-    shop = basket_shop(["buns"])
+    shop = stocked_shop(["buns"])
     sell(shop, hour_number(0), [line_of("buns", 12, baskets)])
     sell(shop, hour_number(1), [])
     expect send_check(shop.clerk, "buns", (188, 0), (0, 0)).status() == 201
@@ -1669,12 +1680,10 @@ test "three baskets in one hour are a pace, by which a check confirms a loss" {
   })
 }
 
-// One customer took six yogurts in each of hours 0 to 2, and hours 3 to 6 were silent.
-fn yogurt_shop() -> Shop {
-  shop = basket_shop(["yogurt"])
+// One customer takes six yogurts in each of hours 0 to 2, and hours 3 to 6 are silent.
+fn sell_six_at_a_time(shop: Shop) {
   sell(shop, hour_number(0), [line_of("yogurt", 6, 1)], hours: 3)
   sell(shop, hour_number(3), [], hours: 4)
-  shop
 }
 
 fn expect_five_missed_baskets(shop: Shop) {
@@ -1686,7 +1695,8 @@ fn expect_five_missed_baskets(shop: Shop) {
 
 test "a product that goes six at a time is suspected once five baskets were expected" {
   with_server(() => {
-    shop = yogurt_shop()
+    shop = stocked_shop(["yogurt"])
+    sell_six_at_a_time(shop)
     expect listing(shop).is_empty() and lost(shop, "suspected") == "0 for 0"
     sell(shop, hour_number(7), [])
     expect_five_missed_baskets(shop)
@@ -1695,7 +1705,7 @@ test "a product that goes six at a time is suspected once five baskets were expe
 
 test "the list goes by expected baskets, then by expected units, and then by SKU" {
   with_server(() => {
-    shop = basket_shop(["yogurt", "jam", "beer", "tea"])
+    shop = stocked_shop(["yogurt", "jam", "beer", "tea"])
     sell(
       shop,
       hour_number(0),
@@ -1715,8 +1725,8 @@ test "the list goes by expected baskets, then by expected units, and then by SKU
 test "rounding for display neither makes a suspect nor ties two" {
   with_server(() => {
     // The jam's pace has 10,001 customers, and the tea's has the last 10,000 of them.
-    shop = basket_shop(["jam"])
-    expect shop.manager.post("/products", jams).status() == 204
+    shop = stocked_shop(["jam"])
+    expect shop.manager.post("/products", groceries).status() == 204
     expect deliver(shop, "tea", "tea", 200, "shelf", hour_number(1)).status() == 201
     expect upload(shop.feed, hour_number(0), [], customers: 1).status() == 204
     bought: List<Sold> = [line_of("jam", 150, 5), line_of("tea", 5, 5)]
@@ -1733,7 +1743,7 @@ test "rounding for display neither makes a suspect nor ties two" {
 
 test "lines without baskets are converted, and correcting baskets moves no stock" {
   with_server(() => {
-    shop = basket_shop(["yogurt"])
+    shop = stocked_shop(["yogurt"])
     sell(shop, hour_number(0), [line_of("yogurt", 7)], hours: 3)
     sell(shop, hour_number(3), [line_of("yogurt", 12, 3)])
     sell(shop, hour_number(4), [], hours: 4)
@@ -1750,7 +1760,7 @@ test "lines without baskets are converted, and correcting baskets moves no stock
 
 test "two hours are a pace only if their lines give three baskets" {
   with_server(() => {
-    shop = basket_shop(["buns"])
+    shop = stocked_shop(["buns"])
     sell(shop, hour_number(0), [line_of("buns", 50, 40)], hours: 2)
     sell(shop, hour_number(2), [])
     expect listing(shop) == ["buns: 40 baskets, 50 units in 1h"]
@@ -1765,7 +1775,8 @@ test "two hours are a pace only if their lines give three baskets" {
 
 test "an empty shelf confirms a loss in units, though the product wasn't listed" {
   with_server(() => {
-    shop = yogurt_shop()
+    shop = stocked_shop(["yogurt"])
+    sell_six_at_a_time(shop)
     expect listing(shop).is_empty()
     expect send_check(shop.clerk, "yogurt", (182, 0), (0, 0)).int_at("difference.shelf") == -182
     expect lost(shop, "confirmed") == "24 for 24"
@@ -1774,7 +1785,8 @@ test "an empty shelf confirms a loss in units, though the product wasn't listed"
 
 test "refused baskets neither replace an hour nor add one, and 0 in 0 is silence" {
   with_server(() => {
-    shop = yogurt_shop()
+    shop = stocked_shop(["yogurt"])
+    sell_six_at_a_time(shop)
     for (units, baskets) in [(6, 7), (6, 0), (0, 1), (150, 101), (6, -1)] {
       for n in [2, 7] {
         refused = upload(shop.feed, hour_number(n), [line_of("yogurt", units, baskets)])
@@ -1790,7 +1802,7 @@ test "refused baskets neither replace an hour nor add one, and 0 in 0 is silence
 
 test "new baskets change the list even for an hour that a count had seen" {
   with_server(() => {
-    shop = basket_shop(["yogurt"])
+    shop = stocked_shop(["yogurt"])
     sell(shop, hour_number(0), [line_of("yogurt", 6)], hours: 3)
     expect send_check(shop.clerk, "yogurt", (182, 0), (180, 0)).status() == 201
     move_clock(2h)
@@ -1803,17 +1815,16 @@ test "new baskets change the list even for an hour that a count had seen" {
   })
 }
 
-// The apricot has been silent in hours 3 to 5. The plum sold `usual` in each of hours 0 to 2.
-fn jam_shop(usual: Sold) -> Shop {
-  shop = basket_shop(["apricot", "plum"], family: "jam")
+// The apricot sells in hours 0 to 2, while the plum sells `usual`. Neither sells in hours 3 to 5.
+fn sell_two_flavors(shop: Shop, usual: Sold) {
   sell(shop, hour_number(0), [line_of("apricot", 2, 2), usual], hours: 3)
   sell(shop, hour_number(3), [], hours: 3)
-  shop
 }
 
 test "one customer who clears a similar flavor's shelf doesn't get it named" {
   with_server(() => {
-    shop = jam_shop(line_of("plum", 1, 1))
+    shop = stocked_shop(["apricot", "plum"], family: "jam")
+    sell_two_flavors(shop, usual: line_of("plum", 1, 1))
     sell(shop, hour_number(3), [line_of("plum", 1, 1)], hours: 2)
     sell(shop, hour_number(5), [line_of("plum", 24, 1)])
     expect listing(shop) == ["apricot: 6 baskets, 6 units in 3h"]
@@ -1830,7 +1841,8 @@ test "one customer who clears a similar flavor's shelf doesn't get it named" {
 test "a similar flavor's silence is converted at its pace's basket size, and rounded up once" {
   with_server(() => {
     // Three baskets are expected, so it takes eleven. Six units make one.
-    shop = jam_shop(line_of("plum", 6, 1))
+    shop = stocked_shop(["apricot", "plum"], family: "jam")
+    sell_two_flavors(shop, usual: line_of("plum", 6, 1))
     sell(shop, hour_number(3), [line_of("plum", 3, 3)])
     sell(shop, hour_number(4), [line_of("plum", 21)], hours: 2)
     expect hints_for(shop, "apricot") == ["missing"]
@@ -1842,7 +1854,8 @@ test "a similar flavor's silence is converted at its pace's basket size, and rou
 
 test "more baskets don't name a similar flavor without more units" {
   with_server(() => {
-    shop = jam_shop(line_of("plum", 6, 1))
+    shop = stocked_shop(["apricot", "plum"], family: "jam")
+    sell_two_flavors(shop, usual: line_of("plum", 6, 1))
     sell(shop, hour_number(3), [line_of("plum", 7, 7)], hours: 3)
     expect hints_for(shop, "apricot") == ["missing"]
   })
@@ -1850,7 +1863,8 @@ test "more baskets don't name a similar flavor without more units" {
 
 test "one basket still names a similar flavor whose record it takes below zero" {
   with_server(() => {
-    shop = jam_shop(line_of("plum", 1, 1))
+    shop = stocked_shop(["apricot", "plum"], family: "jam")
+    sell_two_flavors(shop, usual: line_of("plum", 1, 1))
     sell(shop, hour_number(5), [line_of("plum", 199, 1)])
     advice = shop.clerk.get("/checklist").text_at("items.0.hints.0.advice")
     expect advice.starts_with("plum has sold 2 more than the record had.")
@@ -1859,35 +1873,14 @@ test "one basket still names a similar flavor whose record it takes below zero" 
 
 // ## Checks of the shelf alone
 
-// The jam costs 1. It's delivered as hour `first` begins.
-fn stocked_jam_shop(shelf: Int, back: Int, first: Int = 0) -> Shop {
-  shop = basket_shop([])
-  jam = `{"products": [{"sku": "jam", "name": "Jam", "price": 1}]}`
-  expect shop.manager.post("/products", jam).status() == 204
-  for (units, to) in [(shelf, "shelf"), (back, "back")] {
-    if units > 0 {
-      expect deliver(shop, to, "jam", units, to, hour_number(first)).status() == 201
-    }
-  }
-
-  shop
-}
-
-// The jam is listed with 6 expected units and a record of (6, 6).
-fn silent_jam_shop() -> Shop {
-  shop = selling_jam_shop(12, 6)
-  sell(shop, hour_number(3), [], hours: 3)
-  expect listing(shop) == ["jam: 6 baskets, 6 units in 3h"] and stock_of(shop, "jam") == (6, 6)
-  shop
-}
-
 fn pair_at(reply: Reply, path: Str) -> (Int, Int) {
   (reply.int_at("{path}.shelf"), reply.int_at("{path}.back"))
 }
 
 test "a check of the shelf alone corrects the shelf, and leaves the back room to be moved from" {
   with_server(() => {
-    shop = silent_jam_shop()
+    shop = jam_shop()
+    expect listing(shop) == ["jam: 6 baskets, 6 units in 3h"]
     reply = send_check(shop.clerk, "jam", (6, 6), (4, none))
     expect reply.status() == 201 and reply.text_at("outcome") == "on_shelf"
     expect pair_at(reply, "difference") == (-2, 0) and pair_at(reply, "stock") == (4, 6)
@@ -1902,7 +1895,8 @@ test "a check of the shelf alone corrects the shelf, and leaves the back room to
 
 test "a null back room isn't counted, and managers see which checks counted it" {
   with_server(() => {
-    shop = silent_jam_shop()
+    shop = jam_shop()
+    expect listing(shop) == ["jam: 6 baskets, 6 units in 3h"]
     body = `{"sku":"jam","recorded":{"shelf":6,"back":6},"found":{"shelf":6,"back":null}}`
     first = shop.clerk.post("/checks", body)
     expect pair_at(first, "difference") == (0, 0) and listing(shop).is_empty()
@@ -1917,7 +1911,7 @@ test "a null back room isn't counted, and managers see which checks counted it" 
 
 test "an empty shelf calls for a look in the back, and the shelf is always counted" {
   with_server(() => {
-    shop = silent_jam_shop()
+    shop = jam_shop()
     for (found, field) in [
       (`{"shelf": 0}`, "found.back"),
       (`{"shelf": 0, "back": null}`, "found.back"),
@@ -1944,7 +1938,7 @@ test "an empty shelf calls for a look in the back, and the shelf is always count
 test "a shelf whose record is below zero calls for a look at the back room's goods" {
   back = each(12, 0)
   with_server(() => {
-    shop = stocked_jam_shop(6, back)
+    shop = stocked_shop(["jam"], shelf: 6, back: back)
     sell(shop, hour_number(0), [line_of("jam", 5)], hours: 2)
     reply = send_check(shop.clerk, "jam", (-4, back), (8, none))
     if back == 0 {
@@ -1963,7 +1957,7 @@ test "a shelf whose record is below zero calls for a look at the back room's goo
 
 test "a check of the shelf alone still needs both recorded figures to be current" {
   with_server(() => {
-    shop = silent_jam_shop()
+    shop = jam_shop()
     expect deliver(shop, "D2", "jam", 12, "back").status() == 201
     for stale in [(6, 6), (5, 18)] {
       refused = send_check(shop.clerk, "jam", stale, (9, none))
@@ -1980,7 +1974,7 @@ test "a check of the shelf alone still needs both recorded figures to be current
 
 test "a check of the shelf alone limits its own hour's sales, and starts the silence again" {
   with_server(() => {
-    shop = silent_jam_shop()
+    shop = jam_shop()
     expect send_check(shop.clerk, "jam", (6, 6), (4, none)).status() == 201
     set_clock(march(1, 16))
     sell(shop, hour_number(41), [], hours: 6)
@@ -2000,7 +1994,7 @@ test "the back room ends up the same, whether its news is entered before a shelf
     ("move", 5, "back", 11),
   )
   with_server(() => {
-    shop = silent_jam_shop()
+    shop = jam_shop()
     if is_late {
       expect send_check(shop.clerk, "jam", (6, 6), (1, none)).status() == 201
     }
@@ -2021,7 +2015,7 @@ test "the back room ends up the same, whether its news is entered before a shelf
 
 test "a late move can't overdraw an uncounted back room, and a counted one takes no late news" {
   with_server(() => {
-    shop = silent_jam_shop()
+    shop = jam_shop()
     expect send_check(shop.clerk, "jam", (6, 6), (4, none)).status() == 201
     expect move(shop.clerk, "jam", 7, "shelf", hour_number(39)).text_at("code") == "not_enough"
 
@@ -2044,7 +2038,7 @@ fn move_late(shop: Shop, units: Int, to: Str, hour: Int = 10) -> Text {
 
 test "late moves bring no more to the back room than the shelf's record had" {
   with_server(() => {
-    shop = selling_jam_shop(12, 6)
+    shop = jam_shop(silent_hours: 0)
     expect send_check(shop.clerk, "jam", (6, 6), (2, none)).status() == 201
     for (units, to, expected) in [
       (600, "back", "not_enough"),
@@ -2066,7 +2060,7 @@ test "late moves bring no more to the back room than the shelf's record had" {
 
 test "each check of the shelf alone has its own limit, which late deliveries and uploads leave" {
   with_server(() => {
-    shop = selling_jam_shop(12, 6)
+    shop = jam_shop(silent_hours: 0)
     expect move_late(shop, 1, "back") == "(5, 7)"  // The first check is shown this one.
     expect send_check(shop.clerk, "jam", (5, 7), (2, none)).status() == 201
     set_clock(hour_number(43))
@@ -2086,7 +2080,7 @@ test "each check of the shelf alone has its own limit, which late deliveries and
 
 test "a move at a check's very moment is held to that check's limit" {
   with_server(() => {
-    shop = selling_jam_shop(12, 6)
+    shop = jam_shop(silent_hours: 0)
     expect send_check(shop.clerk, "jam", (6, 6), (2, none)).status() == 201
     at = time.parse(shop.manager.get("/checks").text_at("items.0.at"))
     wait(1s)
@@ -2099,7 +2093,7 @@ test "a move at a check's very moment is held to that check's limit" {
 
 test "late moves that race share one limit" {
   with_server(() => {
-    shop = selling_jam_shop(12, 6)
+    shop = jam_shop(silent_hours: 0)
     expect send_check(shop.clerk, "jam", (6, 6), (2, none)).status() == 201
     statuses = simulate(only: [], () => {
       tasks.map_index(3, i => move(shop.clerk, "jam", 3, "back", hour_number(10 + i)).status())
@@ -2111,7 +2105,7 @@ test "late moves that race share one limit" {
 
 test "checks of both kinds and a late delivery that race each leave the back room right" {
   with_server(() => {
-    shop = silent_jam_shop()
+    shop = jam_shop()
     statuses = simulate(only: [], () => tasks.map_index(3, i => match i {
       0 => send_check(shop.clerk, "jam", (6, 6), (4, none)).status()
       1 => send_check(shop.clerk, "jam", (6, 6), (5, 2)).status()
@@ -2126,7 +2120,7 @@ test "checks of both kinds and a late delivery that race each leave the back roo
 
 test "a check that was saved before there was a choice counted the back room" {
   with_server(() => {
-    shop = silent_jam_shop()
+    shop = jam_shop()
     edit_rows("""
       with counted as (
         insert into movement (store_id, product_id, kind, at, shelf, back, sighting)
@@ -2143,13 +2137,6 @@ test "a check that was saved before there was a choice counted the back room" {
 
 // ## Losses that later uploads disprove
 
-// The jam sells 2 in each of its first three hours.
-fn selling_jam_shop(shelf: Int, back: Int, first: Int = 0) -> Shop {
-  shop = stocked_jam_shop(shelf, back, first)
-  sell(shop, hour_number(first), [line_of("jam", 2)], hours: 3)
-  shop
-}
-
 fn confirmed_after_selling(shop: Shop, hour: Int, units: Int) -> Text {
   sell(shop, hour_number(hour), [line_of("jam", units)])
   lost(shop, "confirmed")
@@ -2165,7 +2152,7 @@ fn books(shop: Shop) -> Text {
 
 test "a check confirms no loss while late uploads show that its whole record had sold" {
   with_server(() => {
-    shop = selling_jam_shop(12, 0)
+    shop = jam_shop(back: 0, silent_hours: 0)
     expect pair_at(send_check(shop.clerk, "jam", (6, 0), (0, 0)), "difference") == (-6, 0)
     before = books(shop)
     sell(shop, hour_number(4), [], hours: 36)
@@ -2182,25 +2169,23 @@ test "a check confirms no loss while late uploads show that its whole record had
 
 test "a shelf that sold out still lost sales if the record had more in the back" {
   with_server(() => {
-    shop = selling_jam_shop(12, 6)
+    shop = jam_shop(silent_hours: 0)
     expect send_check(shop.clerk, "jam", (6, 6), (0, 6)).status() == 201
     sell(shop, hour_number(4), [], hours: 36)
     expect confirmed_after_selling(shop, 3, units: 6) == "72 for 72"
   })
 }
 
-// The record has 2 on the shelf. After six silent hours, a check in hour 40 finds none there.
-fn emptied_shop(back: Int) -> Shop {
-  shop = selling_jam_shop(8, back, first: 31)
-  sell(shop, hour_number(34), [], hours: 6)
+// The check is in hour 40, after six silent hours, and the record has 2 on the shelf.
+fn confirm_twelve_lost(shop: Shop, back: Int) {
   expect send_check(shop.clerk, "jam", (2, back), (0, back)).status() == 201
   expect lost(shop, "confirmed") == "12 for 12"
-  shop
 }
 
 test "a check confirms no loss while its own hour sold more than could have sold after it" {
   with_server(() => {
-    shop = emptied_shop(back: 0)
+    shop = jam_shop(shelf: 8, back: 0, first: 31, silent_hours: 6)
+    confirm_twelve_lost(shop, back: 0)
     before = books(shop)
     set_clock(hour_number(41))
     for (units, confirmed) in [(2, "0 for 0"), (0, "12 for 12")] {
@@ -2216,7 +2201,8 @@ test "a check confirms no loss while its own hour sold more than could have sold
 test "what a check found in the back could have sold in its own hour, moved or not" {
   is_moved = each(false, true)
   with_server(() => {
-    shop = emptied_shop(back: 6)
+    shop = jam_shop(shelf: 8, back: 6, first: 31, silent_hours: 6)
+    confirm_twelve_lost(shop, back: 6)
     if is_moved { expect move(shop.clerk, "jam", 6, "shelf").status() == 200 }
     set_clock(hour_number(41))
     expect confirmed_after_selling(shop, 40, units: 6) == "12 for 12"
@@ -2226,7 +2212,7 @@ test "what a check found in the back could have sold in its own hour, moved or n
 
 test "a check's own hour goes by the store's clock" {
   with_server(() => {
-    shop = shop_with_products(time_zone: "Asia/Kolkata")
+    shop = open_shop(time_zone: "Asia/Kolkata")
     _ = deliver(shop, "D1", "tea", 8, "shelf", march(1, 4))
     for hour in 4..8 {
       _ = upload(shop.feed, march(1, hour) + 30m, [line_of("tea", if hour < 7 { 2 } else { 0 })])
@@ -2247,7 +2233,7 @@ test "a check's own hour goes by the store's clock" {
 test "an upload and a check that are retried through any failure each count once" {
   set_time_limit(5m)
   with_server(() => {
-    shop = shop_with_products()
+    shop = open_shop()
     _ = deliver(shop, "D1", "tea", 10, "shelf")
     _ = deliver(shop, "D2", "peach", 10, "shelf")
     clerk = shop.clerk.with_header("idempotency-key", "k")
@@ -2267,7 +2253,7 @@ fn set_up_store(name: Str) -> Customer {
   shop = trading_shop(name)
   _ = shop.manager.post(
     "/products",
-    jams.replace(" jam", " jam of {name}").replace(" tea", " tea of {name}"),
+    groceries.replace(" jam", " jam of {name}").replace(" tea", " tea of {name}"),
   )
   sell(shop, march(-1, 11), [], hours: 3)
   _ = move(shop.clerk, "peach", 1, "back")
