@@ -1,50 +1,32 @@
 // These tests run the real server beside an empty database, on a simulated network and clock.
 import json
 import keys { FakeKeys }
-import sql
 import tasks
 import time
 import server/access_test { Customer }
 import server/db { Schema }
-import server/scenarios { Reply, TestClient, anonymous, as_user, move_clock, wait }
+import server/scenarios { anonymous, move_clock, wait }
 import server/test_db
 import server/two_worlds
-import ./calendar { Opening, Weekday }
+import ./scenes/shop {
+  Coverage, Shop, Sold, add_account, add_closure, add_store, admin, column, daily, deliver,
+  edit_rows, groceries, hour_number, jam_shop, levels, line_of, listing, lost, march, move,
+  movement_count, open_shop, pair_at, refuses, sell, send_check, set_clock, set_hours, stock_of,
+  stocked_shop, suspects, trading_shop, upload,
+}
 import ./stock { Levels, Place }
 
 with scenarios
 
-const admin_token: Str = "the admin's token for tests"
+pub const admin_token: Str = "the admin's token for tests"
 
 // The test database accepts any client, so its password is empty.
 with Keys, KeyChecks =
   FakeKeys.with_keys([("DATABASE_URL", "".bytes), ("ADMIN_TOKEN", admin_token.bytes)])
 
-fn with_server(scene: fn()) { test_db.run(main, database.Migrations.steps, scene) }
-
-fn with_token(name: Str, token: Str) -> TestClient {
-  as_user(name).with_header("authorization", "Bearer {token}")
-}
-
-fn admin() -> TestClient { with_token("admin", admin_token) }
+pub fn with_server(scene: fn()) { test_db.run(main, database.Migrations.steps, scene) }
 
 // ## Stores
-
-fn daily(opens: Int, closes: Int) -> List<Opening> {
-  [Opening { days: Weekday.all.map(each => each), opens, closes }]
-}
-
-// Unless it's always open, its hours are from 08:00 to 20:00.
-fn add_store(
-  client: TestClient,
-  name: Str,
-  time_zone: Str = "UTC",
-  is_always_open: Bool = false,
-) -> Reply {
-  week = if is_always_open { daily(0, 24) } else { daily(8, 20) }
-  body = json.object().put("name", name).put("time_zone", time_zone).put("week", week)
-  client.post("/stores", body.finish())
-}
 
 test "only the admin adds a store, and its time zone has to exist" {
   with_server(() => {
@@ -55,28 +37,6 @@ test "only the admin adds a store, and its time zone has to exist" {
 }
 
 // ## Accounts
-
-data Shop { manager: TestClient, clerk: TestClient, feed: TestClient }
-
-fn add_account(manager: TestClient, name: Str, role: Str) -> Reply {
-  manager.post("/accounts", json.object().put("name", name).put("role", role).finish())
-}
-
-// It has a manager, a clerk, a feed and these products, and no stock or sales yet.
-fn open_shop(
-  name: Str = "High Street",
-  time_zone: Str = "UTC",
-  is_always_open: Bool = false,
-  products: Str = groceries,
-) -> Shop {
-  id = add_store(admin(), name, time_zone, is_always_open).int_at("id")
-  added = admin().post("/stores/{id}/managers", json.object().put("name", "{name} boss").finish())
-  manager = with_token("{name} boss", added.text_at("token"))
-  clerk = with_token("{name} clerk", add_account(manager, "{name} clerk", "clerk").text_at("token"))
-  feed = with_token("{name} feed", add_account(manager, "{name} feed", "feed").text_at("token"))
-  expect manager.post("/products", products).status() == 204
-  Shop { manager, clerk, feed }
-}
 
 test "only a store's manager opens and closes its accounts" {
   with_server(() => {
@@ -97,13 +57,6 @@ test "only a store's manager opens and closes its accounts" {
 }
 
 // ## The catalog
-
-const groceries: Str = """
-  \{"products": [
-    \{"sku": "apricot", "name": "Apricot jam", "family": "jam", "price": 3.50, "case_size": 6},
-    \{"sku": "peach", "name": "Peach jam", "family": "jam", "price": 3.25, "case_size": 6},
-    \{"sku": "tea", "name": "Green tea", "price": 2}]}
-  """
 
 test "a manager adds products and changes them, in their own store alone" {
   with_server(() => {
@@ -131,34 +84,6 @@ test "a list that has a product twice, or a bad SKU, is refused whole" {
 }
 
 // ## Deliveries and moves
-
-fn deliver(shop: Shop, reference: Str, sku: Str, units: Int, to: Str, at: Moment? = none) -> Reply {
-  line = json.object().put("sku", sku).put("units", units).put("to", to).finish()
-  time = if at is some(moment) { json.encode(moment) } else { "null" }
-  shop.clerk.post(
-    "/deliveries",
-    "\{\"reference\":\"{reference}\",\"at\":{time},\"lines\":[{line}]}",
-  )
-}
-
-fn move(clerk: TestClient, sku: Str, units: Int, to: Str, at: Moment? = none) -> Reply {
-  body = json.object().put("sku", sku).put("units", units).put("to", to).put("at", at)
-  clerk.post("/moves", body.finish())
-}
-
-// Returns the shelf's figure and the back room's, and checks that the movements add up to them.
-fn stock_of(shop: Shop, sku: Str) -> (Int, Int) {
-  (product, movements) =
-    (shop.clerk.get("/products/{sku}"), shop.clerk.get("/products/{sku}/movements"))
-  var shelf = 0, back = 0
-  for i in 0..movements.int_at("items.size") {
-    shelf += movements.int_at("items.{i}.change.shelf")
-    back += movements.int_at("items.{i}.change.back")
-  }
-
-  expect product.int_at("stock.shelf") == shelf and product.int_at("stock.back") == back
-  (shelf, back)
-}
 
 test "a delivery adds stock once, and a move only shifts it" {
   with_server(() => {
@@ -211,18 +136,6 @@ test "a move that's retried under its key happens once, even if a reply is lost"
 
 // ## Opening hours
 
-// Here and in `add_closure`, a time is a Moment, or text that's sent as it's written.
-fn set_hours<T: json.Json>(client: TestClient, since: T, week: List<Opening>) -> Reply {
-  client.put("/opening-hours", json.object().put("since", since).put("week", week).finish())
-}
-
-fn add_closure<T: json.Json>(client: TestClient, starts_at: T, ends_at: T) -> Reply {
-  client.post(
-    "/closures",
-    json.object().put("starts_at", starts_at).put("ends_at", ends_at).finish(),
-  )
-}
-
 test "new hours keep the earlier ones, and replace the later ones" {
   with_server(() => {
     (shop, now) = (open_shop(), Clock.now())
@@ -251,10 +164,6 @@ test "a manager adds a closure, and takes it back" {
   })
 }
 
-fn refuses(reply: Reply, field: Str) -> Bool {
-  reply.status() == 400 and reply.text_at("field") == field
-}
-
 test "hours and closures can't reach past the year 9999 in UTC" {
   with_server(() => {
     (shop, start) = (open_shop(), "2027-03-01T00:00:00Z")
@@ -270,27 +179,6 @@ test "hours and closures can't reach past the year 9999 in UTC" {
 }
 
 // ## Sales
-
-// The clock starts on Monday, March 1, just after 09:00 UTC. Day 0 is the day before.
-fn march(day: Int, hour: Int) -> Moment {
-  (time.parse("2027-03-01T00:00:00Z") else panic("that's a time")) + 24h * (day - 1) + 1h * hour
-}
-
-data Sold is json.Json { sku: Text, units: Int, baskets: Int? = none }
-
-fn line_of(sku: Str, units: Int, baskets: Int? = none) -> Sold { Sold { sku, units, baskets } }
-
-fn upload(client: TestClient, hour: Moment, lines: List<Sold>, customers: Int = 100) -> Reply {
-  body = json.object().put("hour", hour).put("customers", customers).put("lines", lines)
-  client.post("/sales", body.finish())
-}
-
-// Uploads the same sales for each of `hours` hours in a row.
-fn sell(shop: Shop, first: Moment, lines: List<Sold>, hours: Int = 1, customers: Int = 100) {
-  for n in 0..hours {
-    expect upload(shop.feed, first + 1h * n, lines, customers).status() == 204
-  }
-}
 
 test "sales come off the shelf once, and a new upload for the hour corrects them" {
   with_server(() => {
@@ -338,41 +226,6 @@ test "an upload has to be a whole hour that has ended, with figures that agree" 
 }
 
 // ## The checklist
-
-// Each product sells at its pace in the first three hours of February 27, to 100 customers an hour.
-// That leaves 6 apricot jams on the shelf, 20 peach and 20 teas.
-fn trading_shop(name: Str = "High Street") -> Shop {
-  shop = open_shop(name)
-  for (sku, units) in [("apricot", 12), ("peach", 23), ("tea", 29)] {
-    expect deliver(shop, "{name} {sku}", sku, units, "shelf", march(-1, 8)).status() == 201
-  }
-
-  sell(
-    shop,
-    march(-1, 8),
-    [line_of("apricot", 2), line_of("peach", 1), line_of("tea", 3)],
-    hours: 3,
-  )
-  shop
-}
-
-// Returns one field of each item in a reply's list.
-fn column(reply: Reply, list: Str, field: Str) -> List<Text> {
-  List.filled_by(reply.int_at("{list}.size"), i => reply.text_at("{list}.{i}.{field}"))
-}
-
-fn suspects(shop: Shop) -> List<Text> { column(shop.clerk.get("/checklist"), "items", "sku") }
-
-// Returns what the checklist expected of each suspect, and in how many open hours of silence.
-fn listing(shop: Shop) -> List<Text> {
-  list = shop.clerk.get("/checklist")
-  List.filled_by(list.int_at("items.size"), i => {
-    sku = list.text_at("items.{i}.sku")
-    baskets = list.json_at("items.{i}.expected_baskets")
-    units = list.json_at("items.{i}.expected_units")
-    "{sku}: {baskets} baskets, {units} units in {list.int_at("items.{i}.silence.open_hours")}h"
-  })
-}
 
 test "silent products are listed with the fastest first, and their stock is left alone" {
   with_server(() => {
@@ -472,17 +325,6 @@ test "a silence of over four weeks isn't forgotten" {
 }
 
 // ## Checks
-
-fn levels(pair: (Int, Int)) -> Levels { Levels { shelf: pair.0, back: pair.1 } }
-
-data Found is json.Json { shelf: Int, back: Int? }
-
-// Both pairs are the shelf's figure and the back room's. A check of the shelf alone has
-// `none` for the back room.
-fn send_check(client: TestClient, sku: Str, recorded: (Int, Int), found: (Int, Int?)) -> Reply {
-  body = json.object().put("sku", sku).put("recorded", levels(recorded))
-  client.post("/checks", body.put("found", Found { shelf: found.0, back: found.1 }).finish())
-}
 
 test "a check corrects the stock by the difference found, and takes the product off the list" {
   with_server(() => {
@@ -619,9 +461,6 @@ test "a new product's pace is the same whether a delivery or a count brought it 
 
 // ## Late entries
 
-// Hour 0 began 40 hours before the clock starts.
-fn hour_number(n: Int) -> Moment { march(1, 9) - 40h + 1h * n }
-
 test "late uploads don't blame a product that had sold out, nor hide its next silence" {
   is_moved = each(false, true)
   with_server(() => {
@@ -687,13 +526,6 @@ test "entries of the same moment are each judged by the record before them all" 
   })
 }
 
-// Makes the rows what an older build would have saved.
-fn edit_rows(statement: Sql) {
-  with db.Pool = db.new_pool(), db.Db = test_db.of_scene() {
-    _ = db.execute(db.unchecked(statement))
-  }
-}
-
 test "a delivery that was saved with the wrong sighting is judged by its date too" {
   with_server(() => {
     shop = stocked_shop(["jam"], shelf: 6)
@@ -717,8 +549,6 @@ fn find_shelf_empty(shop: Shop) {
   set_clock(march(1, 10) + 40m)
   expect send_check(shop.clerk, "jam", (6, 6), (0, 6)).status() == 201
 }
-
-fn set_clock(to: Moment) { move_clock(to - Clock.now()) }
 
 fn stock_after_selling(shop: Shop, hour: Int, units: Int) -> (Int, Int) {
   sell(shop, march(1, hour), [line_of("jam", units)])
@@ -1379,7 +1209,6 @@ test "a similar flavor's pace is from the four weeks before the silence, even if
 // Hours that are this far apart put each other on both sides of the four weeks' edge.
 const trading_hours = [0, 1, 2, 3, 4, 300, 671, 672, 673, 674, 675]
 
-type Coverage = open | closed | missing
 data TradingHour { coverage: Coverage, units: Few, baskets: Few?, found_at_half_past: Bool? }
 
 fn TradingHour.line(self) -> Sold {
@@ -1532,11 +1361,6 @@ test "a similar flavor is named if it has sold more than the record had" {
 
 // ## Lost sales
 
-fn lost(shop: Shop, kind: Str, query: Str = "") -> Text {
-  reply = shop.manager.get("/lost-sales{query}")
-  "{reply.json_at("{kind}.units")} for {reply.json_at("{kind}.revenue")}"
-}
-
 test "a suspected loss is confirmed by an empty shelf, and dropped by a stocked one" {
   with_server(() => {
     shop = trading_shop()
@@ -1590,42 +1414,6 @@ test "a report has the checks of its own days" {
 }
 
 // ## Baskets
-
-data Product is json.Json { sku: Text, name: Text, family: Text?, price: Int }
-
-// It's always open, and each product costs 1. Their stock was delivered as hour `first` began.
-fn stocked_shop(
-  skus: [Str],
-  shelf: Int = 200,
-  back: Int = 0,
-  first: Int = 0,
-  family: Text? = none,
-) -> Shop {
-  products = skus.map(sku => Product { sku, name: sku, family, price: 1 })
-  shop = open_shop(is_always_open: true, products: json.object().put("products", products).finish())
-  for sku in skus {
-    for (units, to) in [(shelf, "shelf"), (back, "back")] {
-      if units == 0 { continue }
-      expect deliver(shop, "{sku} {to}", sku, units, to, hour_number(first)).status() == 201
-    }
-  }
-
-  shop
-}
-
-// A stocked shop whose jam sold 2 in each of its first three hours, and none in the silent hours
-// after them. By default its record is (6, 6), and it's listed with 6 expected units.
-fn jam_shop(shelf: Int = 12, back: Int = 6, first: Int = 0, silent_hours: Int = 3) -> Shop {
-  shop = stocked_shop(["jam"], shelf, back, first)
-  sell(shop, hour_number(first), [line_of("jam", 2)], hours: 3)
-  sell(shop, hour_number(first + 3), [], silent_hours)
-  expect stock_of(shop, "jam") == (shelf - 6, back)
-  shop
-}
-
-fn movement_count(shop: Shop, sku: Str) -> Int {
-  shop.clerk.get("/products/{sku}/movements").int_at("items.size")
-}
 
 test "an upload is refused whole if a line's baskets can't be right" {
   with_server(() => {
@@ -1872,10 +1660,6 @@ test "one basket still names a similar flavor whose record it takes below zero" 
 }
 
 // ## Checks of the shelf alone
-
-fn pair_at(reply: Reply, path: Str) -> (Int, Int) {
-  (reply.int_at("{path}.shelf"), reply.int_at("{path}.back"))
-}
 
 test "a check of the shelf alone corrects the shelf, and leaves the back room to be moved from" {
   with_server(() => {
