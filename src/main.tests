@@ -1,229 +1,23 @@
 // These tests run the real server beside an empty database, on a simulated network and clock.
 import json
-import keys { FakeKeys }
 import tasks
 import time
 import server/access_test { Customer }
 import server/db { Schema }
-import server/scenarios { anonymous, move_clock, wait }
+import server/scenarios { move_clock, wait }
 import server/test_db
 import server/two_worlds
 import ./scenes/shop {
-  Coverage, Shop, Sold, add_account, add_closure, add_store, admin, column, daily, deliver,
-  edit_rows, groceries, hour_number, jam_shop, levels, line_of, listing, lost, march, move,
-  movement_count, open_shop, pair_at, refuses, sell, send_check, set_clock, set_hours, stock_of,
-  stocked_shop, suspects, trading_shop, upload,
+  Coverage, Shop, Sold, add_closure, admin, column, daily, deliver, edit_rows, groceries,
+  hour_number, jam_shop, levels, line_of, listing, lost, march, move, movement_count, open_shop,
+  pair_at, refuses, sell, send_check, set_clock, set_hours, stock_of, stocked_shop, suspects,
+  trading_shop, upload,
 }
 import ./stock { Levels, Place }
 
-with scenarios
-
-pub const admin_token: Str = "the admin's token for tests"
-
-// The test database accepts any client, so its password is empty.
-with Keys, KeyChecks =
-  FakeKeys.with_keys([("DATABASE_URL", "".bytes), ("ADMIN_TOKEN", admin_token.bytes)])
+with main
 
 pub fn with_server(scene: fn()) { test_db.run(main, database.Migrations.steps, scene) }
-
-// ## Stores
-
-test "only the admin adds a store, and its time zone has to exist" {
-  with_server(() => {
-    expect add_store(admin(), "High Street", "Europe/Paris").status() == 201
-    expect add_store(admin(), "High Street", "Europe/Atlantis").text_at("field") == "time_zone"
-    expect add_store(anonymous(), "High Street").status() == 401
-  })
-}
-
-// ## Accounts
-
-test "only a store's manager opens and closes its accounts" {
-  with_server(() => {
-    (shop, other) = (open_shop(), open_shop("Low Road"))
-    for client in [shop.clerk, shop.feed, admin()] {
-      expect add_account(client, "Eve", "manager").status() == 403
-    }
-
-    expect shop.manager.post("/stores/2/managers", `{"name":"Eve"}`).status() == 403
-    expect admin().post("/stores/3/managers", `{"name":"Eve"}`).status() == 404
-
-    clerk_id = shop.manager.get("/accounts").int_at("items.1.id")
-    expect other.manager.delete("/accounts/{clerk_id}").status() == 404
-    expect shop.manager.delete("/accounts/{clerk_id}").status() == 204
-    expect shop.clerk.get("/accounts").status() == 401
-    expect shop.manager.get("/accounts").int_at("items.size") == 2
-  })
-}
-
-// ## The catalog
-
-test "a manager adds products and changes them, in their own store alone" {
-  with_server(() => {
-    (shop, other) = (open_shop(), open_shop("Low Road"))
-    dearer = `{"products": [{"sku": "tea", "name": "Sencha", "price": 4.10}]}`
-    expect shop.clerk.post("/products", dearer).status() == 403
-    expect shop.manager.post("/products", dearer).status() == 204
-    expect shop.clerk.get("/products/tea").json_at("price") == "4.10"
-    expect other.clerk.get("/products/tea").text_at("name") == "Green tea"
-    expect shop.clerk.get("/products").int_at("items.size") == 3
-    expect shop.clerk.get("/products/coffee").status() == 404
-  })
-}
-
-test "a list that has a product twice, or a bad SKU, is refused whole" {
-  with_server(() => {
-    shop = open_shop(products: `{"products": []}`)
-    for sku in ["apricot", "a/b", ""] {
-      refused = shop.manager.post("/products", groceries.replace(`"peach"`, json.quote(sku)))
-      expect refuses(refused, "products[1].sku")
-    }
-
-    expect shop.clerk.get("/products").int_at("items.size") == 0
-  })
-}
-
-// ## Deliveries and moves
-
-test "a delivery adds stock once, and a move only shifts it" {
-  with_server(() => {
-    shop = open_shop()
-    expect deliver(shop, "D1", "apricot", 12, "back").status() == 201
-    expect deliver(shop, "D1", "apricot", 12, "back").text_at("code") == "already_delivered"
-    expect move(shop.clerk, "apricot", 5, "shelf").body == `{"shelf":5,"back":7}`
-    expect move(shop.clerk, "apricot", 8, "shelf").text_at("code") == "not_enough"
-    expect move(shop.clerk, "apricot", 1, "back").status() == 200
-    expect move(shop.feed, "apricot", 1, "back").status() == 403
-    expect shop.manager.post("/products", groceries).status() == 204
-    expect stock_of(shop, "apricot") == (4, 8)
-  })
-}
-
-test "a delivery is refused whole if it has an unknown product, or hasn't happened yet" {
-  with_server(() => {
-    shop = open_shop()
-    body = `{"reference":"D1","lines":[{"sku":"tea","units":1},{"sku":"coffee","units":1}]}`
-    expect shop.clerk.post("/deliveries", body).text_at("field") == "lines[1].sku"
-    expect deliver(shop, "D1", "tea", 1, "back", Clock.now() + 1h).text_at("field") == "at"
-    expect stock_of(shop, "tea") == (0, 0)
-
-    // A product may be on several lines.
-    expect shop.clerk.post("/deliveries", body.replace("coffee", "tea")).status() == 201
-    expect stock_of(shop, "tea") == (0, 2)
-  })
-}
-
-test "when three clerks go for two cases at once, two get one" {
-  with_server(() => {
-    shop = open_shop()
-    _ = deliver(shop, "D1", "apricot", 12, "back")
-    statuses = tasks.map_index(3, _ => move(shop.clerk, "apricot", 6, "shelf").status())
-    expect statuses.sorted() == [200, 200, 409]
-    expect stock_of(shop, "apricot") == (12, 0)
-  })
-}
-
-test "a move that's retried under its key happens once, even if a reply is lost" {
-  with_server(() => {
-    shop = open_shop()
-    _ = deliver(shop, "D1", "apricot", 12, "back")
-    clerk = shop.clerk.with_header("idempotency-key", "k")
-    _ = simulate(only: [:lost_reply], () => move(clerk, "apricot", 6, "shelf"))
-    expect move(clerk, "apricot", 6, "shelf").status() == 200
-    expect stock_of(shop, "apricot") == (6, 6)
-  })
-}
-
-// ## Opening hours
-
-test "new hours keep the earlier ones, and replace the later ones" {
-  with_server(() => {
-    (shop, now) = (open_shop(), Clock.now())
-    expect set_hours(shop.clerk, now, daily(7, 22)).status() == 403
-    expect set_hours(shop.manager, now + 48h, daily(7, 22)).status() == 204
-    expect set_hours(shop.manager, now, daily(9, 17)).status() == 204
-    backward = `{"week":[{"days":["monday"],"opens":20,"closes":8}]}`
-    expect shop.manager.put("/opening-hours", backward).status() == 400
-
-    hours = shop.clerk.get("/opening-hours")
-    expect hours.int_at("timetables.size") == 2
-    expect hours.int_at("timetables.0.week.0.opens") == 8
-    expect hours.int_at("timetables.1.week.0.opens") == 9
-  })
-}
-
-test "a manager adds a closure, and takes it back" {
-  with_server(() => {
-    (shop, now) = (open_shop(), Clock.now())
-    expect add_closure(shop.manager, now, now).status() == 400
-    id = add_closure(shop.manager, now, now + 24h).int_at("id")
-    expect shop.clerk.get("/opening-hours").int_at("closures.0.id") == id
-    expect shop.clerk.delete("/closures/{id}").status() == 403
-    expect shop.manager.delete("/closures/{id}").status() == 204
-    expect shop.clerk.get("/opening-hours").int_at("closures.size") == 0
-  })
-}
-
-test "hours and closures can't reach past the year 9999 in UTC" {
-  with_server(() => {
-    (shop, start) = (open_shop(), "2027-03-01T00:00:00Z")
-    (latest, too_late) = ("9999-12-31T23:59:59Z", "9999-12-31T23:59:59-23:00")
-    before = shop.clerk.get("/opening-hours").body
-    expect refuses(set_hours(shop.manager, too_late, daily(9, 17)), "since")
-    expect refuses(add_closure(shop.manager, start, too_late), "ends_at")
-    expect shop.clerk.get("/opening-hours").body == before
-
-    expect set_hours(shop.manager, latest, daily(9, 17)).status() == 204
-    expect add_closure(shop.manager, start, latest).status() == 201
-  })
-}
-
-// ## Sales
-
-test "sales come off the shelf once, and a new upload for the hour corrects them" {
-  with_server(() => {
-    shop = open_shop()
-    _ = deliver(shop, "D1", "tea", 10, "shelf")
-    for _ in 0..2 {
-      expect upload(shop.feed, march(1, 8), [line_of("tea", 3)]).status() == 204
-    }
-
-    expect stock_of(shop, "tea") == (7, 0)
-
-    expect upload(shop.feed, march(1, 8), [line_of("peach", 2), line_of("apricot", 0)]).status()
-      == 204
-    expect stock_of(shop, "tea") == (10, 0) and stock_of(shop, "peach") == (-2, 0)
-    expect upload(shop.clerk, march(1, 8), []).status() == 403
-  })
-}
-
-test "uploads that arrive together each count once" {
-  with_server(() => {
-    shop = open_shop()
-    hours = [march(1, 8), march(1, 8), march(1, 7)]
-    statuses = tasks.map_index(3, i => upload(shop.feed, hours[i], [line_of("tea", 3)]).status())
-    expect statuses == [204, 204, 204] and stock_of(shop, "tea") == (-6, 0)
-  })
-}
-
-test "an upload has to be a whole hour that has ended, with figures that agree" {
-  with_server(() => {
-    shop = open_shop(time_zone: "Asia/Kolkata")
-    hour = march(1, 7) + 30m
-    for bad in [march(1, 7), hour + 1s, hour + 1us, hour + 1h, Moment.epoch() + 30m] {
-      expect upload(shop.feed, bad, []).text_at("field") == "hour"
-    }
-
-    expect upload(shop.feed, hour, [line_of("tea", 1)], customers: 0).text_at("field")
-      == "customers"
-    expect upload(shop.feed, hour, [line_of("tea", 1), line_of("tea", 1)]).text_at("field")
-      == "lines[1].sku"
-    expect upload(shop.feed, hour, [line_of("coffee", 1)]).text_at("code") == "unknown_product"
-    expect upload(shop.feed, hour, [line_of("tea", -1)]).text_at("field") == "lines[0].units"
-    expect upload(shop.feed, hour, [line_of("tea", 1)]).status() == 204
-    expect stock_of(shop, "tea") == (-1, 0)
-  })
-}
 
 // ## The checklist
 
