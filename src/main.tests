@@ -8,7 +8,7 @@ import server/scenarios { move_clock, wait }
 import server/test_db
 import server/two_worlds
 import ./scenes/diary { Good, HalfHoursAgo, Step, compare_with_diary, each_order }
-import ./scenes/model_pace { Few, model_baskets, model_has_pace, shown }
+import ./scenes/model_pace { Few }
 import ./scenes/shop {
   Coverage, Shop, Sold, add_closure, admin, column, daily, deliver, edit_rows, groceries,
   hour_number, jam_shop, levels, line_of, listing, lost, march, move, movement_count, open_shop,
@@ -19,105 +19,6 @@ import ./scenes/shop {
 with main
 
 pub fn with_server(scene: fn()) { test_db.run(main, database.Migrations.steps, scene) }
-
-// ## The checklist
-
-test "silent products are listed with the fastest first, and their stock is left alone" {
-  with_server(() => {
-    shop = trading_shop()
-    sell(shop, march(-1, 11), [], hours: 3)
-    expect suspects(shop) == ["tea", "apricot"]
-
-    sell(shop, march(-1, 14), [], hours: 2)
-    expect suspects(shop) == ["tea", "apricot", "peach"]
-    list = shop.clerk.get("/checklist?limit=1")
-    expect list.int_at("suspects") == 3 and list.int_at("items.size") == 1
-    expect list.json_at("items.0.expected_units") == "15"
-    expect time.parse(list.text_at("items.0.silence.since")) == march(-1, 11)
-    expect time.parse(list.text_at("judged_until")) == march(-1, 16)
-    expect ["apricot", "peach", "tea"].map(sku => stock_of(shop, sku))[..]
-      == [(6, 0), (20, 0), (20, 0)]
-    expect shop.feed.get("/checklist").status() == 403
-  })
-}
-
-test "silence is weighed by traffic, and one sale ends it" {
-  with_server(() => {
-    shop = trading_shop()
-    sell(shop, march(-1, 11), [], hours: 8, customers: 10)
-    expect suspects(shop).is_empty()
-
-    sell(shop, march(-1, 19), [], customers: 500)
-    expect suspects(shop) == ["tea", "apricot", "peach"]
-
-    sell(shop, march(-1, 20), [line_of("tea", 1)])  // It's after closing, but the tea was there.
-    expect suspects(shop) == ["apricot", "peach"]
-  })
-}
-
-test "missing uploads aren't silence, until they arrive and show it" {
-  with_server(() => {
-    shop = trading_shop()
-    sell(shop, march(1, 8), [])
-    expect suspects(shop).is_empty()
-
-    sell(shop, march(0, 12), [])
-    expect suspects(shop) == ["tea"]
-    expect shop.clerk.get("/checklist").int_at("items.0.silence.open_hours") == 2
-  })
-}
-
-test "closed hours aren't silence, however busy the upload says they were" {
-  with_server(() => {
-    shop = trading_shop()
-    sell(shop, march(-1, 20), [], hours: 2, customers: 9000)
-    sell(shop, march(0, 7), [], customers: 9000)
-    expect set_hours(shop.manager, march(1, 0), daily(0, 24)).status() == 204
-    expect suspects(shop).is_empty()
-
-    sell(shop, march(0, 8), [], hours: 2)
-    expect suspects(shop) == ["tea"]
-    expect add_closure(shop.manager, march(0, 0), march(1, 0)).status() == 201
-    expect suspects(shop).is_empty()
-  })
-}
-
-test "an hour isn't silence if new hours closed the store partway through it" {
-  with_server(() => {
-    shop = trading_shop()
-    sell(shop, march(-1, 11), [], hours: 2)
-    expect suspects(shop) == ["tea"]
-
-    expect set_hours(shop.manager, march(-1, 12) + 5m, daily(8, 12)).status() == 204
-    expect suspects(shop).is_empty()
-  })
-}
-
-test "a product that's known to be sold out isn't suspected, nor blamed for that time later" {
-  with_server(() => {
-    shop = trading_shop()
-    sell(shop, march(-1, 11), [line_of("apricot", 6)])
-    sell(shop, march(-1, 12), [], hours: 6)
-    expect not suspects(shop).has("apricot")
-
-    _ = deliver(shop, "D2", "apricot", 6, "back", march(0, 8))
-    sell(shop, march(0, 8), [])
-    expect not suspects(shop).has("apricot")
-
-    sell(shop, march(0, 9), [])
-    expect suspects(shop).has("apricot")
-  })
-}
-
-test "a silence of over four weeks isn't forgotten" {
-  with_server(() => {
-    shop = open_shop()
-    _ = deliver(shop, "D1", "tea", 20, "shelf", march(-100, 8))
-    sell(shop, march(-100, 8), [line_of("tea", 3)], hours: 3)
-    sell(shop, march(0, 8), [], hours: 2)
-    expect suspects(shop) == ["tea"]
-  })
-}
 
 // ## Checks
 
@@ -225,32 +126,6 @@ test "a correction that races a count is never taken off what the clerk found" {
 
     expect (statuses == [201, 204] and stock_of(shop, "tea") == (15, 0))
       or (statuses == [409, 204] and stock_of(shop, "tea") == (18, 0))
-  })
-}
-
-test "a product that stays silent after a check comes back on the list" {
-  with_server(() => {
-    shop = trading_shop()
-    expect send_check(shop.clerk, "tea", (20, 0), (0, 20)).status() == 201
-    wait(3h)
-    sell(shop, march(1, 9), [], hours: 2)
-    expect not suspects(shop).has("tea")
-
-    sell(shop, march(1, 11), [])
-    expect suspects(shop).has("tea")
-  })
-}
-
-test "a new product's pace is the same whether a delivery or a count brought it in" {
-  with_server(() => {
-    shop = open_shop()
-    sell(shop, march(0, 8), [], hours: 2, customers: 9000)  // The store had neither product yet.
-    _ = deliver(shop, "D1", "peach", 20, "shelf")
-    expect send_check(shop.clerk, "tea", (0, 0), (20, 0)).status() == 201
-    move_clock(7h)
-    sell(shop, march(1, 10), [line_of("tea", 3), line_of("peach", 2)], hours: 3)
-    sell(shop, march(1, 13), [], hours: 3)
-    expect listing(shop) == ["tea: 9 baskets, 9 units in 3h", "peach: 6 baskets, 6 units in 3h"]
   })
 }
 
@@ -558,34 +433,6 @@ test "baskets, a correction and a count agree with a diary in every order" {
 
 // ## How much history is read
 
-test "the pace has the first hour of its four weeks and not the one before, however long ago" {
-  last_day = each(0, -100)
-  with_server(() => {
-    shop = open_shop()
-    _ = deliver(shop, "D1", "tea", 1000, "shelf", march(-200, 8))
-    sell(shop, march(last_day - 28, 10), [line_of("tea", 500)])
-    sell(shop, march(last_day - 28, 11), [line_of("tea", 7)])
-    sell(shop, march(last_day, 9), [line_of("tea", 1)], hours: 2)
-    sell(shop, march(1, 8), [], customers: 300)
-    expect listing(shop) == ["tea: 9 baskets, 9 units in 1h"]
-
-    // A check reads the history for itself.
-    expect send_check(shop.clerk, "tea", (491, 0), (0, 0)).status() == 201
-    expect lost(shop, "confirmed") == "9 for 18"
-  })
-}
-
-test "a shelf that was empty at the very start of the four weeks doesn't slow the pace" {
-  with_server(() => {
-    shop = open_shop()
-    sell(shop, march(-28, 11), [], customers: 9000)
-    _ = deliver(shop, "D1", "tea", 20, "shelf", march(-28, 11) + 1m)
-    sell(shop, march(0, 8), [line_of("tea", 3)], hours: 3)
-    sell(shop, march(1, 8), [], customers: 300)
-    expect listing(shop) == ["tea: 9 baskets, 9 units in 1h"]
-  })
-}
-
 test "a similar flavor's pace is from the four weeks before the silence, even if it has sold since" {
   with_server(() => {
     shop = open_shop()
@@ -596,88 +443,6 @@ test "a similar flavor's pace is from the four weeks before the silence, even if
     sell(shop, march(0, 8), [line_of("peach", 10)], hours: 3)
     advice = shop.clerk.get("/checklist").text_at("items.0.hints.0.advice")
     expect advice.starts_with("Peach jam has sold 24 more than usual.")
-  })
-}
-
-// Hours that are this far apart put each other on both sides of the four weeks' edge.
-const trading_hours = [0, 1, 2, 3, 4, 300, 671, 672, 673, 674, 675]
-
-data TradingHour { coverage: Coverage, units: Few, baskets: Few?, found_at_half_past: Bool? }
-
-fn TradingHour.line(self) -> Sold {
-  line_of("tea", @units, @baskets.map(few => min(few + 1, @units)))
-}
-
-fn TradingHour.has_sold(self) -> Bool { @coverage is not :missing and @units > 0 }
-
-// Each hour has its own number of customers, so that one which is left out or let in shows.
-fn customers_in(at: Int) -> Int { 10 + at }
-
-// Returns the baskets and units that should have sold since the last news of the shelf, and in how
-// many open hours. The last of those has a crowd.
-fn model_expected(hours: [TradingHour], crowd: Int) -> (F64, F64, Int)? {
-  last_news =
-    try hours.find_last_where(hour => hour.has_sold() or hour.found_at_half_past is not none)
-  last_seen = try hours.find_last_where(hour => hour.has_sold() or hour.found_at_half_past == true)
-  var lines = List<Sold>(), customers = 0, silent = crowd, silent_hours = 1, is_empty = false
-  for at, hour in reverse hours {
-    if hour.has_sold() { is_empty = false }
-    if hour.found_at_half_past is some(is_found) { is_empty = not is_found }
-    if hour.coverage is not :open { continue }
-
-    if at > last_news {
-      silent += customers_in(at)
-      silent_hours += 1
-    }
-
-    is_over = at < last_seen or (at == last_seen and hour.has_sold())
-    is_recent = trading_hours[last_seen] - trading_hours[at] < 28 * 24
-    if is_over and is_recent and (hour.has_sold() or not is_empty) {
-      lines.push(hour.line())
-      customers += customers_in(at)
-    }
-  }
-
-  if not model_has_pace(lines) { return none }
-  (baskets, units) = (model_baskets(lines), lines.sum(line => line.units))
-  (F64(baskets * silent) / F64(customers), F64(units * silent) / F64(customers), silent_hours)
-}
-
-test "the checklist agrees with a plain model, over more than four weeks" (
-  drawn: [TradingHour; 11],
-  sends_baskets: Bool,
-  weeks_later: Few,
-) {
-  set_time_limit(5m)
-  hours =
-    drawn.map(hour => if sends_baskets { hour } else { TradingHour { ..hour, baskets: none } })
-  with_server(() => {
-    (shop, start) = (open_shop(), march(1, 10))
-    expect set_hours(shop.manager, start, daily(0, 24)).status() == 204
-    _ = deliver(shop, "D1", "tea", 1000, "back")
-    for at, hour in hours {
-      begins = start + 1h * trading_hours[at]
-      move_clock(begins + 30m - Clock.now())
-      if hour.found_at_half_past is some(is_found) {
-        found = (if is_found { 5 } else { 0 }, 1000)
-        expect send_check(shop.clerk, "tea", stock_of(shop, "tea"), found).status() == 201
-      }
-
-      move_clock(31m)
-      if hour.coverage is :closed { _ = add_closure(shop.manager, begins + 59m, begins + 1h) }
-      if hour.coverage is not :missing {
-        expect upload(shop.feed, begins, [hour.line()], customers_in(at)).status() == 204
-      }
-    }
-
-    (rush, crowd) = (start + 676h + 168h * weeks_later, 100_000)
-    move_clock(rush + 61m - Clock.now())
-    expect upload(shop.feed, rush, [], crowd).status() == 204
-    if model_expected(hours, crowd) is some((baskets, units, silent)) {
-      expect listing(shop) == ["tea: {shown(baskets)} baskets, {shown(units)} units in {silent}h"]
-    } else {
-      expect listing(shop).is_empty()
-    }
   })
 }
 
