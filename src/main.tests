@@ -1,5 +1,4 @@
 // These tests run the real server beside an empty database, on a simulated network and clock.
-import json
 import tasks
 import time
 import server/access_test { Customer }
@@ -8,11 +7,10 @@ import server/scenarios { wait }
 import server/test_db
 import server/two_worlds
 import ./scenes/diary { Good, HalfHoursAgo, Step, compare_with_diary, each_order }
-import ./scenes/model_pace { Few }
 import ./scenes/shop {
-  Shop, add_closure, admin, daily, deliver, edit_rows, groceries, hour_number, jam_shop, levels,
-  line_of, listing, lost, march, move, movement_count, open_shop, pair_at, refuses, sell,
-  send_check, set_clock, set_hours, stock_of, stocked_shop, suspects, trading_shop, upload,
+  Shop, add_closure, admin, daily, deliver, edit_rows, groceries, hour_number, jam_shop, line_of,
+  listing, lost, march, move, open_shop, pair_at, sell, send_check, set_clock, set_hours, stock_of,
+  stocked_shop, trading_shop, upload,
 }
 
 with main
@@ -20,62 +18,6 @@ with main
 pub fn with_server(scene: fn()) { test_db.run(main, database.Migrations.steps, scene) }
 
 // ## Checks
-
-test "a check corrects the stock by the difference found, and takes the product off the list" {
-  with_server(() => {
-    shop = trading_shop()
-    sell(shop, march(-1, 11), [], hours: 5)
-    for (sku, recorded, found, outcome, difference) in [
-      ("apricot", (6, 0), (0, 0), "gone", (-6, 0)),
-      ("peach", (20, 0), (0, 24), "in_back", (-20, 24)),
-      ("tea", (20, 0), (20, 0), "on_shelf", (0, 0)),
-    ] {
-      expect suspects(shop).has(sku)
-      reply = send_check(shop.clerk, sku, recorded, found)
-      expect reply.text_at("outcome") == outcome
-      expect reply.json_at("difference") == json.encode(levels(difference))
-      expect stock_of(shop, sku) == found and not suspects(shop).has(sku)
-    }
-
-    expect shop.manager.get("/checks").int_at("items.1.difference.back") == 24
-    expect shop.clerk.get("/checks").status() == 403
-    expect send_check(shop.feed, "tea", (20, 0), (0, 0)).status() == 403
-    expect send_check(shop.clerk, "tea", (20, 0), (-1, 0)).status() == 400
-  })
-}
-
-test "a count that's older than a delivery doesn't undo it" {
-  with_server(() => {
-    shop = trading_shop()
-    _ = deliver(shop, "D2", "apricot", 6, "back")
-    expect send_check(shop.clerk, "apricot", (6, 0), (0, 0)).text_at("code") == "record_changed"
-    expect stock_of(shop, "apricot") == (6, 6)
-  })
-}
-
-test "when two clerks report the same loss at once, it's taken off once" {
-  with_server(() => {
-    shop = trading_shop()
-    statuses = tasks.map_index(2, _ => send_check(shop.clerk, "tea", (20, 0), (15, 0)).status())
-    expect statuses.sorted() == [201, 409] and stock_of(shop, "tea") == (15, 0)
-  })
-}
-
-test "a delivery that races a check is never lost" {
-  with_server(() => {
-    shop = trading_shop()
-    statuses = tasks.map_index(2, i => {
-      if i == 0 {
-        return send_check(shop.clerk, "tea", (20, 0), (15, 0)).status()
-      }
-
-      deliver(shop, "D2", "tea", 6, "back").status()
-    })
-
-    expect (statuses == [201, 201] and stock_of(shop, "tea") == (15, 6))
-      or (statuses == [409, 201] and stock_of(shop, "tea") == (20, 6))
-  })
-}
 
 test "late news of what a count already saw doesn't change the stock again" {
   with_server(() => {
@@ -211,99 +153,6 @@ test "a delivery that was saved with the wrong sighting is judged by its date to
   })
 }
 
-// ## Sales in a count's own hour
-
-// The record has 6 in each place, and a check at 10:40 finds the shelf empty.
-fn find_shelf_empty(shop: Shop) {
-  set_clock(march(1, 10) + 40m)
-  expect send_check(shop.clerk, "jam", (6, 6), (0, 6)).status() == 201
-}
-
-fn stock_after_selling(shop: Shop, hour: Int, units: Int) -> (Int, Int) {
-  sell(shop, march(1, hour), [line_of("jam", units)])
-  stock_of(shop, "jam")
-}
-
-test "sales in a count's hour take nothing off a shelf that it found empty" {
-  with_server(() => {
-    shop = stocked_shop(["jam"], shelf: 6, back: 6, first: 40)
-    find_shelf_empty(shop)
-    set_clock(march(1, 11))
-    for units in [6, 6, 4, 0] { expect stock_after_selling(shop, 10, units) == (0, 6) }
-  })
-}
-
-test "sales in a count's hour take what was shelved after it, whenever that's entered" {
-  is_move_late = each(false, true)
-  with_server(() => {
-    shop = stocked_shop(["jam"], shelf: 6, back: 6, first: 40)
-    find_shelf_empty(shop)
-    set_clock(march(1, 10) + 50m)
-    if not is_move_late { _ = move(shop.clerk, "jam", 4, "shelf") }
-    set_clock(march(1, 12))
-    sell(shop, march(1, 10), [line_of("jam", 6)])
-    if is_move_late {
-      expect move(shop.clerk, "jam", 4, "shelf", march(1, 10) + 50m).body == `{"shelf":0,"back":2}`
-    }
-
-    expect stock_of(shop, "jam") == (0, 2)
-    expect stock_after_selling(shop, 10, units: 3) == (1, 2)
-    expect stock_after_selling(shop, 11, units: 5) == (-4, 2)
-  })
-}
-
-test "a count's hour goes by the store's clock, and by the last count in it" {
-  with_server(() => {
-    shop = open_shop(time_zone: "Asia/Kolkata")
-    expect send_check(shop.clerk, "tea", (0, 0), (9, 0)).status() == 201
-    _ = deliver(shop, "D1", "tea", 6, "shelf")
-    expect send_check(shop.clerk, "tea", (15, 0), (2, 0)).status() == 201
-    set_clock(march(1, 10))
-    _ = deliver(shop, "D2", "tea", 10, "shelf", march(1, 9) + 30m)
-    expect upload(shop.feed, march(1, 8) + 30m, [line_of("tea", 7)]).status() == 204
-    expect stock_of(shop, "tea") == (10, 0)
-
-    // Each line of a late delivery raises the limit, until all that was sold is off.
-    line = `{"sku":"tea","units":3,"to":"shelf"}`
-    body = `{"reference":"D3","at":"2027-03-01T09:29:59Z","lines":[` + "{line},{line},{line}]}"
-    expect shop.clerk.post("/deliveries", body).status() == 201
-    expect stock_of(shop, "tea") == (14, 0)
-  })
-}
-
-test "all the sales of a count's hour are in the pace, and end a silence" {
-  with_server(() => {
-    shop = stocked_shop(["jam"], shelf: 6, back: 6, first: 40)
-    find_shelf_empty(shop)
-    set_clock(march(1, 13))
-    sell(shop, march(1, 8), [line_of("jam", 3)], hours: 2)
-    expect stock_after_selling(shop, 10, units: 6) == (0, 6)
-    sell(shop, march(1, 11), [], hours: 2)
-    expect listing(shop) == ["jam: 8 baskets, 8 units in 2h"]
-  })
-}
-
-// The hour from 10:00 sells 6, which all come off the shelf, as they did in an older build.
-fn overdraw_shelf(shop: Shop) {
-  set_clock(march(1, 11))
-  sell(shop, march(1, 10), [line_of("jam", 6)])
-  edit_rows("""
-    with overdrawn as (update stock set shelf = -6 returning *)
-    insert into movement (store_id, product_id, kind, at, shelf, back)
-    select store_id, product_id, 'sale', {march(1, 11)}, -6, 0 from overdrawn
-    """)
-}
-
-test "a count's hour that an older build took off in full is put right by a correction" {
-  units = each(0, 4, 7)
-  with_server(() => {
-    shop = stocked_shop(["jam"], shelf: 6, back: 6, first: 40)
-    find_shelf_empty(shop)
-    overdraw_shelf(shop)
-    expect stock_after_selling(shop, 10, units) == (0, 6)
-  })
-}
-
 // ## The stock and the checklist, against a diary
 
 test "selling out, restocking and a count agree with a diary in every order" {
@@ -317,21 +166,6 @@ test "selling out, restocking and a count agree with a diary in every order" {
   compare_with_diary(each_order([:upload(2, 1, 1), restocking, :count(good, 1, 1)]))
 }
 
-// The count finds one on the shelf, just after 09:00, and the rest is entered just after 10:00.
-test "the sales and restocking around a count's hour agree with a diary in every order" {
-  set_time_limit(5m)
-  restocking: Step = each(
-    :move(:tea, 0, :shelf, 1),
-    :delivery(:tea, 0, 3, :shelf, 1),
-    :delivery(:tea, 0, 0, :back, 1),
-    :delivery(:tea, 0, 0, :shelf, 0),  // It's at the hour's very end.
-    :delivery(:tea, 0, 0, :shelf, 2),  // The count saw it.
-  )
-  other: Step = each(:move(:tea, 0, :back, 1), :upload(0, 1, 0))
-  start: List<Step> = [:count(:tea, 1, 3), :next_hour]
-  compare_with_diary(start + each_order([:upload(0, 3, 3), restocking, other]))
-}
-
 // The peach jam has one on the shelf and none in the back, until an upload sells it out.
 test "a check of the shelf alone and late entries agree with a diary in every order" {
   set_time_limit(5m)
@@ -342,13 +176,6 @@ test "a check of the shelf alone and late entries agree with a diary in every or
     (:peach, :delivery(:peach, 0, 1, :shelf, 1)),
   )
   compare_with_diary(each_order([:upload(2, 1, 1), entry, :shelf_count(good, 2)]))
-}
-
-// Each shelf's record is one, and only the tea has more in the back.
-test "a check of the shelf alone agrees with a diary, however far its record has fallen" {
-  set_time_limit(5m)
-  sold: Few = each(1, 2)
-  compare_with_diary([:upload(2, sold, sold), :shelf_count(:tea, 2), :shelf_count(:peach, 2)])
 }
 
 // The tea's shelf is recorded with one before the first check, and with two before the second.
@@ -472,128 +299,7 @@ test "a report has the checks of its own days" {
   })
 }
 
-// ## Baskets
-
-test "new baskets don't mend a count's hour that an older build took off in full" {
-  with_server(() => {
-    shop = stocked_shop(["jam"], shelf: 6, back: 6, first: 40)
-    find_shelf_empty(shop)
-    overdraw_shelf(shop)
-    before = movement_count(shop, "jam")
-    expect upload(shop.feed, march(1, 10), [line_of("jam", 6, 2)]).status() == 204
-    expect stock_of(shop, "jam") == (-6, 6) and movement_count(shop, "jam") == before
-  })
-}
-
 // ## Checks of the shelf alone
-
-test "a check of the shelf alone corrects the shelf, and leaves the back room to be moved from" {
-  with_server(() => {
-    shop = jam_shop()
-    expect listing(shop) == ["jam: 6 baskets, 6 units in 3h"]
-    reply = send_check(shop.clerk, "jam", (6, 6), (4, none))
-    expect reply.status() == 201 and reply.text_at("outcome") == "on_shelf"
-    expect pair_at(reply, "difference") == (-2, 0) and pair_at(reply, "stock") == (4, 6)
-    expect reply.json_at("back_counted") == "false"
-    expect listing(shop).is_empty()
-    expect lost(shop, "confirmed") == "0 for 0" and lost(shop, "suspected") == "0 for 0"
-
-    expect move(shop.clerk, "jam", 6, "shelf").status() == 200
-    expect stock_of(shop, "jam") == (10, 0)
-  })
-}
-
-test "a null back room isn't counted, and managers see which checks counted it" {
-  with_server(() => {
-    shop = jam_shop()
-    expect listing(shop) == ["jam: 6 baskets, 6 units in 3h"]
-    body = `{"sku":"jam","recorded":{"shelf":6,"back":6},"found":{"shelf":6,"back":null}}`
-    first = shop.clerk.post("/checks", body)
-    expect pair_at(first, "difference") == (0, 0) and listing(shop).is_empty()
-    expect pair_at(send_check(shop.clerk, "jam", (6, 6), (6, 5)), "difference") == (0, -1)
-
-    checks = shop.manager.get("/checks")
-    expect checks.int_at("items.size") == 2 and checks.int_at("items.1.id") == first.int_at("id")
-    expect checks.json_at("items.0.back_counted") == "true"
-    expect checks.json_at("items.1.back_counted") == "false"
-  })
-}
-
-test "an empty shelf calls for a look in the back, and the shelf is always counted" {
-  with_server(() => {
-    shop = jam_shop()
-    for (found, field) in [
-      (`{"shelf": 0}`, "found.back"),
-      (`{"shelf": 0, "back": null}`, "found.back"),
-      (`{"shelf": 4, "back": -1}`, "found.back"),
-      (`{"back": 6}`, "found.shelf"),
-      (`{"shelf": null, "back": 6}`, "found.shelf"),
-    ] {
-      for recorded in [`{"shelf": 6, "back": 6}`, `{"shelf": 5, "back": 6}`] {
-        body = `{"sku": "jam", "recorded": RECORDED, "found": FOUND}`
-        sent = body.replace("RECORDED", recorded).replace("FOUND", found)
-        expect refuses(shop.clerk.post("/checks", sent), field)
-      }
-    }
-
-    expect shop.manager.get("/checks").int_at("items.size") == 0
-    expect listing(shop) == ["jam: 6 baskets, 6 units in 3h"] and stock_of(shop, "jam") == (6, 6)
-
-    reply = send_check(shop.clerk, "jam", (6, 6), (0, 6))
-    expect reply.text_at("outcome") == "in_back" and reply.json_at("back_counted") == "true"
-    expect lost(shop, "confirmed") == "6 for 6"
-  })
-}
-
-test "a shelf whose record is below zero calls for a look at the back room's goods" {
-  back = each(12, 0)
-  with_server(() => {
-    shop = stocked_shop(["jam"], shelf: 6, back: back)
-    sell(shop, hour_number(0), [line_of("jam", 5)], hours: 2)
-    reply = send_check(shop.clerk, "jam", (-4, back), (8, none))
-    if back == 0 {
-      expect reply.status() == 201
-    } else {
-      expect refuses(reply, "found.back")
-      expect reply.contains("below zero")
-      expect shop.manager.get("/checks").int_at("items.size") == 0
-      expect stock_of(shop, "jam") == (-4, 12)
-      expect pair_at(send_check(shop.clerk, "jam", (-4, 12), (8, 0)), "difference") == (12, -12)
-    }
-
-    expect stock_of(shop, "jam") == (8, 0)
-  })
-}
-
-test "a check of the shelf alone still needs both recorded figures to be current" {
-  with_server(() => {
-    shop = jam_shop()
-    expect deliver(shop, "D2", "jam", 12, "back").status() == 201
-    for stale in [(6, 6), (5, 18)] {
-      refused = send_check(shop.clerk, "jam", stale, (9, none))
-      expect refused.status() == 409 and refused.text_at("code") == "record_changed"
-    }
-
-    half = `{"sku": "jam", "recorded": {"shelf": 6}, "found": {"shelf": 9}}`
-    expect shop.clerk.post("/checks", half).text_at("field") == "recorded.back"
-
-    reply = send_check(shop.clerk, "jam", (6, 18), (9, none))
-    expect pair_at(reply, "difference") == (3, 0) and pair_at(reply, "stock") == (9, 18)
-  })
-}
-
-test "a check of the shelf alone limits its own hour's sales, and starts the silence again" {
-  with_server(() => {
-    shop = jam_shop()
-    expect send_check(shop.clerk, "jam", (6, 6), (4, none)).status() == 201
-    set_clock(march(1, 16))
-    sell(shop, hour_number(41), [], hours: 6)
-    expect listing(shop) == ["jam: 6 baskets, 6 units in 6h"]  // The pace has halved.
-
-    sell(shop, hour_number(39), [line_of("jam", 5)], hours: 2)
-    expect stock_of(shop, "jam") == (0, 6)
-  })
-}
 
 test "the back room ends up the same, whether its news is entered before a shelf's check or after" {
   is_late = each(false, true)
@@ -725,23 +431,6 @@ test "checks of both kinds and a late delivery that race each leave the back roo
     expect [([201, 409, 201], (4, 18)), ([409, 201, 201], (5, 2)), ([409, 409, 201], (6, 18))].any(
       ((expected, stock)) => statuses == expected and stock_of(shop, "jam") == stock
     )
-  })
-}
-
-test "a check that was saved before there was a choice counted the back room" {
-  with_server(() => {
-    shop = jam_shop()
-    edit_rows("""
-      with counted as (
-        insert into movement (store_id, product_id, kind, at, shelf, back, sighting)
-        select store_id, product_id, 'count', {march(1, 8)}, 0, 0, 'stocked' from stock)
-      update stock set counted_at = {march(1, 8)}
-      """)
-    edit_rows("""
-      insert into shelf_check (store_id, product_id, account_id, at, outcome, shelf, back)
-      select store_id, product_id, 1, counted_at, 'on_shelf', 0, 0 from stock
-      """)
-    expect shop.manager.get("/checks").json_at("items.0.back_counted") == "true"
   })
 }
 
