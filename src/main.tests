@@ -41,7 +41,7 @@ fn set_up_store(name: Str) -> Customer {
   sell(shop, march(-1, 11), [], hours: 3)
   _ = move(shop.clerk, "peach", 1, "back")
   _ = send_check(shop.clerk, "apricot", (6, 0), (0, 0))
-  _ = send_check(shop.clerk, "peach", (19, 1), (19, 1))
+  _ = send_check(shop.clerk, "peach", (19, 1), (19, 1), note: "Tidy at {name}")
   _ = set_hours(shop.manager, march(2, 0), daily(9, 17))
   _ = add_closure(shop.manager, march(3, 0), march(4, 0))
   for list in ["/accounts", "/products", "/products/tea/movements", "/checks"] {

@@ -1,10 +1,11 @@
 // Which products are listed, and which hours count as their silence.
+import json
 import time
 import server/scenarios { move_clock, wait }
 import /src/main { with_server }
 import ./shop {
-  add_closure, daily, deliver, line_of, listing, march, open_shop, sell, send_check, set_hours,
-  stock_of, suspects, trading_shop,
+  Product, add_closure, column, daily, deliver, hour_number, line_of, listing, lost, march,
+  open_shop, sell, send_check, set_hours, stock_of, stocked_shop, suspects, trading_shop,
 }
 
 with main
@@ -25,6 +26,28 @@ test "silent products are listed with the fastest first, and their stock is left
     expect ["apricot", "peach", "tea"].map(sku => stock_of(shop, sku))[..]
       == [(6, 0), (20, 0), (20, 0)]
     expect shop.feed.get("/checklist").status() == 403
+  })
+}
+
+test "the checklist shows ten suspects and the report a hundred, and their totals have them all" {
+  with_server(() => {
+    skus = List.filled_by(101, i => "p{(i + 1).zero_pad(3)}")
+    shop = stocked_shop(skus.map(sku => sku[..]), shelf: 12)
+    priced = List.filled_by(101, i => Product { sku: skus[i], name: skus[i], price: i + 1 })
+    body = json.object().put("products", priced).finish()
+    expect shop.manager.post("/products", body).status() == 204
+    sell(shop, hour_number(0), skus.map(sku => line_of(sku, 2)), hours: 3)
+    sell(shop, hour_number(3), [], hours: 3)
+
+    expect shop.clerk.get("/checklist").int_at("suspects") == 101
+    expect suspects(shop) == skus[..10]
+    for limit in [0, 51] {
+      expect shop.clerk.get("/checklist?limit={limit}").status() == 400
+    }
+
+    expect lost(shop, "suspected") == "606 for 30906"
+    expect column(shop.manager.get("/lost-sales"), "suspected.products", "sku")
+      == skus[1..].reversed()
   })
 }
 

@@ -5,8 +5,8 @@ import /src/main { with_server }
 import ./diary { compare_with_diary }
 import ./model_pace { Few }
 import ./shop {
-  deliver, edit_rows, hour_number, jam_shop, levels, line_of, listing, lost, march, move, pair_at,
-  refuses, sell, send_check, stock_of, stocked_shop, suspects, trading_shop,
+  column, deliver, edit_rows, hour_number, jam_shop, levels, line_of, listing, lost, march, move,
+  pair_at, refuses, sell, send_check, stock_of, stocked_shop, suspects, trading_shop,
 }
 
 with main
@@ -31,6 +31,23 @@ test "a check corrects the stock by the difference found, and takes the product 
     expect shop.clerk.get("/checks").status() == 403
     expect send_check(shop.feed, "tea", (20, 0), (0, 0)).status() == 403
     expect send_check(shop.clerk, "tea", (20, 0), (-1, 0)).status() == 400
+  })
+}
+
+test "a check keeps a note of up to 1,000 characters, and the id of an account that's since closed" {
+  with_server(() => {
+    (shop, longest) = (jam_shop(), "é".repeat(1000))
+    for note in ["", longest + "é"] {
+      expect refuses(send_check(shop.clerk, "jam", (6, 6), (4, none), note), "note")
+      expect stock_of(shop, "jam") == (6, 6)
+    }
+
+    expect send_check(shop.clerk, "jam", (6, 6), (4, none), longest).status() == 201
+    clerk_id = shop.manager.get("/accounts").int_at("items.1.id")
+    expect shop.manager.delete("/accounts/{clerk_id}").status() == 204
+    checks = shop.manager.get("/checks")
+    expect column(checks, "items", "note") == [longest]
+    expect checks.int_at("items.0.account_id") == clerk_id
   })
 }
 

@@ -1,5 +1,5 @@
 // A plain model of a shop, and the tests that compare the server with it after generated steps.
-// Other files play their own rule's steps against it. It must never call the program's own code.
+// Other files play their own rule's steps against it. It must share no rule with the program.
 import json
 import time
 import server/scenarios { move_clock, wait }

@@ -5,8 +5,8 @@ import server/scenarios { wait }
 import /src/main { with_server }
 import ./diary { Good, Step, compare_with_diary, each_order }
 import ./shop {
-  deliver, edit_rows, hour_number, jam_shop, line_of, listing, lost, march, move, sell, send_check,
-  stock_of, stocked_shop, trading_shop, upload,
+  column, deliver, edit_rows, hour_number, jam_shop, line_of, listing, lost, march, move, pair_at,
+  sell, send_check, stock_of, stocked_shop, trading_shop, upload,
 }
 
 with main
@@ -89,6 +89,23 @@ test "the back room ends up the same, whether its news is entered before a shelf
     }
 
     expect stock_of(shop, "jam") == (1, back)
+  })
+}
+
+test "late news is listed among the movements, with no change to a place that was counted" {
+  with_server(() => {
+    shop = jam_shop()
+    expect send_check(shop.clerk, "jam", (6, 6), (4, none)).status() == 201
+    expect deliver(shop, "D2", "jam", 5, "shelf", hour_number(10)).status() == 201
+    expect deliver(shop, "D3", "jam", 3, "back", hour_number(9)).status() == 201
+    expect move(shop.clerk, "jam", 2, "shelf", hour_number(8)).status() == 200
+    sell(shop, hour_number(7), [line_of("jam", 1)])
+    expect stock_of(shop, "jam") == (4, 7)
+
+    latest = shop.clerk.get("/products/jam/movements?limit=5")
+    expect column(latest, "items", "kind") == ["sale", "move", "delivery", "delivery", "count"]
+    expect List.filled_by(5, i => pair_at(latest, "items.{i}.change"))
+      == [(0, 0), (0, -2), (0, 3), (0, 0), (-2, 0)]
   })
 }
 

@@ -4,7 +4,7 @@ import /src/main { with_server }
 import ./diary { Step, compare_with_diary, each_order }
 import ./shop {
   Shop, add_closure, deliver, groceries, hour_number, jam_shop, line_of, lost, march, move,
-  open_shop, pair_at, sell, send_check, set_clock, stock_of, trading_shop, upload,
+  open_shop, pair_at, sell, send_check, set_clock, stock_of, suspects, trading_shop, upload,
 }
 
 with main
@@ -68,6 +68,28 @@ test "a confirmed loss follows the uploads and closures that are entered after t
   })
 }
 
+test "a confirmed loss gains an hour when the closure that covered it is removed" {
+  with_server(() => {
+    shop = jam_shop()
+    closure = add_closure(shop.manager, hour_number(5), hour_number(6)).int_at("id")
+    expect suspects(shop).is_empty()
+    expect send_check(shop.clerk, "jam", (6, 6), (0, 6)).status() == 201
+    expect lost(shop, "confirmed") == "4 for 4"
+
+    expect shop.manager.delete("/closures/{closure}").status() == 204
+    expect lost(shop, "confirmed") == "6 for 6" and stock_of(shop, "jam") == (0, 6)
+  })
+}
+
+test "a check that was shown no stock confirms no loss, even if a sale is taken back" {
+  with_server(() => {
+    shop = jam_shop(shelf: 6, back: 0)
+    expect pair_at(send_check(shop.clerk, "jam", (0, 0), (0, 0)), "difference") == (0, 0)
+    expect confirmed_after_selling(shop, 2, units: 1) == "0 for 0"
+    expect lost(shop, "suspected") == "0 for 0" and stock_of(shop, "jam") == (0, 0)
+  })
+}
+
 test "a report has the checks of its own days" {
   with_server(() => {
     shop = trading_shop()
@@ -79,6 +101,20 @@ test "a report has the checks of its own days" {
     for query in ["from=2027-03-02", "to=9999-12-31", "from=0000-01-01"] {
       expect shop.manager.get("/lost-sales?{query}").status() == 400
     }
+  })
+}
+
+test "a report's days are the store's own, and it has the 28 that end on the last" {
+  with_server(() => {
+    set_clock(march(1, 10) + 5m)  // It's March 2 in Kiritimati.
+    shop = jam_shop(first: 1, time_zone: "Pacific/Kiritimati")
+    expect send_check(shop.clerk, "jam", (6, 6), (0, 6)).status() == 201
+    report = shop.manager.get("/lost-sales")
+    expect report.text_at("from") == "2027-02-03" and report.text_at("to") == "2027-03-02"
+    expect lost(shop, "confirmed") == "6 for 6"
+    expect lost(shop, "confirmed", "?to=2027-03-01") == "0 for 0"
+    expect lost(shop, "confirmed", "?to=2027-03-29") == "6 for 6"
+    expect lost(shop, "confirmed", "?to=2027-03-30") == "0 for 0"
   })
 }
 
@@ -158,6 +194,23 @@ test "what a check found in the back could have sold in its own hour, moved or n
     set_clock(hour_number(41))
     expect confirmed_after_selling(shop, 40, units: 6) == "12 for 12"
     expect confirmed_after_selling(shop, 40, units: 7) == "0 for 0"
+  })
+}
+
+test "a delivery that a later count had already seen adds nothing to a check's own hour" {
+  (is_counted_again, confirmed, stock) =
+    each((true, "0 for 0", (0, 0)), (false, "12 for 12", (4, 0)))
+  with_server(() => {
+    shop = jam_shop(shelf: 8, back: 0, first: 31, silent_hours: 6)
+    confirm_twelve_lost(shop, back: 0)
+    set_clock(hour_number(41) + 10m)
+    if is_counted_again {
+      expect send_check(shop.clerk, "jam", (0, 0), (0, 0)).status() == 201
+    }
+
+    expect deliver(shop, "D2", "jam", 6, "shelf", hour_number(40) + 30m).status() == 201
+    expect confirmed_after_selling(shop, 40, units: 2) == confirmed
+    expect stock_of(shop, "jam") == stock
   })
 }
 

@@ -1,5 +1,5 @@
 // What a pace is to both models, in diary.tests and four_weeks.tests. It's written from the rules,
-// and must never call the program's own code.
+// and must share none of them with the program.
 import json
 import ./shop { Sold }
 

@@ -87,16 +87,12 @@ pub fn trading_shop(name: Str = "High Street") -> Shop {
     expect deliver(shop, "{name} {sku}", sku, units, "shelf", march(-1, 8)).status() == 201
   }
 
-  sell(
-    shop,
-    march(-1, 8),
-    [line_of("apricot", 2), line_of("peach", 1), line_of("tea", 3)],
-    hours: 3,
-  )
+  paces: List<Sold> = [line_of("apricot", 2), line_of("peach", 1), line_of("tea", 3)]
+  sell(shop, march(-1, 8), paces, hours: 3)
   shop
 }
 
-data Product is json.Json { sku: Text, name: Text, family: Text?, price: Int }
+pub data Product is json.Json { sku: Text, name: Text, price: Int, family: Text? = none }
 
 // It's always open, and each product costs 1. Their stock was delivered as hour `first` began.
 pub fn stocked_shop(
@@ -105,9 +101,11 @@ pub fn stocked_shop(
   back: Int = 0,
   first: Int = 0,
   family: Text? = none,
+  time_zone: Str = "UTC",
 ) -> Shop {
   products = skus.map(sku => Product { sku, name: sku, family, price: 1 })
-  shop = open_shop(is_always_open: true, products: json.object().put("products", products).finish())
+  body = json.object().put("products", products).finish()
+  shop = open_shop(time_zone: time_zone, is_always_open: true, products: body)
   for sku in skus {
     for (units, to) in [(shelf, "shelf"), (back, "back")] {
       if units == 0 { continue }
@@ -120,8 +118,14 @@ pub fn stocked_shop(
 
 // A stocked shop whose jam sold 2 in each of its first three hours, and none in the silent hours
 // after them. By default its record is (6, 6), and it's listed with 6 expected units.
-pub fn jam_shop(shelf: Int = 12, back: Int = 6, first: Int = 0, silent_hours: Int = 3) -> Shop {
-  shop = stocked_shop(["jam"], shelf, back, first)
+pub fn jam_shop(
+  shelf: Int = 12,
+  back: Int = 6,
+  first: Int = 0,
+  silent_hours: Int = 3,
+  time_zone: Str = "UTC",
+) -> Shop {
+  shop = stocked_shop(["jam"], shelf, back, first, time_zone: time_zone)
   sell(shop, hour_number(first), [line_of("jam", 2)], hours: 3)
   sell(shop, hour_number(first + 3), [], silent_hours)
   expect stock_of(shop, "jam") == (shelf - 6, back)
@@ -192,8 +196,14 @@ data Found is json.Json { shelf: Int, back: Int? }
 
 // Both pairs are the shelf's figure and the back room's. A check of the shelf alone has
 // `none` for the back room.
-pub fn send_check(client: TestClient, sku: Str, recorded: (Int, Int), found: (Int, Int?)) -> Reply {
-  body = json.object().put("sku", sku).put("recorded", levels(recorded))
+pub fn send_check(
+  client: TestClient,
+  sku: Str,
+  recorded: (Int, Int),
+  found: (Int, Int?),
+  note: Text? = none,
+) -> Reply {
+  body = json.object().put("sku", sku).put("recorded", levels(recorded)).put("note", note)
   client.post("/checks", body.put("found", Found { shelf: found.0, back: found.1 }).finish())
 }
 
