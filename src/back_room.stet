@@ -9,6 +9,7 @@ import server/verbs { Verbs }
 import ./access { Clerk }
 import ./catalog { Sku }
 import ./ledger { Entry }
+import ./refusals { bad_field }
 import ./stock { Levels, Place, Units, When }
 import ./stores { Added, Name, Time }
 
@@ -21,10 +22,7 @@ pub fn add_routes(edit router: http.Router<Text>) {
 fn when_reported(at: Time?) -> When {
   now = Clock.now()
   earlier = at else return :now(now)
-  if earlier > now {
-    fail error.with_field(error.bad_request("that's in the future"), "at")
-  }
-
+  if earlier > now { fail bad_field("at", "that's in the future") }
   :earlier(earlier)
 }
 

@@ -7,6 +7,7 @@ import server/http
 import server/owned
 import server/verbs { Verbs }
 import ./access { Clerk, Manager, Store }
+import ./refusals { bad_field }
 import ./stock { Levels }
 import ./stores { Name }
 
@@ -76,8 +77,12 @@ pub fn ids_of_lines(edit tx: Tx, store: Store, skus: [Sku]) -> List<Int> {
   known = Map.of(rows, row => (row.sku, row.id))
   var ids = List<Int>()
   for at, sku in skus {
-    unknown = error.bad_request("the store has no such product", code: "unknown_product")
-    ids.push(known.get(sku) else fail error.with_field(unknown, "lines[{at}].sku"))
+    id = known.get(sku) else fail bad_field(
+      "lines[{at}].sku",
+      "the store has no such product",
+      code: "unknown_product",
+    )
+    ids.push(id)
   }
 
   ids
@@ -88,7 +93,7 @@ pub fn refuse_repeats(list: Str, skus: [Sku]) {
   var seen = Set<Text>()
   for at, sku in skus {
     if seen.has(sku) {
-      fail error.with_field(error.bad_request("that product is listed twice"), "{list}[{at}].sku")
+      fail bad_field("{list}[{at}].sku", "that product is listed twice")
     }
 
     seen.add(sku)

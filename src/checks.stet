@@ -12,6 +12,7 @@ import ./assess
 import ./catalog { Sku }
 import ./ledger { Entry }
 import ./lost_sales
+import ./refusals { bad_field }
 import ./stock { Count, Levels }
 import ./stores { Added }
 
@@ -28,21 +29,27 @@ Outcome is Row
 fn outcome_of(found: Count) -> Outcome {
   if found.shelf > 0 { return :on_shelf }
 
-  unsearched = error.bad_request("the shelf is empty, so count the back room too")
-  back = found.back else fail error.with_field(unsearched, "found.back")
+  back = found.back else panic("an empty shelf is refused without a count of the back room")
   if back > 0 { :in_back } else { :gone }
 }
 
-// A shelf that has sold more than its record had was probably filled from the back room, with no
-// move entered. Counting only the shelf would then leave those goods in both figures.
-fn refuse_double_count(recorded: Levels, found: Count) {
-  claim fails == (found.back is none and recorded.shelf < 0 and recorded.back > 0)
+// Refuses a check of the shelf alone, if what's on the shelf doesn't settle where the goods are.
+fn refuse_if_back_is_needed(recorded: Levels, found: Count) {
+  claim fails
+    == (found.back is none and (found.shelf == 0 or (recorded.shelf < 0 and recorded.back > 0)))
 
-  if found.back is none and recorded.shelf < 0 < recorded.back {
-    unsearched = error.bad_request(
-      "the shelf's record is below zero, so its goods may have come from the back room: count that too"
+  if found.back is not none { return }
+  if found.shelf == 0 {
+    fail bad_field("found.back", "the shelf is empty, so count the back room too")
+  }
+
+  // A shelf that has sold more than its record had was probably filled from the back room, with no
+  // move entered. Counting only the shelf would then leave those goods in both figures.
+  if recorded.shelf < 0 < recorded.back {
+    fail bad_field(
+      "found.back",
+      "the shelf's record is below zero, so its goods may have come from the back room: count that too",
     )
-    fail error.with_field(unsearched, "found.back")
   }
 }
 
@@ -90,22 +97,19 @@ fn add_check(clerk: Clerk, edit tx: Tx, new: Finding) -> Created<Correction> {
     }
   }
 
-  // While the record has goods in a back room that wasn't counted, a check adds no more to the
-  // stock than the clerk saw. Any more would be sales that may have come out of those goods.
+  // A shelf whose record is below zero is never corrected while the back room's goods go uncounted.
+  // The check would add more than the clerk saw, for sales that may have come out of those goods.
   claim before ledger.post(_, _, _, _) {
-    new.found.back is not none
-      or new.recorded.back <= 0
-      or new.found.shelf - new.recorded.shelf <= new.found.shelf
+    if new.found.back is none and new.recorded.back > 0 { new.recorded.shelf >= 0 }
   }
 
-  outcome = outcome_of(new.found)
-  refuse_double_count(new.recorded, new.found)
+  refuse_if_back_is_needed(new.recorded, new.found)
   product = catalog.find(edit tx, clerk.store, new.sku)
   if product.stock != new.recorded {
     fail error.conflict("the record has changed, so look again", code: "record_changed")
   }
 
-  (now, back_counted) = (Clock.now(), new.found.back is not none)
+  (now, outcome, back_counted) = (Clock.now(), outcome_of(new.found), new.found.back is not none)
   if outcome is not :on_shelf { lost_sales.record_outage(edit tx, clerk, product, now) }
 
   entry = Entry { product_id: product.id, event: :count(new.found) }

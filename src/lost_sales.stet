@@ -1,5 +1,4 @@
 // What a store would have sold if its shelves had matched its records.
-import error
 import json { Json }
 import sql { Row }
 import time { Date }
@@ -10,6 +9,7 @@ import ./access { Clerk, Manager }
 import ./assess
 import ./catalog { Price, Product }
 import ./history { PeriodTotal }
+import ./refusals { bad_field }
 import ./stores
 import ./suspicion { expected_in, to_hundredths }
 import ./traffic { Silence, Traffic }
@@ -202,9 +202,7 @@ fn show_report(manager: Manager, edit tx: Tx, period: Period) -> Report {
   zone = stores.zone_of(edit tx, manager.store)
   to: Date = period.to else zone.to_local(Clock.now()).date
   from: Date = period.from else shifted(to, -27)
-  if from > to {
-    fail error.with_field(error.bad_request("that's after the last day"), "from")
-  }
+  if from > to { fail bad_field("from", "that's after the last day") }
 
   (start, end) = (zone.start_of_day(from), zone.start_of_day(shifted(to, 1)))
   traffic = assess.traffic_of(edit tx, manager.store)

@@ -1,5 +1,4 @@
 // Hourly uploads from the tills.
-import error
 import json { Json }
 import sql { Row }
 import server/db { Tx }
@@ -8,6 +7,7 @@ import server/verbs { Verbs }
 import ./access { Feed }
 import ./catalog { Sku }
 import ./ledger { Entry }
+import ./refusals { bad_field }
 import ./stock { Units }
 import ./stores { Time }
 import ./traffic { Customers }
@@ -22,10 +22,6 @@ type Lines = List<Line> where it.size <= catalog.max_lines
 
 // An upload is the whole of its hour, so a product that it leaves out didn't sell.
 data Upload is Json { hour: Time, customers: Customers, lines: Lines }
-
-fn bad_field(field: Str, take reason: error.Sentence) -> error.Error {
-  error.with_field(error.bad_request(reason), field)
-}
 
 fn check_baskets(new: Upload) {
   claim succeeds == every line in new.lines {
