@@ -63,15 +63,15 @@ fn add_move(clerk: Clerk, edit tx: Tx, new: Move) -> Levels {
   ledger.stock_of(edit tx, clerk.store, product_id).levels
 }
 
-data Movement is Json, Row { id: Int, kind: ledger.Kind, at: Moment, change: Levels }
+data ListedMovement is Json, Row { id: Int, kind: ledger.Kind, at: Moment, change: Levels }
 
 fn list_movements(
   clerk: Clerk,
   edit tx: Tx,
   sku: Str,
   paging: owned.Wanted<500>,
-) -> Page<Movement> {
+) -> Page<ListedMovement> {
   product = catalog.find(edit tx, clerk.store, sku)
   rows = access.movements(clerk.store).where("product_id = {product.id}")
-  tx.page<Movement>(rows, "id desc", paging.page())
+  tx.page<ListedMovement>(rows, "id desc", paging.page())
 }

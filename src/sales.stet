@@ -21,9 +21,9 @@ data Line is Json { sku: Sku, units: Units, baskets: Customers? = none }
 type Lines = List<Line> where it.size <= catalog.max_lines
 
 // An upload is the whole of its hour, so a product that it leaves out didn't sell.
-data Upload is Json { hour: Time, customers: Customers, lines: Lines }
+data NewUpload is Json { hour: Time, customers: Customers, lines: Lines }
 
-fn check_baskets(new: Upload) {
+fn check_baskets(new: NewUpload) {
   claim succeeds == every line in new.lines {
     if line.baskets is some(baskets) {
       baskets <= line.units and baskets <= new.customers and (baskets > 0 or line.units == 0)
@@ -42,7 +42,7 @@ fn check_baskets(new: Upload) {
   }
 }
 
-fn check_upload(edit tx: Tx, feed: Feed, new: Upload) {
+fn check_upload(edit tx: Tx, feed: Feed, new: NewUpload) {
   clock = stores.zone_of(edit tx, feed.store).to_local(new.hour).time
   if clock.minute != 0 or new.hour != Moment.from_seconds(new.hour.seconds() - clock.second) {
     fail bad_field("hour", "must be on the hour, by the store's clock")
@@ -57,10 +57,10 @@ fn check_upload(edit tx: Tx, feed: Feed, new: Upload) {
   catalog.refuse_repeats("lines", new.lines.map(line => line.sku))
 }
 
-data Sale is Row { product_id: Int, hour: Moment, units: Int, baskets: Int? }
+data SaleRow is Row { product_id: Int, hour: Moment, units: Int, baskets: Int? }
 
 // A second upload for an hour replaces the first, and the stock changes only by what differs.
-fn upload(feed: Feed, edit tx: Tx, new: Upload) {
+fn upload(feed: Feed, edit tx: Tx, new: NewUpload) {
   // The ledger gets only those differences, dated at the hour's end, so that it can tell whether a
   // count has seen them.
   claim ledger.post.calls.size <= 1
@@ -73,10 +73,10 @@ fn upload(feed: Feed, edit tx: Tx, new: Upload) {
   check_upload(edit tx, feed, new)
   hour: Moment = new.hour
   ids = catalog.ids_of_lines(edit tx, feed.store, new.lines.map(line => line.sku))
-  var sold = List<Sale>()
+  var sold = List<SaleRow>()
   for at, line in new.lines {
     if line.units > 0 {
-      sold.push(Sale { product_id: ids[at], hour, units: line.units, baskets: line.baskets })
+      sold.push(SaleRow { product_id: ids[at], hour, units: line.units, baskets: line.baskets })
     }
   }
 
@@ -89,16 +89,16 @@ fn upload(feed: Feed, edit tx: Tx, new: Upload) {
   // The test of `units` lets this use the index sale_by_upload.
   sales = access.writable_sales(feed)
   replaced =
-    tx.execute_all<Sale>("delete from {sales} where hour = {hour} and units > 0 returning *")
+    tx.execute_all<SaleRow>("delete from {sales} where hour = {hour} and units > 0 returning *")
   _ = tx.insert_all(sales, sold)
   _ = ledger.post(edit tx, feed.store, :earlier(hour + 1h), differences(replaced, sold))
 }
 
-spec fn units_of(sales: [Sale], id: Int) -> Int {
+spec fn units_of(sales: [SaleRow], id: Int) -> Int {
   sales.sum(sale => if sale.product_id == id { sale.units } else { 0 })
 }
 
-fn differences(before: [Sale], after: [Sale]) -> List<Entry> {
+fn differences(before: [SaleRow], after: [SaleRow]) -> List<Entry> {
   // A product is charged just what's new, so a repeated upload is charged nothing.
   claim every entry in result {
     entry.event is :sale(units)
