@@ -30,7 +30,7 @@ data Past is Row {
   kinds: List<Kind>,
   to_shelf: List<Int>,
   to_back: List<Int>,
-  seen_as: List<history.Shelf?>,
+  seen_as: List<sightings.Shelf?>,
 }
 
 fn Past.history(self, recorded: Levels) -> History {

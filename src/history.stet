@@ -1,25 +1,12 @@
 // What a product's past says: since when it has been silent, and how fast it sold before that.
-import sql { Row }
 import ./baskets { BasketSize, Tally }
-import ./stock { Count, Levels }
+import ./sightings { Sighting, Sightings }
 import ./traffic { Traffic, Upload }
 
 pub data Sale { hour: Moment, units: Int, baskets: Int? = none }
   where units >= 1 and 1 <= (baskets else 1) <= units
 
-// What's known of the shelf until `at`, from a clerk's count or from goods arriving where the
-// record had none.
-pub type Shelf = empty | stocked
-pub Shelf is Row
-pub data Sighting { at: Moment, shelf: Shelf }
-
-// Returns what a count shows about the shelf, given the record before it.
-pub fn shelf_shown_by(found: Count, recorded: Levels) -> Shelf {
-  if found.shelf > 0 and recorded.total() > 0 { :stocked } else { :empty }
-}
-
 pub type Sales = List<Sale> where every i in 1..it.size { it[i - 1].hour < it[i].hour }
-pub type Sightings = List<Sighting> where every i in 1..it.size { it[i - 1].at <= it[i].at }
 
 // The sales include any in closed hours.
 pub data History { sales: Sales, sightings: Sightings }

@@ -1,5 +1,6 @@
 import zone { Zone }
 import ./calendar { Calendar, Closure, Opening, Timetable, Weekday }
+import ./sightings { Shelf }
 import ./traffic { Upload }
 
 fn hour(n: Int) -> Moment { Moment.epoch() + 1h * n }

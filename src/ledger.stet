@@ -6,7 +6,7 @@ import sql { Row }
 import server/db { Tx }
 import server/row
 import ./access { Store }
-import ./history { Shelf }
+import ./sightings { Shelf }
 import ./stock { CountedHour, Event, Levels, Stock, When }
 
 pub data Entry { product_id: Int, event: Event }
@@ -118,14 +118,8 @@ fn apply_one(edit stock: Stock, when: When, entry: Entry) -> Movement {
     if (old stock).levels.total() <= 0 < stock.levels.total() { result.sighting is some(:empty) }
   }
 
-  sighting: Shelf? = if entry.event is :count(found) and not stock.has_counted(:back, when) {
-    history.shelf_shown_by(found, stock.levels)
-  } else {
-    none
-  }
-
+  sighting = sightings.shown_by_count(entry.event, when, stock)
   change = stock.apply(entry.event, when) catch _ { fail not_enough() }
-
   kind = kind_of(entry.event)
   Movement { product_id: entry.product_id, kind, at: when.moment(), change, sighting }
 }

@@ -1,8 +1,33 @@
-// What a product's movements show about its shelf. Deliveries and moves are judged afresh by their
-// dates, so it doesn't matter in what order they and the uploads were entered.
-import ./history { Shelf, Sighting }
+// A sighting is news of a product's shelf, from a clerk's count or from goods arriving where the
+// record had none. It starts the silence again.
+import sql { Row }
 import ./ledger { Movement }
-import ./stock { Levels }
+import ./stock { Event, Levels, Stock, When }
+
+pub type Shelf = empty | stocked
+pub Shelf is Row
+
+// The shelf is what it had been until `at`.
+pub data Sighting { at: Moment, shelf: Shelf }
+
+pub type Sightings = List<Sighting> where every i in 1..it.size { it[i - 1].at <= it[i].at }
+
+// ## Counts
+//
+// A count is judged once, as it's entered, and what it showed is saved with its movement.
+
+// Returns none for any other event, and for one that a later count of both places has seen. Goods
+// that are found where the record had none are taken to have just arrived.
+pub fn shown_by_count(event: Event, when: When, before: Stock) -> Shelf? {
+  :count(found) = event else return none
+  if before.has_counted(:back, when) { return none }
+  if found.shelf > 0 and before.levels.total() > 0 { :stocked } else { :empty }
+}
+
+// ## Deliveries and moves
+//
+// These are judged afresh by their dates, so it doesn't matter in what order they and the uploads
+// were entered.
 
 // Whether the movement is in the record just before `at`. Sales are dated at their hour's end.
 fn precedes(movement: Movement, at: Moment) -> Bool {
@@ -17,7 +42,7 @@ pub type ByDate = List<Movement>
 
 // What a count had already seen changed nothing, so it brought no goods. A move brings none to the
 // store, even if a count of the shelf alone has left it only its change to the back room.
-fn shelf_shown_by(movement: Movement, before: Levels) -> Shelf? {
+fn shown_by_movement(movement: Movement, before: Levels) -> Shelf? {
   change = movement.change
   match movement.kind {
     :count => movement.sighting
@@ -79,7 +104,7 @@ pub fn in_movements(now: Levels, movements: ByDate) -> List<Sighting> {
 
     // Entries of the same moment are all judged by the record before any of them.
     if i == 0 or precedes(movements[i - 1], movement.at) { before = record }
-    if shelf_shown_by(movement, before) is some(shelf) {
+    if shown_by_movement(movement, before) is some(shelf) {
       sightings.push(Sighting { at: movement.at, shelf })
     }
 
