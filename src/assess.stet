@@ -6,7 +6,7 @@ import server/http
 import ./access { Store }
 import ./catalog { Product }
 import ./history { History, Sale }
-import ./ledger { Kind, Movement }
+import ./movement { Kind, Movement }
 import ./opening_hours
 import ./sightings
 import ./stock { Levels }

@@ -8,7 +8,8 @@ import server/owned
 import server/verbs { Verbs }
 import ./access { Clerk }
 import ./catalog { Sku }
-import ./ledger { Entry }
+import ./ledger
+import ./movement { Entry, Kind }
 import ./refusals { bad_field }
 import ./stock { Levels, Place, Units, When }
 import ./stores { Added, Name, Time }
@@ -63,7 +64,7 @@ fn add_move(clerk: Clerk, edit tx: Tx, new: Move) -> Levels {
   ledger.stock_of(edit tx, clerk.store, product_id).levels
 }
 
-data ListedMovement is Json, Row { id: Int, kind: ledger.Kind, at: Moment, change: Levels }
+data ListedMovement is Json, Row { id: Int, kind: Kind, at: Moment, change: Levels }
 
 fn list_movements(
   clerk: Clerk,

@@ -8,7 +8,7 @@ import ./access { Clerk, Store }
 import ./assess { Suspect }
 import ./catalog { Product }
 import ./hints { Hint, Overseller }
-import ./ledger
+import ./movement { Kind }
 import ./stock { Levels }
 import ./suspicion
 import ./traffic { Silence, Traffic }
@@ -96,7 +96,7 @@ fn delivered_in_silence(edit tx: Tx, store: Store, suspect: Suspect, traffic: Tr
     else panic("a suspect's silence had customers")
   row.required(tx.one<Int>("""
     select coalesce(sum(shelf + back), 0)::bigint from {access.movements(store)}
-    where product_id = {suspect.product.id} and kind = {ledger.Kind.delivery}
+    where product_id = {suspect.product.id} and kind = {Kind.delivery}
       and at between {suspect.evidence.silence.since} and {last_chance.hour}
     """))
 }

@@ -10,8 +10,9 @@ import server/verbs { Verbs }
 import ./access { Clerk, Manager }
 import ./assess
 import ./catalog { Sku }
-import ./ledger { Entry }
+import ./ledger
 import ./lost_sales
+import ./movement { Entry }
 import ./refusals { bad_field }
 import ./stock { Count, Levels }
 import ./stores { Added }

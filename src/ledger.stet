@@ -1,39 +1,13 @@
 // The one place that writes stock figures. Each change is saved along with a movement that explains
 // it, so a product's movements add up to its stock.
-import error
-import json { Json }
 import sql { Row }
 import server/db { Tx }
 import server/row
 import ./access { Store }
-import ./sightings { Shelf }
-import ./stock { CountedHour, Event, Levels, Stock, When }
-
-pub data Entry { product_id: Int, event: Event }
-
-pub type Kind = delivery | move | sale | count
-pub Kind is Json
-pub Kind is Row
-
-fn kind_of(event: Event) -> Kind {
-  match event {
-    :delivery(_, _) => :delivery
-    :move(_, _) => :move
-    :sale(_) => :sale
-    :count(_) => :count
-  }
-}
+import ./movement { Entry, Kind, Movement, apply_one, not_enough }
+import ./stock { CountedHour, Levels, Stock, When }
 
 data ProductStock is Row { product_id: Int, stock: Stock }
-
-// Only a count is saved with a sighting. Older deliveries and moves may have one, which isn't used.
-pub data Movement is Row {
-  product_id: Int,
-  kind: Kind,
-  at: Moment,
-  change: Levels,
-  sighting: Shelf?,
-}
 
 type Stocks = Map<Int, Stock>  // By the product's id.
 
@@ -104,24 +78,6 @@ spec fn adds_up(before: Stocks, movements: [Movement], after: Stocks) -> Bool {
     levels_in(after, id).shelf == levels_in(before, id).shelf + shelf_change(movements, id)
       and levels_in(after, id).back == levels_in(before, id).back + back_change(movements, id)
   }
-}
-
-fn not_enough() -> error.Error {
-  error.conflict("the record has too few there, so count it first", code: "not_enough")
-}
-
-// Returns the movement that explains the entry.
-fn apply_one(edit stock: Stock, when: When, entry: Entry) -> Movement {
-  // If a count finds goods where the record had none, the time without them isn't held against the
-  // pace. sightings.stet claims the same of deliveries.
-  claim if succeeds and entry.event is :count(_) {
-    if (old stock).levels.total() <= 0 < stock.levels.total() { result.sighting is some(:empty) }
-  }
-
-  sighting = sightings.shown_by_count(entry.event, when, stock)
-  change = stock.apply(entry.event, when) catch _ { fail not_enough() }
-  kind = kind_of(entry.event)
-  Movement { product_id: entry.product_id, kind, at: when.moment(), change, sighting }
 }
 
 // What these movements put on a product's shelf before the end of an hour.

@@ -6,7 +6,8 @@ import server/http
 import server/verbs { Verbs }
 import ./access { Feed }
 import ./catalog { Sku }
-import ./ledger { Entry }
+import ./ledger
+import ./movement { Entry }
 import ./refusals { bad_field }
 import ./stock { Units }
 import ./stores { Time }

@@ -1,7 +1,7 @@
 // A sighting is news of a product's shelf, from a clerk's count or from goods arriving where the
 // record had none. It starts the silence again.
 import sql { Row }
-import ./ledger { Movement }
+import ./movement { Movement }
 import ./stock { Event, Levels, Stock, When }
 
 pub type Shelf = empty | stocked

@@ -1,4 +1,4 @@
-import ./ledger { Kind }
+import ./movement { Kind }
 
 test "goods that come to an empty store's back room are a sighting only if they were delivered" {
   (kind, at) = (each(Kind.delivery, Kind.move), Moment.epoch())

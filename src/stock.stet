@@ -23,14 +23,14 @@ pub type Event =
 
 pub type Stock {
   pub readonly levels: Levels,
-  pub readonly counted_at: Moment?,        // The last count of both places.
+  pub readonly both_counted_at: Moment?,   // The last count of both places.
   pub readonly shelf_counted_at: Moment?,  // The last count of the shelf alone.
 }
 
-pub Stock is Row
+pub Stock is Row { both_counted_at as "counted_at" }
 
 pub fn Stock.empty() -> Stock {
-  Stock { levels: Levels { shelf: 0, back: 0 }, counted_at: none, shelf_counted_at: none }
+  Stock { levels: Levels { shelf: 0, back: 0 }, both_counted_at: none, shelf_counted_at: none }
 }
 
 // A move would take more from a place than the record has there.
@@ -45,9 +45,10 @@ pub fn When.moment(self) -> Moment {
   }
 }
 
-// Whether a count of that place has seen an event. Every count sees the shelf.
+// Whether a count of that place has seen an event, which then doesn't change that place's figure.
+// Every count sees the shelf.
 pub fn Stock.has_counted(self, place: Place, when: When) -> Bool {
-  is_by(when, @counted_at) or (place is :shelf and is_by(when, @shelf_counted_at))
+  is_by(when, @both_counted_at) or (place is :shelf and is_by(when, @shelf_counted_at))
 }
 
 fn is_by(when: When, count: Moment?) -> Bool {
@@ -57,7 +58,7 @@ fn is_by(when: When, count: Moment?) -> Bool {
 // Returns how much each figure changed.
 pub fn Stock.apply(edit self, event: Event, when: When) -> Levels {
   spec was = (old @levels)
-  spec all_seen = when is :earlier(at) and (old @counted_at) is some(last) and at <= last
+  spec all_seen = when is :earlier(at) and (old @both_counted_at) is some(last) and at <= last
   spec shelf_seen =
     all_seen or (when is :earlier(at) and (old @shelf_counted_at) is some(last) and at <= last)
 
@@ -78,14 +79,14 @@ pub fn Stock.apply(edit self, event: Event, when: When) -> Levels {
     if found.back is none {
       @shelf_counted_at == some(max(at, (old @shelf_counted_at) else at))
     } else {
-      @counted_at == some(max(at, (old @counted_at) else at))
+      @both_counted_at == some(max(at, (old @both_counted_at) else at))
         and @shelf_counted_at == old @shelf_counted_at
     }
   }
 
   // A count of the shelf alone leaves the back room's figure as it was, and hides no news of it.
   claim if event is :count(found) and found.back is none {
-    @levels.back == was.back and @counted_at == old @counted_at
+    @levels.back == was.back and @both_counted_at == old @both_counted_at
   }
 
   // What a count has already seen isn't applied again.
@@ -126,7 +127,7 @@ pub fn Stock.apply(edit self, event: Event, when: When) -> Levels {
   claim if was.back >= 0 { @levels.back >= 0 }
 
   claim if event is not :count(_) {
-    @counted_at == old @counted_at and @shelf_counted_at == old @shelf_counted_at
+    @both_counted_at == old @both_counted_at and @shelf_counted_at == old @shelf_counted_at
   }
 
   claim if fails { self == old self }
@@ -154,7 +155,7 @@ pub fn Stock.apply(edit self, event: Event, when: When) -> Levels {
 
   @levels = Levels { shelf: @levels.shelf + change.shelf, back: @levels.back + change.back }
   if event is :count(found) {
-    edit latest = if found.back is none { @shelf_counted_at } else { @counted_at }
+    edit latest = if found.back is none { @shelf_counted_at } else { @both_counted_at }
     latest = max(when.moment(), latest else when.moment())
   }
 

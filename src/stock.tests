@@ -1,7 +1,7 @@
 fn hour(n: Int) -> Moment { Moment.epoch() + 1h * n }
 
 fn stock_of(shelf: Int, back: Int) -> Stock {
-  Stock { levels: Levels { shelf, back }, counted_at: none, shelf_counted_at: none }
+  Stock { levels: Levels { shelf, back }, both_counted_at: none, shelf_counted_at: none }
 }
 
 test "a count replaces the record, and reports the difference" {
