@@ -4,12 +4,11 @@ import sql { Row }
 import server/db { Tx }
 import server/row
 import ./access { Store }
+import ./counted_hour { CountedHours }
 import ./movement { Entry, Kind, Movement, apply_one, not_enough }
-import ./stock { CountedHour, Levels, Stock, When }
+import ./stock { Levels, Stock, Stocks, When }
 
 data ProductStock is Row { product_id: Int, stock: Stock }
-
-type Stocks = Map<Int, Stock>  // By the product's id.
 
 fn load(edit tx: Tx, store: Store, ids: [Int]) -> Stocks {
   rows = tx.all<ProductStock>("select * from {access.stocks(store)} where product_id = any({ids})")
@@ -19,45 +18,6 @@ fn load(edit tx: Tx, store: Store, ids: [Int]) -> Stocks {
 // A product has no row until its first movement.
 pub fn stock_of(edit tx: Tx, store: Store, product_id: Int) -> Stock {
   load(edit tx, store, [product_id]).get(product_id) else Stock.empty()
-}
-
-data ProductHour is Row { product_id: Int, hour: CountedHour }
-
-type CountedHours = Map<Int, CountedHour>  // By the product's id.
-
-// Returns those that are uploaded, and that an entry dated `at` could change.
-fn load_counted_hours(edit tx: Tx, store: Store, stocks: Stocks, at: Moment) -> CountedHours {
-  ids = stocks.filter_map((id, stock) => {
-    if stock.has_counted(:shelf, :earlier(at - 1h)) { id } else { none }
-  })
-
-  if ids.is_empty() { return Map() }
-
-  // The movements up to a count add up to what it found.
-  movements = access.movements(store)
-  rows = tx.all<ProductHour>("""
-    select stock.product_id, ends_at,
-      coalesce((
-        select units from {access.sales(store)}
-        where sale.product_id = stock.product_id and sale.hour = uploaded.hour), 0) as sold,
-      coalesce(available, 0)::bigint as available, coalesce(taken, 0)::bigint as taken
-    from {access.stocks(store)}
-      join (select hour, hour + interval '1 hour' as ends_at from {access.uploads(store)}) uploaded
-        on uploaded.hour <= greatest(counted_at, shelf_counted_at)
-          and greatest(counted_at, shelf_counted_at) < ends_at,
-      lateral (
-        select max(id) as count_id from {movements}
-        where product_id = stock.product_id and kind = {Kind.count}) counted,
-      lateral (
-        select
-          sum(shelf) filter (
-            where id <= counted.count_id or (shelf > 0 and at < uploaded.ends_at)) as available,
-          -sum(shelf) filter (
-            where id > counted.count_id and kind = {Kind.sale} and at = uploaded.ends_at) as taken
-        from {movements} where product_id = stock.product_id) moved
-    where stock.product_id = any({ids}) and uploaded.hour between {at - 1h} and {at}
-    """)
-  Map.of(rows, row => (row.product_id, row.hour))
 }
 
 spec fn levels_in(stocks: Stocks, id: Int) -> Levels {
@@ -78,70 +38,6 @@ spec fn adds_up(before: Stocks, movements: [Movement], after: Stocks) -> Bool {
     levels_in(after, id).shelf == levels_in(before, id).shelf + shelf_change(movements, id)
       and levels_in(after, id).back == levels_in(before, id).back + back_change(movements, id)
   }
-}
-
-// What these movements put on a product's shelf before the end of an hour.
-spec fn shelved_by(movements: [Movement], id: Int, end: Moment) -> Int {
-  movements.sum(each => {
-    is_arrival = each.product_id == id and each.kind is :delivery | :move and each.at < end
-    if is_arrival { max(each.change.shelf, 0) } else { 0 }
-  })
-}
-
-// What they take off it for that hour's sales.
-spec fn taken_by(movements: [Movement], id: Int, end: Moment) -> Int {
-  movements.sum(each => {
-    if each.product_id == id and each.kind is :sale and each.at == end {
-      -each.change.shelf
-    } else {
-      0
-    }
-  })
-}
-
-// Goods that were shelved in the hour may let more of its sales come off. That's a movement of its
-// own, dated like the hour's other sales.
-fn apply_in_counted_hour(
-  edit stock: Stock,
-  edit hour: CountedHour,
-  when: When,
-  entry: Entry,
-) -> List<Movement> {
-  spec id = entry.product_id
-  spec was = (old hour)
-
-  // The hour's figures follow the movements, in which a move to the back room counts for nothing.
-  claim if succeeds {
-    hour.ends_at == was.ends_at
-      and hour.sold == was.sold
-      and hour.available == was.available + shelved_by(result, id, was.ends_at)
-      and hour.taken == was.taken + taken_by(result, id, was.ends_at)
-  }
-
-  // Whichever of its upload and its restocking is entered last, its sales have then taken off no
-  // more than was there, no more than was sold, and all that those two allow.
-  claim if succeeds and not (old stock).has_counted(:shelf, :earlier(was.ends_at)) {
-    if hour != was or (entry.event is :sale(_) and when.moment() == was.ends_at) {
-      hour.taken == min(hour.sold, hour.available)
-    }
-  }
-
-  if stock.has_counted(:shelf, when) or not hour.is_changed_by(entry.event, when.moment()) {
-    return [apply_one(edit stock, when, entry)]
-  }
-
-  var movements = List<Movement>()
-  if entry.event is not :sale(_) {
-    shelved = apply_one(edit stock, when, entry)
-    hour.available += shelved.change.shelf
-    movements.push(shelved)
-    if hour.left_to_take() == 0 { return movements }
-  }
-
-  due = Entry { product_id: entry.product_id, event: :sale(hour.left_to_take()) }
-  sale = apply_one(edit stock, :earlier(hour.ends_at), due)
-  hour.taken -= sale.change.shelf
-  movements + [sale]
 }
 
 fn apply_all(
@@ -190,7 +86,7 @@ fn apply_all(
   for entry in entries {
     edit stock = stocks.get_or_insert(entry.product_id, Stock.empty())
     if edit hours.get(entry.product_id) is some(hour) {
-      movements.append(apply_in_counted_hour(edit stock, edit hour, when, entry))
+      movements.append(hour.apply(edit stock, when, entry))
     } else {
       movements.push(apply_one(edit stock, when, entry))
     }
@@ -281,7 +177,7 @@ pub fn post(edit tx: Tx, store: Store, when: When, entries: [Entry]) -> List<Lev
   }
 
   var stocks = load(edit tx, store, entries.map(entry => entry.product_id))
-  hours = load_counted_hours(edit tx, store, stocks, when.moment())
+  hours = counted_hour.load(edit tx, store, stocks, when.moment())
   movements = apply_all(edit stocks, hours, when, entries)
   limit_late_moves(edit tx, store, movements)
   save(edit tx, store, stocks, movements)

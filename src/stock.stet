@@ -29,6 +29,8 @@ pub type Stock {
 
 pub Stock is Row { both_counted_at as "counted_at" }
 
+pub type Stocks = Map<Int, Stock>  // By the product's id.
+
 pub fn Stock.empty() -> Stock {
   Stock { levels: Levels { shelf: 0, back: 0 }, both_counted_at: none, shelf_counted_at: none }
 }
@@ -161,23 +163,3 @@ pub fn Stock.apply(edit self, event: Event, when: When) -> Levels {
 
   change
 }
-
-// The hour in which a product was last counted. Its sales are taken to follow the count, but any
-// that the shelf couldn't have supplied after it must have come before.
-pub data CountedHour is Row {
-  ends_at: Moment,
-  sold: Int,       // By the latest upload.
-  available: Int,  // What the count found on the shelf, and what was put there later in the hour.
-  taken: Int,      // What the hour's sales have taken off the shelf so far.
-}
-
-pub fn CountedHour.is_changed_by(self, event: Event, at: Moment) -> Bool {
-  match event {
-    :sale(_) => at == @ends_at
-    :delivery(to, _) | :move(to, _) => to is :shelf and at < @ends_at
-    :count(_) => false
-  }
-}
-
-// It's negative if a correction gives some back.
-pub fn CountedHour.left_to_take(self) -> Int { min(@sold, @available) - @taken }
