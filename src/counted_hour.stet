@@ -46,7 +46,13 @@ spec fn taken_by(movements: [Movement], id: Int, end: Moment) -> Int {
 
 // Returns the movements of an entry for the hour's product. Goods that were shelved in the hour may
 // let more of its sales come off. That's a movement of its own, dated like the hour's other sales.
-pub fn CountedHour.apply(edit self, edit stock: Stock, when: When, entry: Entry) -> List<Movement> {
+pub fn CountedHour.apply(
+  edit self,
+  edit stock: Stock,
+  when: When,
+  entry: Entry,
+  late_limit: Int,
+) -> List<Movement> {
   spec id = entry.product_id
   spec was = (old self)
 
@@ -67,7 +73,7 @@ pub fn CountedHour.apply(edit self, edit stock: Stock, when: When, entry: Entry)
   }
 
   if stock.has_counted(:shelf, when) or not @is_changed_by(entry.event, when.moment()) {
-    return [apply_one(edit stock, when, entry)]
+    return [apply_one(edit stock, when, entry, late_limit)]
   }
 
   var movements = List<Movement>()
@@ -121,7 +127,7 @@ pub fn load(edit tx: Tx, store: Store, stocks: Stocks, at: Moment) -> CountedHou
           -sum(shelf) filter (
             where id > counted.count_id and kind = {Kind.sale} and at = uploaded.ends_at) as taken
         from {movements} where product_id = stock.product_id) moved
-    where stock.product_id = any({ids}) and uploaded.hour between {at - 1h} and {at}
+    where stock.product_id = any({ids}) and uploaded.hour between {earliest_count} and {at}
     """)
   Map.of(rows, row => (row.product_id, row.hour))
 }

@@ -2,10 +2,10 @@
 // it, so a product's movements add up to its stock.
 import sql { Row }
 import server/db { Tx }
-import server/row
 import ./access { Store }
 import ./counted_hour { CountedHours }
-import ./movement { Entry, Kind, Movement, apply_one, not_enough }
+import ./late_moves
+import ./movement { Entry, Movement, apply_one }
 import ./stock { Levels, Stock, Stocks, When }
 
 data ProductStock is Row { product_id: Int, stock: Stock }
@@ -43,6 +43,7 @@ spec fn adds_up(before: Stocks, movements: [Movement], after: Stocks) -> Bool {
 fn apply_all(
   edit stocks: Stocks,
   take hours: CountedHours,
+  late_limit: Int,
   when: When,
   entries: [Entry],
 ) -> List<Movement> {
@@ -86,45 +87,13 @@ fn apply_all(
   for entry in entries {
     edit stock = stocks.get_or_insert(entry.product_id, Stock.empty())
     if edit hours.get(entry.product_id) is some(hour) {
-      movements.append(hour.apply(edit stock, when, entry))
+      movements.append(hour.apply(edit stock, when, entry, late_limit))
     } else {
-      movements.push(apply_one(edit stock, when, entry))
+      movements.push(apply_one(edit stock, when, entry, late_limit))
     }
   }
 
   movements
-}
-
-// What a check of the shelf alone was shown there, and the net amount that late moves, dated
-// between it and the count before, have brought to the back room.
-data ShelfBefore is Row { shown: Int, moved_back: Int }
-
-// It's for the first check from `at` on. A move is late if a count left it no change to the shelf.
-fn load_shelf_before(edit tx: Tx, store: Store, product_id: Int, at: Moment) -> ShelfBefore {
-  movements = access.movements(store).where("product_id = {product_id}")
-  row.required(tx.one<ShelfBefore>("""
-    select
-      (select coalesce(sum(shelf), 0)::bigint from {movements} where id < checked.id) as shown,
-      (select coalesce(sum(back), 0)::bigint from {movements}
-        where kind = {Kind.move} and shelf = 0 and at > previous.at and at <= checked.at) as moved_back
-    from
-      (select id, at from {movements} where kind = {Kind.count} and at >= {at}
-        order by at, id limit 1) checked,
-      (select coalesce(max(at), '-infinity') as at from {movements}
-        where kind = {Kind.count} and at < {at}) previous
-    """))
-}
-
-// A move adds to the total only if it's to the back room, from a shelf that has been counted since.
-// Today's figure can't limit that, so the one that the count replaced does.
-fn limit_late_moves(edit tx: Tx, store: Store, movements: [Movement]) {
-  for moved in movements {
-    if moved.kind is not :move or moved.change.total() <= 0 { continue }
-    was = load_shelf_before(edit tx, store, moved.product_id, moved.at)
-    gained =
-      movements.sum(each => if each.product_id == moved.product_id { each.change.back } else { 0 })
-    if gained > was.shown - was.moved_back { fail not_enough() }
-  }
 }
 
 fn save(edit tx: Tx, store: Store, stocks: Stocks, movements: [Movement]) {
@@ -152,7 +121,7 @@ pub fn post(edit tx: Tx, store: Store, when: When, entries: [Entry]) -> List<Lev
   claim before save(_, _, _, movements) {
     every each in movements {
       if each.kind is :move and each.change.shelf + each.change.back > 0 {
-        any load_shelf_before(_, _, id, at) returned was {
+        any late_moves.load_shelf_before(_, _, id, at) returned was {
           id == each.product_id
             and at == each.at
             and was.moved_back + back_change(movements, id) <= was.shown
@@ -178,8 +147,8 @@ pub fn post(edit tx: Tx, store: Store, when: When, entries: [Entry]) -> List<Lev
 
   var stocks = load(edit tx, store, entries.map(entry => entry.product_id))
   hours = counted_hour.load(edit tx, store, stocks, when.moment())
-  movements = apply_all(edit stocks, hours, when, entries)
-  limit_late_moves(edit tx, store, movements)
+  late_limit = late_moves.limit(edit tx, store, stocks, when, entries)
+  movements = apply_all(edit stocks, hours, late_limit, when, entries)
   save(edit tx, store, stocks, movements)
   movements.map(movement => movement.change)
 }

@@ -29,12 +29,8 @@ pub data Movement is Row {
   sighting: Shelf?,
 }
 
-pub fn not_enough() -> error.Error {
-  error.conflict("the record has too few there, so count it first", code: "not_enough")
-}
-
 // Returns the movement that explains the entry.
-pub fn apply_one(edit stock: Stock, when: When, entry: Entry) -> Movement {
+pub fn apply_one(edit stock: Stock, when: When, entry: Entry, late_limit: Int = 0) -> Movement {
   // If a count finds goods where the record had none, the time without them isn't held against the
   // pace. sightings.stet claims the same of deliveries.
   claim if succeeds and entry.event is :count(_) {
@@ -42,7 +38,10 @@ pub fn apply_one(edit stock: Stock, when: When, entry: Entry) -> Movement {
   }
 
   sighting = sightings.shown_by_count(entry.event, when, stock)
-  change = stock.apply(entry.event, when) catch _ { fail not_enough() }
+  change = stock.apply(entry.event, when, late_limit) catch _ {
+    fail error.conflict("the record has too few there, so count it first", code: "not_enough")
+  }
+
   kind = kind_of(entry.event)
   Movement { product_id: entry.product_id, kind, at: when.moment(), change, sighting }
 }

@@ -57,8 +57,9 @@ fn is_by(when: When, count: Moment?) -> Bool {
   when is :earlier(at) and count is some(counted_at) and at <= counted_at
 }
 
-// Returns how much each figure changed.
-pub fn Stock.apply(edit self, event: Event, when: When) -> Levels {
+// Returns how much each figure changed. A move may take no more than its place has. If the shelf
+// has been counted since, today's figure can't say how much that was, so `late_limit` does.
+pub fn Stock.apply(edit self, event: Event, when: When, late_limit: Int = 0) -> Levels {
   spec was = (old @levels)
   spec all_seen = when is :earlier(at) and (old @both_counted_at) is some(last) and at <= last
   spec shelf_seen =
@@ -112,11 +113,11 @@ pub fn Stock.apply(edit self, event: Event, when: When) -> Levels {
     succeeds and result.shelf == (if shelf_seen { 0 } else { -units }) and result.back == 0
   }
 
-  // A move makes and loses nothing, unless a count already has its change to the shelf. The ledger
-  // limits such a move by what the shelf had.
+  // A move makes and loses nothing, unless a count already has its change to the shelf.
   claim if event is :move(to, units) and not all_seen {
     if (to is :shelf and units > was.back)
-        or (to is :back and units > was.shelf and not shelf_seen) {
+        or (to is :back and units > was.shelf and not shelf_seen)
+        or (to is :back and units > late_limit and shelf_seen) {
       fails
     } else {
       succeeds
@@ -137,14 +138,12 @@ pub fn Stock.apply(edit self, event: Event, when: When) -> Levels {
   if @has_counted(:back, when) { return Levels { shelf: 0, back: 0 } }
 
   is_shelf_counted = @has_counted(:shelf, when)
+  on_shelf = if is_shelf_counted { late_limit } else { @levels.shelf }
   var change = match event {
     :delivery(:shelf, units) => Levels { shelf: units, back: 0 }
     :delivery(:back, units) => Levels { shelf: 0, back: units }
     :move(:shelf, units) if units <= @levels.back => Levels { shelf: units, back: -units }
-    :move(:back, units) if units <= @levels.shelf or is_shelf_counted => Levels {
-      shelf: -units,
-      back: units,
-    }
+    :move(:back, units) if units <= on_shelf => Levels { shelf: -units, back: units }
     :move(_, _) => fail NotEnough {}
     :sale(units) => Levels { shelf: -units, back: 0 }
     :count(found) => Levels {

@@ -51,5 +51,12 @@ test "after a count of the shelf alone, a late report changes just the back room
   _ = stock.apply(:count(Count { shelf: 6, back: 6 }), :now(hour(8)))
   _ = stock.apply(:count(Count { shelf: 1 }), :now(hour(10)))
   expect stock.apply(event, :earlier(hour(8))) == Levels { shelf: 0, back: 0 }
-  expect stock.apply(event, :earlier(hour(each(9, 10)))) == Levels { shelf: 0, back }
+  expect stock.apply(event, :earlier(hour(each(9, 10))), late_limit: 5) == Levels { shelf: 0, back }
+}
+
+test "a move from a shelf that's been counted since is held to the late limit, and not to today's figure" {
+  var stock = stock_of(0, 0)
+  _ = stock.apply(:count(Count { shelf: 9 }), :now(hour(10)))
+  expect stock.apply(:move(:back, 6), :earlier(hour(9)), late_limit: 5) fails NotEnough {}
+  expect stock.apply(:move(:back, 10), :now(hour(11)), late_limit: 10) fails NotEnough {}
 }
