@@ -11,8 +11,8 @@ import ./access { Clerk, Manager }
 import ./assess
 import ./catalog { Sku }
 import ./ledger
-import ./lost_sales
 import ./movement { Entry }
+import ./outages
 import ./refusals { bad_field }
 import ./stock { Count, Levels }
 import ./stores { Added }
@@ -90,11 +90,11 @@ fn add_check(clerk: Clerk, edit tx: Tx, new: Finding) -> Created<Correction> {
   // The back room may be left out only if the shelf has goods, and then its figure doesn't change.
   claim if new.found.back is none {
     if new.found.shelf == 0 {
-      fails and ledger.post never called and lost_sales.record_outage never called
+      fails and ledger.post never called and outages.record never called
     } else if succeeds {
       result.value.outcome is :on_shelf
         and result.value.difference.back == 0
-        and lost_sales.record_outage never called
+        and outages.record never called
     }
   }
 
@@ -111,7 +111,7 @@ fn add_check(clerk: Clerk, edit tx: Tx, new: Finding) -> Created<Correction> {
   }
 
   (now, outcome, back_counted) = (Clock.now(), outcome_of(new.found), new.found.back is not none)
-  if outcome is not :on_shelf { lost_sales.record_outage(edit tx, clerk, product, now) }
+  if outcome is not :on_shelf { outages.record(edit tx, clerk, product, now) }
 
   entry = Entry { product_id: product.id, event: :count(new.found) }
   difference = ledger.post(edit tx, clerk.store, :now(now), [entry])[0]
