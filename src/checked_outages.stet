@@ -3,83 +3,124 @@
 import sql { Row }
 import server/db { Tx }
 import ./access { Manager }
+import ./movement { Kind }
 import ./outages { Outage }
+import ./past_counts
+import ./stock { Levels }
 import ./suspicion { expected_in }
 import ./traffic { Traffic }
 
-// An outage, with what's now known of its product. Uploads that came after its check may show that
-// the product was still selling for a while, or that the shelf had simply sold out.
+// A product's sales before a check. The totals are of the whole hours since the previous count.
+data SalesBefore is Row {
+  last_sale: Moment?,    // The last hour with a sale that was over by the check.
+  sold_off_record: Int,  // What had come off the record when the check was shown it.
+  sold_in_uploads: Int,  // What the uploads say now, with any that were late or corrected.
+}
+
+// The hour that a check was in. Both figures are 0 unless its upload has a sale of the product.
+data OwnHour is Row {
+  sold: Int,
+  added: Int,  // What deliveries and counts added to the total in the rest of that hour.
+}
+
+// An outage, with its check's count and the product's sales around it.
 pub data Checked is Row {
   outage: Outage,
-  last_sale: Moment?,
-  recorded: Int,  // The total of the record that the check was shown.
-  // The sales of the whole hours between the previous count and the check.
-  sold_then: Int,
-  sold_now: Int,
-  // The check's own hour: what it found, what deliveries and counts then added, and the sales.
-  found: Int,
-  added_in_hour: Int,
-  sold_in_hour: Int,
+  difference: Levels,
+  shown_back: Int,
+  before: SalesBefore,
+  own_hour: OwnHour,
 }
+
+// The check found nothing on the shelf, so all that it was shown there was missing.
+fn Checked.shown(self) -> Levels { Levels { shelf: -@difference.shelf, back: @shown_back } }
+fn Checked.found(self) -> Levels { Levels { shelf: 0, back: @shown_back + @difference.back } }
+
+// Whether the sales that were uploaded after the check account for the whole record.
+fn Checked.had_sold_out(self) -> Bool {
+  @before.sold_in_uploads - @before.sold_off_record >= @shown().total()
+}
+
+// Whether the check's own hour sold more than the store had after it, so some sold before it.
+fn Checked.sold_just_before(self) -> Bool { @own_hour.sold > @found().total() + @own_hour.added }
 
 pub fn Checked.lost_units(self, traffic: Traffic) -> F64 {
   spec outage = @outage
-  spec sold_out = @recorded + @sold_then <= @sold_now
-  spec sold_just_before = @sold_in_hour > @found + @added_in_hour
+  spec recorded = @shown_back - @difference.shelf
+  spec sold_out = recorded + @before.sold_off_record <= @before.sold_in_uploads
+  spec sold_just_before = @own_hour.sold > @shown_back + @difference.back + @own_hour.added
 
   // Nothing is lost once the whole record has sold, or if some sales in the check's own hour can
   // only have come before it. Any other loss is at the pace that was saved.
   claim if sold_out or sold_just_before {
     result == 0.0
   } else {
-    identical(
-      result,
-      expected_in(outage.silence(@last_sale, traffic), outage.pace.units, outage.pace.customers),
-    )
+    spec silence = outage.silence(@before.last_sale, traffic)
+    identical(result, expected_in(silence, outage.pace.units, outage.pace.customers))
   }
 
-  if @recorded - (@sold_now - @sold_then) <= 0 { return 0.0 }
-  if @sold_in_hour > @found + @added_in_hour { return 0.0 }
-  expected_in(@outage.silence(@last_sale, traffic), @outage.pace.units, @outage.pace.customers)
+  if @had_sold_out() or @sold_just_before() { return 0.0 }
+  silence = @outage.silence(@before.last_sale, traffic)
+  expected_in(silence, @outage.pace.units, @outage.pace.customers)
 }
 
-// An outage's check is the count of the same moment. It found nothing on the shelf, so its change
-// there undid the figure that it was shown. Sales never touch the back room's figure, and those
-// that were entered after the check changed nothing.
-pub fn load(edit tx: Tx, manager: Manager, start: Moment, end: Moment) -> List<Checked> {
+// ## Reading them
+//
+// It's one statement, which is built in three layers. Each adds columns to the one before.
+
+data WithCount is Row {
+  outage: Outage,
+  count_id: Int,
+  difference: Levels,
+  shown_back: Int,
+  previous_count_at: Moment,
+}
+
+// An outage's check is the count of the moment at which it ended.
+fn with_count(manager: Manager) -> sql.Rows<WithCount> {
+  """
+    select product_id, starts_at, ends_at, units, customers, price, counted.*
+    from {access.outages(manager)}, lateral (
+      select id as count_id, shelf, back, shown_back, previous_by_entry as previous_count_at
+      from {past_counts.all(manager.store)}
+      where product_id = outage.product_id and at = outage.ends_at order by id limit 1) counted
+    """
+}
+
+data WithSalesBefore is Row { checked: WithCount, before: SalesBefore }
+
+// A sale's movement is dated at its hour's end, and changed nothing if it came after the check.
+fn with_sales_before(manager: Manager) -> sql.Rows<WithSalesBefore> {
   (sales, movements) = (access.sales(manager.store), access.movements(manager.store))
-  tx.all<Checked>("""
-    select product_id, starts_at, ends_at, units, customers, price,
+  """
+    select checked.*,
       (select max(hour) from {sales}
-        where product_id = outage.product_id
-          and hour <= outage.ends_at - interval '1 hour') as last_sale,
-      (earlier.back - counted.shelf)::bigint as recorded,
+        where product_id = checked.product_id
+          and hour <= checked.ends_at - interval '1 hour') as last_sale,
       (select coalesce(-sum(shelf), 0)::bigint from {movements}
-        where product_id = outage.product_id and kind = 'sale'
-          and at > earlier.counted_at + interval '1 hour' and at <= outage.ends_at) as sold_then,
-      (select coalesce(sum(sale.units), 0) from {sales}
-        where product_id = outage.product_id
-          and hour > earlier.counted_at and hour <= outage.ends_at - interval '1 hour') as sold_now,
-      (earlier.back + counted.back)::bigint as found,
-      (select coalesce(sum(greatest(shelf + back, 0)), 0)::bigint from {movements}
-        where product_id = outage.product_id and kind in ('delivery', 'count')
-          and id > counted.id and at < own_hour.hour + interval '1 hour') as added_in_hour,
-      coalesce(own_hour.sold, 0) as sold_in_hour
-    from {access.outages(manager)}
-      left join lateral (
-        select hour, sale.units as sold from {sales}
-        where product_id = outage.product_id
-          and hour > outage.ends_at - interval '1 hour' and hour <= outage.ends_at
-        limit 1) own_hour on true,
-      lateral (
-        select id, shelf, back from {movements}
-        where product_id = outage.product_id and kind = 'count' and at = outage.ends_at
-        order by id limit 1) counted,
-      lateral (
-        select coalesce(sum(back), 0) as back,
-          coalesce(max(at) filter (where kind = 'count'), '-infinity') as counted_at
-        from {movements}
-        where product_id = outage.product_id and kind <> 'sale' and id < counted.id) earlier
+        where product_id = checked.product_id and kind = {Kind.sale}
+          and at > checked.previous_count_at + interval '1 hour'
+          and at <= checked.ends_at) as sold_off_record,
+      (select coalesce(sum(units), 0) from {sales}
+        where product_id = checked.product_id and hour > checked.previous_count_at
+          and hour <= checked.ends_at - interval '1 hour') as sold_in_uploads
+    from (select * from {with_count(manager)}) checked
+    """
+}
+
+// Returns the outages that ended from `start` until `end`. This layer adds each check's own hour.
+pub fn load(edit tx: Tx, manager: Manager, start: Moment, end: Moment) -> List<Checked> {
+  tx.all<Checked>("""
+    select checked.*, coalesce(own_hour.units, 0) as sold,
+      (select coalesce(sum(greatest(shelf + back, 0)), 0)::bigint
+        from {past_counts.staff_movements(manager.store)}
+        where product_id = checked.product_id and kind in ({Kind.delivery}, {Kind.count})
+          and id > checked.count_id and at < own_hour.hour + interval '1 hour') as added
+    from (select * from {with_sales_before(manager)}) checked left join lateral (
+      select hour, units from {access.sales(manager.store)}
+      where product_id = checked.product_id
+        and hour > checked.ends_at - interval '1 hour' and hour <= checked.ends_at
+      limit 1) own_hour on true
     where ends_at >= {start} and ends_at < {end} order by ends_at
     """)
 }

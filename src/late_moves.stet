@@ -7,6 +7,7 @@ import server/db { Tx }
 import server/row
 import ./access { Store }
 import ./movement { Entry, Kind }
+import ./past_counts
 import ./stock { Stock, Stocks, When }
 
 fn is_late(stock: Stock, when: When) -> Bool {
@@ -20,17 +21,14 @@ pub data ShelfBefore is Row { shown: Int, moved_back: Int }
 // It's for the first check from `at` on. Once a move is saved, all that shows that it was late is
 // that it didn't change the shelf.
 pub fn load_shelf_before(edit tx: Tx, store: Store, product_id: Int, at: Moment) -> ShelfBefore {
-  movements = access.movements(store).where("product_id = {product_id}")
   row.required(tx.one<ShelfBefore>("""
-    select
-      (select coalesce(sum(shelf), 0)::bigint from {movements} where id < checked.id) as shown,
-      (select coalesce(sum(back), 0)::bigint from {movements}
-        where kind = {Kind.move} and shelf = 0 and at > previous.at and at <= checked.at) as moved_back
-    from
-      (select id, at from {movements} where kind = {Kind.count} and at >= {at}
-        order by at, id limit 1) checked,
-      (select coalesce(max(at), '-infinity') as at from {movements}
-        where kind = {Kind.count} and at < {at}) previous
+    select shown_shelf as shown,
+      (select coalesce(sum(back), 0)::bigint from {past_counts.staff_movements(store)}
+        where product_id = {product_id} and kind = {Kind.move} and shelf = 0
+          and at > checked.previous_by_date and at <= checked.at) as moved_back
+    from (
+      select at, shown_shelf, previous_by_date from {past_counts.all(store)}
+      where product_id = {product_id} and at >= {at} order by at, id limit 1) checked
     """))
 }
 

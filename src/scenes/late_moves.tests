@@ -1,7 +1,7 @@
 // The limit on moves to the back room that are dated before a check of the shelf alone.
 import tasks
 import time
-import server/scenarios { wait }
+import server/scenarios { move_clock, wait }
 import /src/main { with_server }
 import ./diary { HalfHoursAgo, Step, compare_with_diary, each_order }
 import ./shop {
@@ -71,6 +71,16 @@ test "a move at a check's very moment is held to that check's limit" {
     expect [7, 6, 1].map(units => move(shop.clerk, "jam", units, "back", at).status())
       == [409, 200, 409]
     expect move(shop.clerk, "jam", 2, "back", at.map(each => each + 1us)).status() == 200
+  })
+}
+
+test "late moves use up their limit even if the second of two checks was on a slower clock" {
+  with_server(() => {
+    shop = jam_shop(silent_hours: 0)
+    expect send_check(shop.clerk, "jam", (6, 6), (4, none)).status() == 201
+    move_clock(-1m)
+    expect send_check(shop.clerk, "jam", (4, 6), (3, none)).status() == 201
+    expect move_late(shop, 4, "back") == "(3, 10)" and move_late(shop, 1, "back") == "not_enough"
   })
 }
 

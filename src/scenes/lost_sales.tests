@@ -146,6 +146,20 @@ test "a shelf that sold out still lost sales if the record had more in the back"
   })
 }
 
+test "a recount on a slower clock doesn't hide that the whole record had sold" {
+  with_server(() => {
+    shop = jam_shop(back: 0, silent_hours: 0)
+    for (at, recorded) in [(hour_number(40) + 10m, (6, 0)), (hour_number(40) + 9m, (0, 0))] {
+      set_clock(at)
+      expect send_check(shop.clerk, "jam", recorded, (0, 0)).status() == 201
+    }
+
+    sell(shop, hour_number(4), [], hours: 3)
+    expect confirmed_after_selling(shop, 3, units: 5) == "6 for 6"
+    expect confirmed_after_selling(shop, 3, units: 6) == "0 for 0"
+  })
+}
+
 // The record has one peach jam. The first upload sells it, and the other steps may undo that.
 test "an empty shelf and the uploads before it confirm what a diary does, in every order" {
   set_time_limit(5m)
