@@ -83,6 +83,17 @@ fn apply_all(
     }
   }
 
+  // A move adds to the total only within the late limit. If it's posted alone, nothing else moves.
+  claim if succeeds {
+    every each in result {
+      if each.kind is :move and each.change.shelf + each.change.back > 0 {
+        0 < each.change.back <= late_limit
+          and each.at == when.moment()
+          and (entries.size > 1 or result.size == 1)
+      }
+    }
+  }
+
   var movements = List<Movement>()
   for entry in entries {
     edit stock = stocks.get_or_insert(entry.product_id, Stock.empty())
