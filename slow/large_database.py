@@ -10,26 +10,19 @@ import time
 from concurrent.futures import ThreadPoolExecutor
 
 sys.path.insert(0, os.path.join(os.path.dirname(__file__), "..", "test"))
-from harness import add_store, hours_ago, server
+from harness import add_products, add_store, expect_quick_lists, hours_ago, lines, server
 
 
 def trade(admin, products, hours, one_in=1):
     _, manager = add_store(admin)
     skus = [f"p{n}" for n in range(products)]
-    manager.call("POST", "/products", {"products": [{"sku": sku, "name": sku, "price": 1} for sku in skus]})
-    lines = [{"sku": sku, "units": 5000, "to": "shelf"} for sku in skus]
-    manager.call("POST", "/deliveries", {"reference": "1", "at": hours_ago(hours), "lines": lines})
+    add_products(manager, skus, price=1)
+    stock = lines(skus, 5000, to="shelf")
+    manager.call("POST", "/deliveries", {"reference": "1", "at": hours_ago(hours), "lines": stock})
     for ago in range(hours, 0, -1):
-        lines = [{"sku": sku, "units": 1} for sku in skus[ago % one_in::one_in]]
-        manager.call("POST", "/sales", {"hour": hours_ago(ago), "customers": 100, "lines": lines})
+        sold = lines(skus[ago % one_in::one_in], 1)
+        manager.call("POST", "/sales", {"hour": hours_ago(ago), "customers": 100, "lines": sold})
     return manager
-
-
-def expect_quick_lists(manager):
-    for path in ["/checklist", "/lost-sales"] * 4:
-        start = time.monotonic()
-        manager.timed("GET", path)
-        assert time.monotonic() - start < 5, f"{path} was slow"
 
 
 with server() as admin, ThreadPoolExecutor() as pool:

@@ -9,26 +9,26 @@ import random
 import sys
 
 sys.path.insert(0, os.path.join(os.path.dirname(__file__), "..", "test"))
-from harness import hours_ago, store
+from harness import hours_ago, lines, product, store
 
 rng = random.Random(1)
 skus = [f"p{n}" for n in range(30_000)]
 
 with store(opens=0, closes=24) as manager:
-    products = [{"sku": sku, "name": sku, "family": f"f{n // 8}", "price": 2} for n, sku in enumerate(skus)]
+    products = [product(sku, family=f"f{n // 8}") for n, sku in enumerate(skus)]
     manager.timed("POST", "/products", {"products": products})
-    lines = [{"sku": sku, "units": 5000, "to": "shelf"} for sku in skus]
-    manager.timed("POST", "/deliveries", {"reference": "1", "at": hours_ago(673), "lines": lines})
+    stock = lines(skus, 5000, to="shelf")
+    manager.timed("POST", "/deliveries", {"reference": "1", "at": hours_ago(673), "lines": stock})
 
     for ago in range(672, 0, -1):
         if ago % 168 == 160:
-            restock = [{"sku": sku, "units": 6} for sku in skus]
+            restock = lines(skus, 6)
             manager.timed("POST", "/deliveries", {"reference": f"w{ago}", "at": hours_ago(ago), "lines": restock})
         sold = {skus[int(len(skus) * rng.random() ** 2)] for _ in range(800)}
         if ago <= 48:
             sold.discard("p0")
-        bought = {"units": 2, "baskets": 1} if ago <= 336 else {"units": 2}
-        upload = {"hour": hours_ago(ago), "customers": 200, "lines": [{"sku": sku, **bought} for sku in sold]}
+        bought = lines(sold, 2, baskets=1) if ago <= 336 else lines(sold, 2)
+        upload = {"hour": hours_ago(ago), "customers": 200, "lines": bought}
         (manager.timed if ago % 100 == 1 else manager.call)("POST", "/sales", upload)
 
     first = manager.timed("GET", "/checklist")["items"][0]

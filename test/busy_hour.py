@@ -3,20 +3,16 @@
 import time
 from concurrent.futures import ThreadPoolExecutor
 
-from harness import hours_ago, store
+from harness import add_products, hours_ago, lines, stock_of, store
 
 skus = [f"p{n}" for n in range(30_000)]
 
-
-def lines(units):
-    return [{"sku": sku, "units": units} for sku in skus]
-
-
 with store(opens=0, closes=24) as manager, ThreadPoolExecutor(16) as pool:
-    manager.call("POST", "/products", {"products": [{"sku": sku, "name": sku, "price": 2} for sku in skus]})
-    manager.call("POST", "/deliveries", {"reference": "1", "lines": lines(10)})
+    add_products(manager, skus)
+    manager.call("POST", "/deliveries", {"reference": "1", "lines": lines(skus, 10)})
 
-    upload = pool.submit(manager.timed, "POST", "/sales", {"hour": hours_ago(1), "customers": 9, "lines": lines(1)})
+    sales = {"hour": hours_ago(1), "customers": 9, "lines": lines(skus, 1)}
+    upload = pool.submit(manager.timed, "POST", "/sales", sales)
     moves = {}
     while not upload.done():
         sku = skus[-1 - len(moves)]
@@ -26,4 +22,4 @@ with store(opens=0, closes=24) as manager, ThreadPoolExecutor(16) as pool:
     upload.result()
     for sku, move in moves.items():
         move.result()
-        assert manager.call("GET", f"/products/{sku}")["stock"] == {"shelf": 3, "back": 6}
+        assert stock_of(manager, sku) == {"shelf": 3, "back": 6}

@@ -1,4 +1,4 @@
-"""Runs the built server for a script, and opens a store on it."""
+"""What the scripts share: running the built server, opening a store on it, and building its requests."""
 import contextlib
 import datetime
 import json
@@ -11,6 +11,7 @@ import urllib.parse
 import urllib.request
 
 DAYS = ["monday", "tuesday", "wednesday", "thursday", "friday", "saturday", "sunday"]
+MOST = 1_000_000  # The most units that a line may have, and the most customers in an hour.
 THIS_HOUR = datetime.datetime.now(datetime.timezone.utc).replace(minute=0, second=0, microsecond=0)
 
 
@@ -37,6 +38,30 @@ class Client:
         reply = self.call(method, path, body)
         print(f"{method} {path}: {time.monotonic() - start:.2f} s", flush=True)
         return reply
+
+
+def product(sku, **fields):
+    return {"sku": sku, "name": sku, "price": 2, **fields}
+
+
+def add_products(manager, skus, **fields):
+    manager.timed("POST", "/products", {"products": [product(sku, **fields) for sku in skus]})
+
+
+def lines(skus, units, **fields):
+    """Gives the lines of a delivery or an upload, with the same figures for each product."""
+    return [{"sku": sku, "units": units, **fields} for sku in skus]
+
+
+def stock_of(manager, sku):
+    return manager.call("GET", f"/products/{sku}")["stock"]
+
+
+def expect_quick_lists(manager):
+    for path in ["/checklist", "/lost-sales"] * 4:
+        start = time.monotonic()
+        manager.timed("GET", path)
+        assert time.monotonic() - start < 5, f"{path} was slow"
 
 
 def wait_until_up(server):

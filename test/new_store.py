@@ -1,8 +1,6 @@
 #!/usr/bin/env python3
 """Times the lists of a store that Postgres has no statistics for, beside one that it has."""
-import time
-
-from harness import add_trading_store, freeze_statistics, server
+from harness import add_trading_store, expect_quick_lists, freeze_statistics, server
 
 with server() as admin:
     add_trading_store(admin, products=10, hours=10_000)
@@ -10,7 +8,4 @@ with server() as admin:
     manager = add_trading_store(admin, products=4_000, hours=672, one_in=27)
 
 with server():
-    for path in ["/checklist", "/lost-sales"] * 4:
-        start = time.monotonic()
-        manager.timed("GET", path)
-        assert time.monotonic() - start < 5, f"{path} was slow"
+    expect_quick_lists(manager)

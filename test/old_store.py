@@ -1,9 +1,6 @@
 #!/usr/bin/env python3
 """Gives a store ten years of uploads and nightly closures, and uses each route that reads them."""
-import os
-import subprocess
-
-from harness import store
+from harness import add_products, psql, store
 
 # These go straight into the database, since sending them would take many minutes.
 PAST = """
@@ -16,8 +13,8 @@ PAST = """
 """
 
 with store(opens=0, closes=24) as manager:
-    subprocess.run(["psql", "-qc", PAST, os.environ["DATABASE_URL"]], check=True)
-    manager.call("POST", "/products", {"products": [{"sku": "jam", "name": "Jam", "price": 2}]})
+    psql(PAST)
+    add_products(manager, ["jam"])
 
     manager.timed("GET", "/checklist")
     manager.timed("GET", "/lost-sales")

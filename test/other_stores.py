@@ -4,7 +4,7 @@ other stores are like, and whichever way Postgres plans. Rows are counted, since
 import os
 import time
 
-from harness import add_trading_store, freeze_statistics, hours_ago, psql, server
+from harness import add_trading_store, freeze_statistics, hours_ago, lines, psql, server
 
 PRODUCTS = 2_000
 
@@ -40,9 +40,9 @@ def add_checked_store(admin, products, hours, one_in=1):
 
 def work(manager, products):
     """Uses each route that reads a store's products, stock, sales or checks."""
-    lines = [{"sku": f"p{n}", "units": 1} for n in range(products // 2)]
-    manager.call("POST", "/sales", {"hour": hours_ago(1), "customers": 100_000, "lines": lines})
-    manager.call("POST", "/deliveries", {"reference": str(time.time_ns()), "at": hours_ago(0.25), "lines": lines})
+    half = lines([f"p{n}" for n in range(products // 2)], 1)
+    manager.call("POST", "/sales", {"hour": hours_ago(1), "customers": 100_000, "lines": half})
+    manager.call("POST", "/deliveries", {"reference": str(time.time_ns()), "at": hours_ago(0.25), "lines": half})
     for path in ["/checklist", "/lost-sales", "/checks", "/products", "/products/p1/movements"]:
         manager.call("GET", path)
     recorded = manager.call("POST", "/moves", {"sku": "p0", "units": 1, "to": "shelf"})

@@ -2,7 +2,7 @@
 """Simulates three weeks of a store, empties three shelves, and expects the list to find them."""
 import random
 
-from harness import THIS_HOUR, hours_ago, store
+from harness import THIS_HOUR, hours_ago, lines, product, store
 
 rng = random.Random(1)
 
@@ -17,15 +17,12 @@ def buyers(chance, customers):
 
 
 with store(opens=8, closes=20) as manager:
-    products = [{"sku": sku, "name": sku, "price": 2} for sku in chances]
-    for product in products[-2:]:
-        product["family"] = "jam"
+    products = [product(sku, family="jam" if sku in ("apricot", "peach") else None) for sku in chances]
     manager.call("POST", "/products", {"products": products})
 
     midnight = THIS_HOUR.hour  # Whole days, so that the run is the same at any time of day.
-    lines = [{"sku": sku, "units": 5000, "to": "shelf"} for sku in chances]
-    lines.append({"sku": "in-back", "units": 12, "to": "back"})
-    opening = {"reference": "opening", "at": hours_ago(midnight + 21 * 24), "lines": lines}
+    stock = lines(chances, 5000, to="shelf") + lines(["in-back"], 12, to="back")
+    opening = {"reference": "opening", "at": hours_ago(midnight + 21 * 24), "lines": stock}
     manager.call("POST", "/deliveries", opening)
 
     missed = 0

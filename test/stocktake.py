@@ -1,12 +1,9 @@
 #!/usr/bin/env python3
 """Sends the longest upload and late deliveries for an hour in which every product was counted."""
-import os
-import subprocess
 from datetime import timedelta
 
-from harness import hours_ago, store
+from harness import MOST, add_products, hours_ago, lines, psql, stock_of, store
 
-MOST = 1_000_000
 skus = [f"p{n}" for n in range(50_000)]
 hour = hours_ago(1)
 
@@ -23,19 +20,19 @@ COUNTS = f"""
 
 def last_two_stocks(manager):
     """Gives the shelf and back room of a product that had both counted, and of one that didn't."""
-    stocks = [manager.call("GET", f"/products/{sku}")["stock"] for sku in skus[-2:]]
+    stocks = [stock_of(manager, sku) for sku in skus[-2:]]
     return [(stock["shelf"], stock["back"]) for stock in stocks]
 
 
 with store(opens=0, closes=24) as manager:
-    manager.call("POST", "/products", {"products": [{"sku": sku, "name": sku, "price": 2} for sku in skus]})
-    subprocess.run(["psql", "-qc", COUNTS, os.environ["DATABASE_URL"]], check=True)
+    add_products(manager, skus)
+    psql(COUNTS)
 
-    sold = [{"sku": sku, "units": MOST} for sku in skus]
+    sold = lines(skus, MOST)
     manager.timed("POST", "/sales", {"hour": hour, "customers": 1, "lines": sold})
     assert last_two_stocks(manager) == [(0, 0), (0, 0)]
 
-    shelved = [line | {"to": "shelf"} for line in sold]
+    shelved = lines(skus, MOST, to="shelf")
     manager.timed("POST", "/deliveries", {"reference": "1", "at": hour + timedelta(minutes=50), "lines": shelved})
     assert last_two_stocks(manager) == [(1, 0), (1, 0)]
 
