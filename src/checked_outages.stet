@@ -93,33 +93,33 @@ data WithSalesBefore is Row { checked: WithCount, before: SalesBefore }
 fn with_sales_before(manager: Manager) -> sql.Rows<WithSalesBefore> {
   (sales, movements) = (access.sales(manager.store), access.movements(manager.store))
   """
-    select checked.*,
+    select with_count.*,
       (select max(hour) from {sales}
-        where product_id = checked.product_id
-          and hour <= checked.ends_at - interval '1 hour') as last_sale,
+        where product_id = with_count.product_id
+          and hour <= with_count.ends_at - interval '1 hour') as last_sale,
       (select coalesce(-sum(shelf), 0)::bigint from {movements}
-        where product_id = checked.product_id and kind = {Kind.sale}
-          and at > checked.previous_count_at + interval '1 hour'
-          and at <= checked.ends_at) as sold_off_record,
+        where product_id = with_count.product_id and kind = {Kind.sale}
+          and at > with_count.previous_count_at + interval '1 hour'
+          and at <= with_count.ends_at) as sold_off_record,
       (select coalesce(sum(units), 0) from {sales}
-        where product_id = checked.product_id and hour > checked.previous_count_at
-          and hour <= checked.ends_at - interval '1 hour') as sold_in_uploads
-    from (select * from {with_count(manager)}) checked
+        where product_id = with_count.product_id and hour > with_count.previous_count_at
+          and hour <= with_count.ends_at - interval '1 hour') as sold_in_uploads
+    from {with_count(manager)}
     """
 }
 
 // Returns the outages that ended from `start` until `end`. This layer adds each check's own hour.
 pub fn load(edit tx: Tx, manager: Manager, start: Moment, end: Moment) -> List<Checked> {
   tx.all<Checked>("""
-    select checked.*, coalesce(own_hour.units, 0) as sold,
+    select with_sales_before.*, coalesce(own_hour.units, 0) as sold,
       (select coalesce(sum(greatest(shelf + back, 0)), 0)::bigint
         from {past_counts.staff_movements(manager.store)}
-        where product_id = checked.product_id and kind in ({Kind.delivery}, {Kind.count})
-          and id > checked.count_id and at < own_hour.hour + interval '1 hour') as added
-    from (select * from {with_sales_before(manager)}) checked left join lateral (
+        where product_id = with_sales_before.product_id and kind in ({Kind.delivery}, {Kind.count})
+          and id > with_sales_before.count_id and at < own_hour.hour + interval '1 hour') as added
+    from {with_sales_before(manager)} left join lateral (
       select hour, units from {access.sales(manager.store)}
-      where product_id = checked.product_id
-        and hour > checked.ends_at - interval '1 hour' and hour <= checked.ends_at
+      where product_id = with_sales_before.product_id
+        and hour > with_sales_before.ends_at - interval '1 hour' and hour <= with_sales_before.ends_at
       limit 1) own_hour on true
     where ends_at >= {start} and ends_at < {end} order by ends_at
     """)
